@@ -1,0 +1,57 @@
+// Remembers which ids were rejected and why, so that an item that comes later gets the same answer.
+
+import ./chain { Cause, Chain, through }
+
+type Rejection<Id: Owned> {
+  // The chain for an item that needs the id.
+  chain: Chain<Id>,
+
+  // The rejected id that brought this one down, unless it was rejected in its own right.
+  blamed: Id?,
+}
+
+// A rejection lasts only as long as the one that it's blamed on, so that no chain goes out of date.
+pub type Rejections<Id: Key + Copy + Owned> {
+  by_id: Map<Id, Rejection<Id>> = Map(),
+
+  // For each id, the ids that are blamed on it.
+  casualties: Map<Id, Set<Id>> = Map(),
+}
+
+pub fn Rejections.new() -> Rejections<Id> { Rejections {} }
+
+pub fn Rejections.has(self, id: Id) -> Bool { @by_id.has(id) }
+
+// The chain for an item that needs this id.
+pub fn Rejections.chain(self, id: Id) -> Chain<Id>? { (try @by_id.get(id)).chain }
+
+pub fn Rejections.blamed(self, id: Id) -> Id? { (try @by_id.get(id)).blamed }
+
+// The cause, if the user rejected this very id.
+pub fn Rejections.refusal(self, id: Id) -> Cause<Id>? {
+  rejection = try @by_id.get(id)
+  if rejection.blamed is none { rejection.chain.cause() } else { none }
+}
+
+// Rejects an id whose item has this chain. An id that's already rejected keeps its first reason.
+pub fn Rejections.add(edit self, id: Id, chain: Chain<Id>, blamed: Id?) {
+  if @by_id.has(id) { return }
+  @by_id[id] = Rejection { chain: through(id, chain), blamed }
+  if blamed is some(culprit) { @casualties.get_or_insert(culprit, Set()).add(id) }
+}
+
+// Forgets an id's rejection, and all those that followed from it.
+pub fn Rejections.lift(edit self, id: Id) {
+  if not @by_id.has(id) { return }
+  if @blamed(id) is some(culprit) {
+    edit others = @casualties[culprit]
+    others.swap_remove(id)
+    if others.is_empty() { @casualties.swap_remove(culprit) }
+  }
+
+  var pending: List<Id> = [id]
+  while pending.pop() is some(lifted) {
+    @by_id.swap_remove(lifted)
+    if @casualties.swap_remove(lifted) is some(ids) { pending.append(ids.into_list()) }
+  }
+}

@@ -1,0 +1,26 @@
+import waitroom { Item, Outcome, Room }
+
+pub type TextRoom = Room<Text, Text, Text>
+
+// Submits an item, whose ids are given as words. Its value is the ids that it provides.
+pub fn send(edit room: TextRoom, provides: Str, needs: Str = "", source: Str = "ann") {
+  room.submit(Item { value: provides, provides: words(provides), needs: words(needs), source })
+}
+
+fn words(text: Str) -> List<Text> { text.words().map(word => "{word}") }
+
+// Describes all that the room has to hand back.
+pub fn drain(edit room: TextRoom) -> List<Text> {
+  var lines = List<Text>()
+  while room.next() is some(outcome) { lines.push(describe(outcome)) }
+  lines
+}
+
+pub fn describe(outcome: Outcome<Text, Text, Text>) -> Text {
+  match outcome {
+    :released(item) => item.value
+    :rejected(item, chain) => "{item.value}: {chain}"
+    :duplicate(item) => "{item.value} is a duplicate"
+    :conflict(item, taken) => "{item.value} conflicts on {taken.join(" ")}"
+  }
+}
