@@ -97,7 +97,23 @@ fn Room.admit(edit self, take item: Item<Id, Source, Value>) {
     }
   }
 
-  _ = @parking.park(item)
+  ticket = @parking.park(item)
+  if @parking.loop_through(ticket) is some(ids) { @reject_loop(ids) }
+}
+
+// Each item on the loop is blamed on the next, so that correcting any of them lifts the whole
+// loop's rejection.
+fn Room.reject_loop(edit self, ids: [Id]) {
+  var chain = chains.start<Id>(:loop(copy ids)), blamed = ids[0], rejected = List<Id>()
+  for id in reverse ids {
+    ticket = @parking.provider(id) else panic("a loop passes each parked item once")
+    item = @parking.remove(ticket)
+    rejected.append(@turn_away(item, chain, blamed))
+    chain = chains.through(id, chain)
+    blamed = id
+  }
+
+  @reject_dependents(rejected)
 }
 
 // Lifts the rejections that this item puts out of date.

@@ -4,6 +4,9 @@
 pub type Cause<Id: Owned> =
   // The user rejected this id, for this reason.
   | refused(Id, Text)
+  // An item needs the first of these ids and provides the last, and the item that provides each of
+  // the others needs the next.
+  | loop(List<Id>)
 
 // The needs that lead from a rejected item to the cause. Chains share their tails, so rejecting a
 // line of n items takes memory for n links, and not for n squared.
@@ -40,6 +43,7 @@ pub Cause<Id: Owned + Shown> is Shown {
   fn text(self) -> Text {
     match self {
       :refused(id, reason) => "{id} was refused ({reason})"
+      :loop(ids) => "there's a loop through {ids.map(id => "{id}").join(", ")}"
     }
   }
 }

@@ -1,5 +1,7 @@
 // The parked items, the ids that link them, and the ids that are already present.
 
+part loops
+
 import sorted { SortedSet }
 import ./item { Item }
 
