@@ -25,6 +25,13 @@ pub type Outcome<Id: Owned, Source: Owned, Value: Owned> =
 
 pub type Status = unknown | parked | present | rejected
 
+// The call was refused because a parked item relies on the id. Nothing has changed.
+pub data InUse {}
+
+InUse is Shown {
+  fn text(self) -> Text { "a parked item provides or needs this id" }
+}
+
 pub type Room<Id: Key + Copy + Owned, Source: Key + Copy + Owned, Value: Owned> {
   parking: Parking<Id, Source, Value>,
   rejections: Rejections<Id>,
@@ -67,10 +74,31 @@ pub fn Room.reject(edit self, id: Id, reason: Str) {
     item = @parking.remove(ticket)
     @reject_dependents(@turn_away(item, chain, id))
   } else {
-    ids: List<Id> = if @parking.is_present(id) { @parking.withdraw(id) } else { [id] }
+    ids = @parking.withdraw(id)
     for member in ids { @rejections.add(member, chain, id) }
     @reject_dependents(ids)
   }
+}
+
+// Says that you have this id already, as from an earlier run. It overrules a rejection. It fails if
+// a parked item provides the id, since what needs that item has to come after it.
+pub fn Room.mark_present(edit self, id: Id) fails InUse {
+  if @parking.provider(id) is not none { fail InUse {} }
+  if @parking.is_present(id) { return }
+
+  @rejections.lift(id)
+  @parking.mark_present(id)
+}
+
+// Drops what's remembered of a present or rejected id, to save memory or to give it another try.
+// The ids that were released with it, or rejected because of it, go too. An item that provides a
+// forgotten id counts as new. It fails if a parked item provides or needs one of those ids.
+pub fn Room.forget(edit self, id: Id) fails InUse {
+  if @parking.provider(id) is not none { fail InUse {} }
+  if @parking.group_of(id).any(member => @parking.is_needed(member)) { fail InUse {} }
+
+  _ = @parking.withdraw(id)
+  @rejections.lift(id)
 }
 
 pub fn Room.status(self, id: Id) -> Status {

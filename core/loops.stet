@@ -12,7 +12,7 @@ type Step<Id: Owned> { id: Id, ticket: Ticket }
 // first, the provider of each needs the next, and the item provides the last.
 pub fn Parking.loop_through(self, ticket: Ticket) -> List<Id>? {
   item = @items[ticket].item
-  if not item.provides.any(id => @waiters.has(id)) { return none }
+  if not item.provides.any(id => @is_needed(id)) { return none }
   if not item.needs.any(id => @providers.has(id)) { return none }
 
   // A search in either direction settles it. Taking turns keeps the cost near that of the cheaper

@@ -41,6 +41,13 @@ pub fn Parking.provider(self, id: Id) -> Ticket? { try @providers.get(id) }
 // Whether an item can no longer provide this id, because something else does.
 pub fn Parking.is_taken(self, id: Id) -> Bool { @present.has(id) or @providers.has(id) }
 
+pub fn Parking.is_needed(self, id: Id) -> Bool { @waiters.has(id) }
+
+// This id, and any others that were released with it.
+pub fn Parking.group_of(self, id: Id) -> List<Id> {
+  if @present.get(id) is some(some(group)) { group.value } else { [id] }
+}
+
 // The parked items that need this id, oldest first.
 pub fn Parking.waiters_of(self, id: Id) -> List<Ticket> {
   var tickets = @waiters.get(id)?.keys() else []
@@ -68,11 +75,17 @@ pub fn Parking.release(edit self) -> Item<Id, Source, Value>? {
   item
 }
 
+// Makes an id present without an item.
+pub fn Parking.mark_present(edit self, id: Id) {
+  require not @is_taken(id)
+
+  @make_present(id, none)
+}
+
 // Undoes an id's presence, along with that of the ids that came with it, and returns them all. The
 // caller has to remove the items that need them.
 pub fn Parking.withdraw(edit self, id: Id) -> List<Id> {
-  group = @present.get(id) else return []
-  ids: List<Id> = if group is some(all) { all.value } else { [id] }
+  ids = @group_of(id)
   for member in ids { @present.swap_remove(member) }
   ids
 }
