@@ -5,12 +5,20 @@ pub module
 
 import ./core/chain as chains
 import ./core/item as items
-import ./core/parking { Parking }
+import ./core/parking { Parking, Ticket }
 import ./core/rejections { Rejections }
+import ./core/requests
+import ./core/scheduler { Scheduler }
+
+pub type Positive = scheduler.Positive
+
+pub type Timeout = scheduler.Timeout
 
 pub type Item<Id: Owned, Source: Owned, Value: Owned> = items.Item<Id, Source, Value>
 pub type Chain<Id: Owned> = chains.Chain<Id>
 pub type Cause<Id: Owned> = chains.Cause<Id>
+pub type Request<Id: Owned, Source: Owned> = requests.Request<Id, Source>
+pub type Options = scheduler.Options
 
 // Each item that's submitted comes back in one of these, and in no other.
 pub type Outcome<Id: Owned, Source: Owned, Value: Owned> =
@@ -23,7 +31,16 @@ pub type Outcome<Id: Owned, Source: Owned, Value: Owned> =
   // These of its ids were already parked or present, and the rest weren't. It provides none.
   | conflict(Item<Id, Source, Value>, List<Id>)
 
-pub type Status = unknown | parked | present | rejected
+pub type Status =
+  | unknown
+  // A parked item needs it, and it's waiting for its turn to be requested.
+  | missing
+  | requested
+  // The item that provides it is in the room.
+  | parked
+  // It has been released, or marked as present.
+  | present
+  | rejected
 
 // The call was refused because a parked item relies on the id. Nothing has changed.
 pub data InUse {}
@@ -35,21 +52,29 @@ InUse is Shown {
 pub type Room<Id: Key + Copy + Owned, Source: Key + Copy + Owned, Value: Owned> {
   parking: Parking<Id, Source, Value>,
   rejections: Rejections<Id>,
+  scheduler: Scheduler<Id, Source>,
 
   // The items that won't be released, until `next` hands them back.
   returns: Deque<Outcome<Id, Source, Value>>,
 }
 
-pub fn Room.new() -> Room<Id, Source, Value> {
-  Room { parking: Parking.new(), rejections: Rejections.new(), returns: Deque() }
+pub fn Room.new(options: Options = Options {}) -> Room<Id, Source, Value> {
+  Room {
+    parking: Parking.new(),
+    rejections: Rejections.new(),
+    scheduler: Scheduler.new(options),
+    returns: Deque(),
+  }
 }
 
 // Takes in an item. Call `next` to get it back, along with whatever it unblocks.
 pub fn Room.submit(edit self, take item: Item<Id, Source, Value>) {
+  @scheduler.add_source(item.source)
   taken = item.provides.filter(id => @parking.is_taken(id))
   if taken.is_empty() {
     @admit(item)
   } else if taken.size == item.provides.size {
+    for id in taken { @parking.add_sender(id, item.source) }
     @returns.push_back(:duplicate(item))
   } else {
     @returns.push_back(:conflict(item, taken))
@@ -62,6 +87,24 @@ pub fn Room.next(edit self) -> Outcome<Id, Source, Value>? {
   @returns.pop_front() else :released(try @parking.release())
 }
 
+// Closes the requests that have timed out, and returns the new ones for you to send. Call it after
+// you've changed the room, and at `next_deadline`.
+pub fn Room.poll(edit self, now: MonotonicTime) -> List<Request<Id, Source>> {
+  @scheduler.expire(now)
+  var opened = List<Request<Id, Source>>()
+  for id in @scheduler.choose() { opened.push(@scheduler.ask(id, @parking.senders(id), now)) }
+  opened
+}
+
+// When the next request will time out, or none if no request is open.
+pub fn Room.next_deadline(self) -> MonotonicTime? { @scheduler.next_deadline() }
+
+// Adds a source to ask. One that sends an item is added without this.
+pub fn Room.add_source(edit self, source: Source) { @scheduler.add_source(source) }
+
+// Stops asking a source, and closes its requests. The items that it sent stay parked.
+pub fn Room.remove_source(edit self, source: Source) { @scheduler.remove_source(source) }
+
 // Rejects an id, the item that provides it, and every item that needs it, now or later. The id may
 // be parked, present or not yet seen. Items that were released already aren't affected.
 pub fn Room.reject(edit self, id: Id, reason: Str) {
@@ -70,8 +113,9 @@ pub fn Room.reject(edit self, id: Id, reason: Str) {
   chain = chains.start<Id>(:refused(id, reason))
   @rejections.lift(id)
   @rejections.add(id, chain, none)
+  @scheduler.settle(id)
   if @parking.provider(id) is some(ticket) {
-    item = @parking.remove(ticket)
+    item = @unpark(ticket)
     @reject_dependents(@turn_away(item, chain, id))
   } else {
     ids = @parking.withdraw(id)
@@ -88,6 +132,7 @@ pub fn Room.mark_present(edit self, id: Id) fails InUse {
 
   @rejections.lift(id)
   @parking.mark_present(id)
+  @scheduler.settle(id)
 }
 
 // Drops what's remembered of a present or rejected id, to save memory or to give it another try.
@@ -104,7 +149,9 @@ pub fn Room.forget(edit self, id: Id) fails InUse {
 pub fn Room.status(self, id: Id) -> Status {
   if @rejections.has(id) { return :rejected }
   if @parking.is_present(id) { return :present }
-  if @parking.provider(id) is not none { :parked } else { :unknown }
+  if @parking.provider(id) is not none { return :parked }
+  if @scheduler.is_requested(id) { return :requested }
+  if @scheduler.is_wanted(id) { :missing } else { :unknown }
 }
 
 // The number of items that have been submitted, and that `next` hasn't handed back.
@@ -112,6 +159,7 @@ pub fn Room.size(self) -> Int { @parking.size() + @returns.size }
 
 // Parks or rejects an item whose ids aren't taken.
 fn Room.admit(edit self, take item: Item<Id, Source, Value>) {
+  for id in item.provides { @scheduler.settle(id) }
   for id in item.provides {
     if @rejections.refusal(id) is some(cause) {
       return @reject_dependents(@turn_away(item, chains.start(cause), copy id))
@@ -125,8 +173,27 @@ fn Room.admit(edit self, take item: Item<Id, Source, Value>) {
     }
   }
 
-  ticket = @parking.park(item)
+  ticket = @park(item)
   if @parking.loop_through(ticket) is some(ids) { @reject_loop(ids) }
+}
+
+fn Room.park(edit self, take item: Item<Id, Source, Value>) -> Ticket {
+  needs = copy item.needs
+  ticket = @parking.park(item)
+  for id in needs {
+    if not @parking.is_taken(id) { @scheduler.want(id) }
+  }
+
+  ticket
+}
+
+fn Room.unpark(edit self, ticket: Ticket) -> Item<Id, Source, Value> {
+  item = @parking.remove(ticket)
+  for id in item.needs {
+    if not @parking.is_needed(id) { @scheduler.unwant(id) }
+  }
+
+  item
 }
 
 // Each item on the loop is blamed on the next, so that correcting any of them lifts the whole
@@ -135,7 +202,7 @@ fn Room.reject_loop(edit self, ids: [Id]) {
   var chain = chains.start<Id>(:loop(copy ids)), blamed = ids[0], rejected = List<Id>()
   for id in reverse ids {
     ticket = @parking.provider(id) else panic("a loop passes each parked item once")
-    item = @parking.remove(ticket)
+    item = @unpark(ticket)
     rejected.append(@turn_away(item, chain, blamed))
     chain = chains.through(id, chain)
     blamed = id
@@ -172,7 +239,7 @@ fn Room.reject_dependents(edit self, ids: [Id]) {
   while queue.pop_front() is some(id) {
     chain = @rejections.chain(id) else panic("only rejected ids are queued")
     for ticket in @parking.waiters_of(id) {
-      item = @parking.remove(ticket)
+      item = @unpark(ticket)
       for provided in @turn_away(item, chain, id) { queue.push_back(provided) }
     }
   }

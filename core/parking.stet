@@ -8,11 +8,14 @@ import ./item { Item }
 // Names a parked item. Tickets count up, so a smaller one was submitted earlier.
 pub type Ticket = distinct Int
 
-type Parked<Id: Owned, Source: Owned, Value: Owned> {
+type Parked<Id: Owned, Source: Key + Owned, Value: Owned> {
   item: Item<Id, Source, Value>,
 
   // How many of the item's needs, from the start of its list, are present.
   met: Size,
+
+  // The sources that have sent a copy of the item.
+  also_from: Set<Source> = Set(),
 }
 
 pub type Parking<Id: Key + Copy + Owned, Source: Key + Copy + Owned, Value: Owned> {
@@ -53,6 +56,23 @@ pub fn Parking.waiters_of(self, id: Id) -> List<Ticket> {
   var tickets = @waiters.get(id)?.keys() else []
   tickets.sort_by_int(ticket => Int(ticket))
   tickets
+}
+
+// The sources of the items that need this id, starting with the oldest item's. One may be repeated.
+pub fn Parking.senders(self, id: Id) -> List<Source> {
+  var sources = List<Source>()
+  for ticket in @waiters_of(id) {
+    parked = @items[ticket]
+    sources.push(parked.item.source)
+    for source in parked.also_from { sources.push(source) }
+  }
+
+  sources
+}
+
+// Notes that a source has sent a copy of the item that provides this id, if that's still parked.
+pub fn Parking.add_sender(edit self, id: Id, source: Source) {
+  if @provider(id) is some(ticket) { @items[ticket].also_from.add(source) }
 }
 
 pub fn Parking.park(edit self, take item: Item<Id, Source, Value>) -> Ticket {

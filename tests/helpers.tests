@@ -24,3 +24,10 @@ pub fn describe(outcome: Outcome<Text, Text, Text>) -> Text {
     :conflict(item, taken) => "{item.value} conflicts on {taken.join(" ")}"
   }
 }
+
+pub fn at(elapsed: Duration) -> MonotonicTime { MonotonicTime.distant_past() + elapsed }
+
+// Polls the room, and describes the requests.
+pub fn poll(edit room: TextRoom, elapsed: Duration = 0s) -> List<Text> {
+  room.poll(at(elapsed)).map(request => "{request.id} from {request.source}")
+}

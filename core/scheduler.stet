@@ -1,0 +1,108 @@
+// Decides which missing ids to ask for, from whom and when.
+
+import sorted { SortedMap }
+import ./requests { Request, Requests }
+import ./turns { Turns }
+
+pub type Positive = Int where it >= 1
+pub type Timeout = Duration where it > 0s
+
+pub data Options {
+  // How long a source has to answer before another is asked.
+  timeout: Timeout = 10s,
+
+  // How many requests may be open at once, to all sources together.
+  max_open: Positive = 16,
+}
+
+// A smaller serial number means that the id has been missing for longer.
+type Wanted<Source: Key + Copy + Owned> { serial: Int, turns: Turns<Source> }
+
+pub type Scheduler<Id: Key + Copy + Owned, Source: Key + Copy + Owned> {
+  options: Options,
+  sources: Set<Source> = Set(),
+  wanted: Map<Id, Wanted<Source>> = Map(),
+  requests: Requests<Id, Source> = Requests.new(),
+
+  // The wanted ids that have no open request, by serial number.
+  backlog: SortedMap<Int, Id> = SortedMap.new(),
+  serials_issued: Int = 0,
+}
+
+pub fn Scheduler.new(options: Options) -> Scheduler<Id, Source> { Scheduler { options } }
+
+pub fn Scheduler.is_wanted(self, id: Id) -> Bool { @wanted.has(id) }
+
+pub fn Scheduler.is_requested(self, id: Id) -> Bool { @requests.has(id) }
+
+pub fn Scheduler.next_deadline(self) -> MonotonicTime? { @requests.next_deadline() }
+
+pub fn Scheduler.add_source(edit self, source: Source) { @sources.add(source) }
+
+pub fn Scheduler.remove_source(edit self, source: Source) {
+  @sources.retain(other => other != source)
+  for id in @requests.asked_of(source) { @close_unanswered(id) }
+}
+
+// Notes that a parked item needs this id, and that nothing provides it.
+pub fn Scheduler.want(edit self, id: Id) {
+  if @wanted.has(id) { return }
+
+  var wanted = Wanted<Source> { serial: @serials_issued, turns: Turns.new() }
+  @serials_issued += 1
+  if @requests.source(id) is some(source) {
+    wanted.turns.record(source)
+  } else {
+    _ = @backlog.put(wanted.serial, id)
+  }
+
+  @wanted[id] = wanted
+}
+
+// Notes that nothing needs this id any more. Its request stays open, since the source is still at
+// work on it, and the id could otherwise be needed again and get a second one.
+pub fn Scheduler.unwant(edit self, id: Id) {
+  if @wanted.swap_remove(id) is some(wanted) { _ = @backlog.remove(wanted.serial) }
+}
+
+// Notes that this id has arrived, or has been rejected.
+pub fn Scheduler.settle(edit self, id: Id) {
+  @unwant(id)
+  @requests.close(id)
+}
+
+pub fn Scheduler.expire(edit self, now: MonotonicTime) {
+  while @requests.first_overdue(now) is some(id) { @close_unanswered(id) }
+}
+
+// Takes as many ids from the backlog as there's room to request. Each has to be passed to `ask`.
+pub fn Scheduler.choose(edit self) -> List<Id> {
+  if @sources.is_empty() { return [] }
+
+  var chosen = List<Id>()
+  while @requests.size() + chosen.size < @options.max_open and @backlog.pop_first() is some(entry) {
+    chosen.push(entry.value)
+  }
+
+  chosen
+}
+
+// Opens a request. The senders are the sources of the items that need the id.
+pub fn Scheduler.ask(
+  edit self,
+  id: Id,
+  senders: [Source],
+  now: MonotonicTime,
+) -> Request<Id, Source> {
+  edit turns = @wanted[id].turns
+  source = turns.next(@sources, senders) else panic("a chosen id has a source left")
+  turns.record(source)
+  request = Request<Id, Source> { id, source, deadline: now + @options.timeout }
+  @requests.open(request)
+  request
+}
+
+fn Scheduler.close_unanswered(edit self, id: Id) {
+  @requests.close(id)
+  if @wanted.get(id) is some(wanted) { _ = @backlog.put(wanted.serial, id) }
+}
