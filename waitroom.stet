@@ -15,8 +15,8 @@ pub type Positive = scheduler.Positive
 pub type Timeout = scheduler.Timeout
 
 pub type Item<Id: Owned, Source: Owned, Value: Owned> = items.Item<Id, Source, Value>
-pub type Chain<Id: Owned> = chains.Chain<Id>
-pub type Cause<Id: Owned> = chains.Cause<Id>
+pub type Chain<Id: Owned, Source: Owned> = chains.Chain<Id, Source>
+pub type Cause<Id: Owned, Source: Owned> = chains.Cause<Id, Source>
 pub type Request<Id: Owned, Source: Owned> = requests.Request<Id, Source>
 pub type Options = scheduler.Options
 
@@ -25,7 +25,7 @@ pub type Outcome<Id: Owned, Source: Owned, Value: Owned> =
   // Everything that it needs has been released before it.
   | released(Item<Id, Source, Value>)
   // It can't be released, and the chain says why.
-  | rejected(Item<Id, Source, Value>, Chain<Id>)
+  | rejected(Item<Id, Source, Value>, Chain<Id, Source>)
   // All of its ids were already parked or present.
   | duplicate(Item<Id, Source, Value>)
   // These of its ids were already parked or present, and the rest weren't. It provides none.
@@ -51,7 +51,7 @@ InUse is Shown {
 
 pub type Room<Id: Key + Copy + Owned, Source: Key + Copy + Owned, Value: Owned> {
   parking: Parking<Id, Source, Value>,
-  rejections: Rejections<Id>,
+  rejections: Rejections<Id, Source>,
   scheduler: Scheduler<Id, Source>,
 
   // The items that won't be released, until `next` hands them back.
@@ -88,9 +88,11 @@ pub fn Room.next(edit self) -> Outcome<Id, Source, Value>? {
 }
 
 // Closes the requests that have timed out, and returns the new ones for you to send. Call it after
-// you've changed the room, and at `next_deadline`.
+// you've changed the room, and at `next_deadline`. It rejects the ids that have run out of sources,
+// so call `next` afterward.
 pub fn Room.poll(edit self, now: MonotonicTime) -> List<Request<Id, Source>> {
   @scheduler.expire(now)
+  @reject_unobtainable(@scheduler.give_up())
   var opened = List<Request<Id, Source>>()
   for id in @scheduler.choose() { opened.push(@scheduler.ask(id, @parking.senders(id), now)) }
   opened
@@ -98,6 +100,9 @@ pub fn Room.poll(edit self, now: MonotonicTime) -> List<Request<Id, Source>> {
 
 // When the next request will time out, or none if no request is open.
 pub fn Room.next_deadline(self) -> MonotonicTime? { @scheduler.next_deadline() }
+
+// Says that a source has answered that it doesn't have an id, so that the next poll moves on.
+pub fn Room.decline(edit self, id: Id, source: Source) { @scheduler.decline(id, source) }
 
 // Adds a source to ask. One that sends an item is added without this.
 pub fn Room.add_source(edit self, source: Source) { @scheduler.add_source(source) }
@@ -110,7 +115,7 @@ pub fn Room.remove_source(edit self, source: Source) { @scheduler.remove_source(
 pub fn Room.reject(edit self, id: Id, reason: Str) {
   if @rejections.refusal(id) is not none { return }
 
-  chain = chains.start<Id>(:refused(id, reason))
+  chain = chains.start<Id, Source>(:refused(id, reason))
   @rejections.lift(id)
   @rejections.add(id, chain, none)
   @scheduler.settle(id)
@@ -196,10 +201,19 @@ fn Room.unpark(edit self, ticket: Ticket) -> Item<Id, Source, Value> {
   item
 }
 
+fn Room.reject_unobtainable(edit self, ids: [Id]) {
+  for id in ids {
+    cause: Cause<Id, Source> = :unobtainable(id, @scheduler.all_sources())
+    @rejections.add(id, chains.start(cause), none)
+  }
+
+  @reject_dependents(ids)
+}
+
 // Each item on the loop is blamed on the next, so that correcting any of them lifts the whole
 // loop's rejection.
 fn Room.reject_loop(edit self, ids: [Id]) {
-  var chain = chains.start<Id>(:loop(copy ids)), blamed = ids[0], rejected = List<Id>()
+  var chain = chains.start<Id, Source>(:loop(copy ids)), blamed = ids[0], rejected = List<Id>()
   for id in reverse ids {
     ticket = @parking.provider(id) else panic("a loop passes each parked item once")
     item = @unpark(ticket)
@@ -217,13 +231,18 @@ fn Room.reconsider(edit self, item: Item<Id, Source, Value>) {
     has_same_fault = @rejections.blamed(id) is some(need) and item.needs.has(need)
     if not has_same_fault { @rejections.lift(id) }
   }
+
+  // A new source probably has what its own item needs.
+  for id in item.needs {
+    if @rejections.untried_cause(id, item.source) is some(lost) { @rejections.lift(lost) }
+  }
 }
 
 // Rejects one item that isn't parked, because of the id `blamed`. Returns the ids that it provides.
 fn Room.turn_away(
   edit self,
   take item: Item<Id, Source, Value>,
-  chain: Chain<Id>,
+  chain: Chain<Id, Source>,
   blamed: Id,
 ) -> List<Id> {
   ids = copy item.provides

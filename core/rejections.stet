@@ -2,39 +2,47 @@
 
 import ./chain { Cause, Chain, through }
 
-type Rejection<Id: Owned> {
+type Rejection<Id: Owned, Source: Owned> {
   // The chain for an item that needs the id.
-  chain: Chain<Id>,
+  chain: Chain<Id, Source>,
 
   // The rejected id that brought this one down, unless it was rejected in its own right.
   blamed: Id?,
 }
 
 // A rejection lasts only as long as the one that it's blamed on, so that no chain goes out of date.
-pub type Rejections<Id: Key + Copy + Owned> {
-  by_id: Map<Id, Rejection<Id>> = Map(),
+pub type Rejections<Id: Key + Copy + Owned, Source: Key + Copy + Owned> {
+  by_id: Map<Id, Rejection<Id, Source>> = Map(),
 
   // For each id, the ids that are blamed on it.
   casualties: Map<Id, Set<Id>> = Map(),
 }
 
-pub fn Rejections.new() -> Rejections<Id> { Rejections {} }
+pub fn Rejections.new() -> Rejections<Id, Source> { Rejections {} }
 
 pub fn Rejections.has(self, id: Id) -> Bool { @by_id.has(id) }
 
 // The chain for an item that needs this id.
-pub fn Rejections.chain(self, id: Id) -> Chain<Id>? { (try @by_id.get(id)).chain }
+pub fn Rejections.chain(self, id: Id) -> Chain<Id, Source>? { (try @by_id.get(id)).chain }
 
 pub fn Rejections.blamed(self, id: Id) -> Id? { (try @by_id.get(id)).blamed }
 
 // The cause, if the user rejected this very id.
-pub fn Rejections.refusal(self, id: Id) -> Cause<Id>? {
+pub fn Rejections.refusal(self, id: Id) -> Cause<Id, Source>? {
   rejection = try @by_id.get(id)
-  if rejection.blamed is none { rejection.chain.cause() } else { none }
+  cause = rejection.chain.cause()
+  if rejection.blamed is none and cause is :refused(_, _) { cause } else { none }
+}
+
+// The unobtainable id that this one's rejection goes back to, if this source was never asked for
+// it.
+pub fn Rejections.untried_cause(self, id: Id, source: Source) -> Id? {
+  :unobtainable(lost, asked) = (try @by_id.get(id)).chain.cause() else return none
+  if asked.has(source) { none } else { lost }
 }
 
 // Rejects an id whose item has this chain. An id that's already rejected keeps its first reason.
-pub fn Rejections.add(edit self, id: Id, chain: Chain<Id>, blamed: Id?) {
+pub fn Rejections.add(edit self, id: Id, chain: Chain<Id, Source>, blamed: Id?) {
   if @by_id.has(id) { return }
   @by_id[id] = Rejection { chain: through(id, chain), blamed }
   if blamed is some(culprit) { @casualties.get_or_insert(culprit, Set()).add(id) }

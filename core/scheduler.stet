@@ -4,7 +4,7 @@ import sorted { SortedMap }
 import ./requests { Request, Requests }
 import ./turns { Turns }
 
-pub type Positive = Int where it >= 1
+pub type Positive = Size where it >= 1
 pub type Timeout = Duration where it > 0s
 
 pub data Options {
@@ -13,6 +13,9 @@ pub data Options {
 
   // How many requests may be open at once, to all sources together.
   max_open: Positive = 16,
+
+  // How many times each source is asked for an id before that id is called unobtainable.
+  tries_per_source: Positive = 2,
 }
 
 // A smaller serial number means that the id has been missing for longer.
@@ -27,6 +30,9 @@ pub type Scheduler<Id: Key + Copy + Owned, Source: Key + Copy + Owned> {
   // The wanted ids that have no open request, by serial number.
   backlog: SortedMap<Int, Id> = SortedMap.new(),
   serials_issued: Int = 0,
+
+  // The ids that may have run out of sources since the last poll.
+  in_doubt: Set<Id> = Set(),
 }
 
 pub fn Scheduler.new(options: Options) -> Scheduler<Id, Source> { Scheduler { options } }
@@ -37,21 +43,39 @@ pub fn Scheduler.is_requested(self, id: Id) -> Bool { @requests.has(id) }
 
 pub fn Scheduler.next_deadline(self) -> MonotonicTime? { @requests.next_deadline() }
 
+pub fn Scheduler.all_sources(self) -> List<Source> { @sources.keys() }
+
 pub fn Scheduler.add_source(edit self, source: Source) { @sources.add(source) }
 
 pub fn Scheduler.remove_source(edit self, source: Source) {
   @sources.retain(other => other != source)
   for id in @requests.asked_of(source) { @close_unanswered(id) }
+  for id, wanted in @wanted {
+    if not wanted.turns.is_untouched() { @in_doubt.add(id) }
+  }
+}
+
+// Notes that a source doesn't have an id. A late answer doesn't close another source's request.
+pub fn Scheduler.decline(edit self, id: Id, source: Source) {
+  if @requests.source(id) == source { @close_unanswered(id) }
+  if edit @wanted.get(id) is some(wanted) {
+    wanted.turns.use_all(source)
+    @in_doubt.add(id)
+  }
 }
 
 // Notes that a parked item needs this id, and that nothing provides it.
 pub fn Scheduler.want(edit self, id: Id) {
   if @wanted.has(id) { return }
 
-  var wanted = Wanted<Source> { serial: @serials_issued, turns: Turns.new() }
+  var wanted = Wanted<Source> {
+    serial: @serials_issued,
+    turns: Turns.new(@options.tries_per_source),
+  }
+
   @serials_issued += 1
   if @requests.source(id) is some(source) {
-    wanted.turns.record(source)
+    wanted.turns.use_one(source)
   } else {
     _ = @backlog.put(wanted.serial, id)
   }
@@ -75,6 +99,16 @@ pub fn Scheduler.expire(edit self, now: MonotonicTime) {
   while @requests.first_overdue(now) is some(id) { @close_unanswered(id) }
 }
 
+// Stops wanting the ids that no source is left to ask for, and returns them.
+pub fn Scheduler.give_up(edit self) -> List<Id> {
+  // With no sources at all, as when the network is down, nothing is known to be unobtainable.
+  if @sources.is_empty() { return [] }
+
+  lost = replace(edit @in_doubt, Set()).into_list().filter(id => @is_exhausted(id))
+  for id in lost { @unwant(id) }
+  lost
+}
+
 // Takes as many ids from the backlog as there's room to request. Each has to be passed to `ask`.
 pub fn Scheduler.choose(edit self) -> List<Id> {
   if @sources.is_empty() { return [] }
@@ -96,13 +130,21 @@ pub fn Scheduler.ask(
 ) -> Request<Id, Source> {
   edit turns = @wanted[id].turns
   source = turns.next(@sources, senders) else panic("a chosen id has a source left")
-  turns.record(source)
+  turns.use_one(source)
   request = Request<Id, Source> { id, source, deadline: now + @options.timeout }
   @requests.open(request)
   request
 }
 
+fn Scheduler.is_exhausted(self, id: Id) -> Bool {
+  wanted = @wanted.get(id) else return false
+  not @requests.has(id) and wanted.turns.next(@sources, []) is none
+}
+
 fn Scheduler.close_unanswered(edit self, id: Id) {
   @requests.close(id)
-  if @wanted.get(id) is some(wanted) { _ = @backlog.put(wanted.serial, id) }
+  if @wanted.get(id) is some(wanted) {
+    _ = @backlog.put(wanted.serial, id)
+    @in_doubt.add(id)
+  }
 }

@@ -1,31 +1,36 @@
 // Whose turn it is to be asked for one id.
 
-pub type Turns<Source: Key + Copy + Owned> { asks: Map<Source, Int> = Map() }
+// Each source starts with the full number of turns, so only those that have used one are listed.
+pub type Turns<Source: Key + Copy + Owned> { full: Size, remaining: Map<Source, Size> = Map() }
 
-pub fn Turns.new() -> Turns<Source> { Turns {} }
+pub fn Turns.new(full: Size) -> Turns<Source> { Turns { full } }
 
-pub fn Turns.times_asked(self, source: Source) -> Int { @asks.get(source) else 0 }
+pub fn Turns.left(self, source: Source) -> Size { @remaining.get(source) else @full }
 
-pub fn Turns.record(edit self, source: Source) { @asks[source] = @times_asked(source) + 1 }
+pub fn Turns.is_untouched(self) -> Bool { @remaining.is_empty() }
 
-// The source that has been asked least. Among those, one that sent an item which needs the id is
-// likeliest to have it, and after that the one that has been known longest goes first.
+pub fn Turns.use_one(edit self, source: Source) {
+  require @left(source) > 0
+
+  @remaining[source] = @left(source) - 1
+}
+
+pub fn Turns.use_all(edit self, source: Source) { @remaining[source] = 0 }
+
+// The source with the most turns left, or none if they're all used up. Among equals, one that sent
+// an item which needs the id is likeliest to have it, and after that the one that has been known
+// longest goes first.
 pub fn Turns.next(self, sources: Set<Source>, senders: [Source]) -> Source? {
-  var best: Source? = none
+  var best: Source? = none, most = 0
   for source in senders {
-    if sources.has(source) and @is_before(source, best) { best = source }
+    if sources.has(source) and @left(source) > most { (best, most) = (source, @left(source)) }
   }
 
   for source in sources {
     // Nothing beats a source that hasn't been asked, and there may be thousands more.
-    if best is some(chosen) and @times_asked(chosen) == 0 { break }
-    if @is_before(source, best) { best = source }
+    if most == @full { break }
+    if @left(source) > most { (best, most) = (source, @left(source)) }
   }
 
   best
-}
-
-fn Turns.is_before(self, source: Source, best: Source?) -> Bool {
-  other = best else return true
-  @times_asked(source) < @times_asked(other)
 }
