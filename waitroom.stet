@@ -90,11 +90,14 @@ pub fn Room.next(edit self) -> Outcome<Id, Source, Value>? {
 // Closes the requests that have timed out, and returns the new ones for you to send. Call it after
 // you've changed the room, and at `next_deadline`. It rejects the ids that have run out of sources,
 // so call `next` afterward.
+//
+// If there isn't room to request every missing id, it picks those that block the most items.
 pub fn Room.poll(edit self, now: MonotonicTime) -> List<Request<Id, Source>> {
   @scheduler.expire(now)
   @reject_unobtainable(@scheduler.give_up())
   var opened = List<Request<Id, Source>>()
-  for id in @scheduler.choose() { opened.push(@scheduler.ask(id, @parking.senders(id), now)) }
+  chosen = @scheduler.choose(id => @parking.count_blocked(id))
+  for id in chosen { opened.push(@scheduler.ask(id, @parking.senders(id), now)) }
   opened
 }
 
@@ -189,6 +192,7 @@ fn Room.park(edit self, take item: Item<Id, Source, Value>) -> Ticket {
     if not @parking.is_taken(id) { @scheduler.want(id) }
   }
 
+  @recount(needs)
   ticket
 }
 
@@ -198,7 +202,12 @@ fn Room.unpark(edit self, ticket: Ticket) -> Item<Id, Source, Value> {
     if not @parking.is_needed(id) { @scheduler.unwant(id) }
   }
 
+  @recount(item.needs)
   item
+}
+
+fn Room.recount(edit self, needs: [Id]) {
+  for id in @parking.drop_counts(needs) { @scheduler.recount(id) }
 }
 
 fn Room.reject_unobtainable(edit self, ids: [Id]) {

@@ -1,6 +1,6 @@
 // The parked items, the ids that link them, and the ids that are already present.
 
-part loops
+part counting, loops
 
 import sorted { SortedSet }
 import ./item { Item }
@@ -16,6 +16,12 @@ type Parked<Id: Owned, Source: Key + Owned, Value: Owned> {
 
   // The sources that have sent a copy of the item.
   also_from: Set<Source> = Set(),
+
+  // Whether some count that's being kept includes this item.
+  is_counted: Bool = false,
+
+  // The number of items that this one blocks, plus itself, if that's being kept.
+  weight: Int? = none,
 }
 
 pub type Parking<Id: Key + Copy + Owned, Source: Key + Copy + Owned, Value: Owned> {

@@ -1,6 +1,6 @@
 // Decides which missing ids to ask for, from whom and when.
 
-import sorted { SortedMap }
+import ./backlog { Backlog }
 import ./requests { Request, Requests }
 import ./turns { Turns }
 
@@ -27,8 +27,8 @@ pub type Scheduler<Id: Key + Copy + Owned, Source: Key + Copy + Owned> {
   wanted: Map<Id, Wanted<Source>> = Map(),
   requests: Requests<Id, Source> = Requests.new(),
 
-  // The wanted ids that have no open request, by serial number.
-  backlog: SortedMap<Int, Id> = SortedMap.new(),
+  // The wanted ids that have no open request.
+  backlog: Backlog<Id> = Backlog.new(),
   serials_issued: Int = 0,
 
   // The ids that may have run out of sources since the last poll.
@@ -77,7 +77,7 @@ pub fn Scheduler.want(edit self, id: Id) {
   if @requests.source(id) is some(source) {
     wanted.turns.use_one(source)
   } else {
-    _ = @backlog.put(wanted.serial, id)
+    @backlog.add(wanted.serial, id)
   }
 
   @wanted[id] = wanted
@@ -86,7 +86,12 @@ pub fn Scheduler.want(edit self, id: Id) {
 // Notes that nothing needs this id any more. Its request stays open, since the source is still at
 // work on it, and the id could otherwise be needed again and get a second one.
 pub fn Scheduler.unwant(edit self, id: Id) {
-  if @wanted.swap_remove(id) is some(wanted) { _ = @backlog.remove(wanted.serial) }
+  if @wanted.swap_remove(id) is some(wanted) { @backlog.remove(wanted.serial) }
+}
+
+// Notes that the number of items that this id blocks may have changed.
+pub fn Scheduler.recount(edit self, id: Id) {
+  if @wanted.get(id) is some(wanted) { @backlog.unrank(wanted.serial) }
 }
 
 // Notes that this id has arrived, or has been rejected.
@@ -110,15 +115,10 @@ pub fn Scheduler.give_up(edit self) -> List<Id> {
 }
 
 // Takes as many ids from the backlog as there's room to request. Each has to be passed to `ask`.
-pub fn Scheduler.choose(edit self) -> List<Id> {
+pub fn Scheduler.choose(edit self, count_blocked: fn(Id) -> Int) -> List<Id> {
   if @sources.is_empty() { return [] }
 
-  var chosen = List<Id>()
-  while @requests.size() + chosen.size < @options.max_open and @backlog.pop_first() is some(entry) {
-    chosen.push(entry.value)
-  }
-
-  chosen
+  @backlog.take_top(@options.max_open - @requests.size(), count_blocked)
 }
 
 // Opens a request. The senders are the sources of the items that need the id.
@@ -144,7 +144,7 @@ fn Scheduler.is_exhausted(self, id: Id) -> Bool {
 fn Scheduler.close_unanswered(edit self, id: Id) {
   @requests.close(id)
   if @wanted.get(id) is some(wanted) {
-    _ = @backlog.put(wanted.serial, id)
+    @backlog.add(wanted.serial, id)
     @in_doubt.add(id)
   }
 }
