@@ -168,13 +168,13 @@ pub fn Room.size(self) -> Int { @parking.size() + @returns.size }
 // Parks or rejects an item whose ids aren't taken.
 fn Room.admit(edit self, take item: Item<Id, Source, Value>) {
   for id in item.provides { @scheduler.settle(id) }
+  @reconsider(item)
   for id in item.provides {
     if @rejections.refusal(id) is some(cause) {
       return @reject_dependents(@turn_away(item, chains.start(cause), copy id))
     }
   }
 
-  @reconsider(item)
   for id in item.needs {
     if @rejections.chain(id) is some(chain) {
       return @reject_dependents(@turn_away(item, chain, copy id))
@@ -237,8 +237,7 @@ fn Room.reject_loop(edit self, ids: [Id]) {
 // Lifts the rejections that this item puts out of date.
 fn Room.reconsider(edit self, item: Item<Id, Source, Value>) {
   for id in item.provides {
-    has_same_fault = @rejections.blamed(id) is some(need) and item.needs.has(need)
-    if not has_same_fault { @rejections.lift(id) }
+    if not @rejections.applies_to(id, item.provides, item.needs) { @rejections.lift(id) }
   }
 
   // A new source probably has what its own item needs.

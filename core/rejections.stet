@@ -25,13 +25,17 @@ pub fn Rejections.has(self, id: Id) -> Bool { @by_id.has(id) }
 // The chain for an item that needs this id.
 pub fn Rejections.chain(self, id: Id) -> Chain<Id, Source>? { (try @by_id.get(id)).chain }
 
-pub fn Rejections.blamed(self, id: Id) -> Id? { (try @by_id.get(id)).blamed }
-
 // The cause, if the user rejected this very id.
 pub fn Rejections.refusal(self, id: Id) -> Cause<Id, Source>? {
   rejection = try @by_id.get(id)
   cause = rejection.chain.cause()
   if rejection.blamed is none and cause is :refused(_, _) { cause } else { none }
+}
+
+// Whether the reason for an id's rejection is also true of a new item that provides it.
+pub fn Rejections.applies_to(self, id: Id, provides: [Id], needs: [Id]) -> Bool {
+  culprit = @blamed(id) else return @refusal(id) is not none
+  needs.has(culprit) or (@refusal(culprit) is not none and provides.has(culprit))
 }
 
 // The unobtainable id that this one's rejection goes back to, if this source was never asked for
@@ -63,3 +67,5 @@ pub fn Rejections.lift(edit self, id: Id) {
     if @casualties.swap_remove(lifted) is some(ids) { pending.append(ids.into_list()) }
   }
 }
+
+fn Rejections.blamed(self, id: Id) -> Id? { (try @by_id.get(id)).blamed }

@@ -84,3 +84,12 @@ test "a later dependent is rejected at once, unless its source was never asked" 
   send(edit room, "c", "b", "bo")
   expect drain(edit room) == [] and poll(edit room) == ["b from bo"]
 }
+
+test "an id that turns up in a refused item is no longer called unobtainable" {
+  var room = room_that_gave_up()
+  room.reject("x", "forged")
+  send(edit room, "x a")
+  send(edit room, "b", "a")
+  expect drain(edit room)
+    == ["x a: x was refused (forged)", "b: it needs a, and x was refused (forged)"]
+}

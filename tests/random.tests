@@ -1,0 +1,48 @@
+import random
+import waitroom { Options }
+import ./referee { Id, Referee, Source, Step }
+
+type Few = Int where 1 <= it <= 3
+
+test "any steps keep the rules" (steps: List<Step>, max_open: Few, tries_per_source: Few) {
+  set_time_limit(120s)
+  var referee = Referee.new(Options { max_open, tries_per_source })
+  for step in steps { referee.play(step) }
+  referee.finish()
+}
+
+// Generated steps are soon all rejections. These make deeper graphs, since needs mostly point to a
+// slightly smaller id.
+test "a long run keeps the rules" (seed: u64, max_open: Few, tries_per_source: Few) {
+  set_time_limit(120s)
+  var rng = random.new(seed), referee = Referee.new(Options { max_open, tries_per_source })
+  id_count = 6 + rng.below(35)
+  for _ in 0..200 { referee.play(random_step(edit rng, id_count)) }
+  referee.finish()
+}
+
+fn random_step(edit rng: random.Rng, id_count: Int) -> Step {
+  id = Id(rng.below(id_count))
+  source = Source.all[rng.below(3)]
+  match rng.below(40) {
+    0 => :reject(id)
+    1 => :mark_present(id)
+    2 => :add_source(source)
+    3 => :remove_source(source)
+    4..=7 => :forget(id)
+    8..=10 => :decline(id, source)
+    11..=13 => :next
+    14..=23 => :poll(u8(rng.below(12)))
+    else => {
+      var provides: List<Id> = [id], needs = List<Id>()
+      if rng.below(8) == 0 { provides.push(Id(rng.below(id_count))) }
+      if rng.below(8) == 0 { provides.clear() }
+      for _ in 0..[0, 1, 1, 1, 1, 2, 2, 3][rng.below(8)] {
+        need = if rng.below(12) == 0 { rng.below(id_count) } else { id - 1 - rng.below(3) }
+        if need >= 0 { needs.push(Id(need)) }
+      }
+
+      :submit(provides, needs, source)
+    }
+  }
+}

@@ -1,0 +1,257 @@
+// Plays steps on a room, and checks each answer against the rules, in the plainest way. It keeps
+// its own account of what was submitted and returned, and shares no code with the package.
+
+import waitroom { Cause, Chain, Item, Options, Outcome, Request, Room }
+
+pub type Id = Int where 0 <= it < 40
+pub type Source = ann | bo | cy
+
+pub type Step =
+  | submit(List<Id>, List<Id>, Source)
+  | next
+  | poll(u8)
+  | reject(Id)
+  | decline(Id, Source)
+  | mark_present(Id)
+  | forget(Id)
+  | add_source(Source)
+  | remove_source(Source)
+
+// An item's value is the number of its submission.
+type Entry = Item<Id, Source, Int>
+
+pub type Referee {
+  room: Room<Id, Source, Int>,
+  options: Options,
+  now: MonotonicTime = MonotonicTime.distant_past(),
+  submitted: Int = 0,
+  held: List<Entry> = [],
+  thrown_out: List<Entry> = [],
+
+  // The ids of each released item, and each id that was marked as present.
+  present: List<List<Id>> = [],
+  refused: Set<Id> = Set(),
+  given_up: Set<Id> = Set(),
+  sources: Set<Source> = Set(),
+  open: List<Request<Id, Source>> = [],
+  tries: Map<(Id, Source), Int> = Map(),
+}
+
+pub fn Referee.new(options: Options) -> Referee { Referee { room: Room.new(options), options } }
+
+pub fn Referee.play(edit self, step: Step) {
+  match step {
+    :submit(provides, needs, source) => @submit(Item { value: @submitted, provides, needs, source })
+    :next => @release_one()
+    :poll(seconds) => @poll(1s * seconds)
+    :reject(id) => {
+      @room.reject(id, "bad")
+      @refused.add(id)
+      @settle(id)
+      @present.retain(ids => not ids.has(id))
+    }
+    :decline(id, source) => {
+      @room.decline(id, source)
+      @open.retain(request => request.id != id or request.source != source)
+      if @is_missing(id) { @tries[(id, source)] = @options.tries_per_source }
+    }
+    :mark_present(id) => @mark_present(id)
+    :forget(id) => @forget(id)
+    :add_source(source) => {
+      @room.add_source(source)
+      @sources.add(source)
+    }
+    :remove_source(source) => {
+      @room.remove_source(source)
+      @sources.swap_remove(source)
+      @open.retain(request => request.source != source)
+    }
+  }
+
+  @take_rejections()
+  @check_state()
+}
+
+// With one source that never answers, every item has to come back in the end.
+pub fn Referee.finish(edit self) {
+  @play(:add_source(:ann))
+  for _ in 0..1_000 {
+    if @held.is_empty() { break }
+    @play(:next)
+    @play(:poll(255))
+  }
+
+  expect @held.is_empty()
+}
+
+fn Referee.is_present(self, id: Id) -> Bool { @present.any(ids => ids.has(id)) }
+
+fn Referee.is_parked(self, id: Id) -> Bool { @held.any(item => item.provides.has(id)) }
+
+fn Referee.is_needed(self, id: Id) -> Bool { @held.any(item => item.needs.has(id)) }
+
+fn Referee.is_requested(self, id: Id) -> Bool { @open.any(request => request.id == id) }
+
+fn Referee.is_missing(self, id: Id) -> Bool {
+  @is_needed(id) and not @is_parked(id) and not @is_present(id)
+}
+
+fn Referee.tries_of(self, id: Id, source: Source) -> Int { @tries.get((id, source)) else 0 }
+
+// The held items that need one of these ids, directly or not.
+fn Referee.blocked_by(self, ids: [Id]) -> Set<Int> {
+  var blocked = Set<Int>(), reached = copy ids
+  while @held.first_where(item => {
+    not blocked.has(item.value) and item.needs.any(need => reached.has(need))
+  }) is some(item) {
+    blocked.add(item.value)
+    reached.extend(item.provides)
+  }
+
+  blocked
+}
+
+fn Referee.settle(edit self, id: Id) {
+  @open.retain(request => request.id != id)
+  @given_up.swap_remove(id)
+}
+
+fn Referee.submit(edit self, item: Entry) {
+  @room.submit(item)
+  @submitted += 1
+  @sources.add(item.source)
+  taken = item.provides.filter(id => @is_parked(id) or @is_present(id))
+  if taken.is_empty() {
+    @held.push(item)
+    for id in item.provides { @settle(id) }
+  } else if item.provides.all(id => taken.has(id)) {
+    expect @room.next() is some(:duplicate(back)) and back == item
+  } else {
+    expect @room.next() is some(:conflict(back, ids)) and back == item and ids == taken
+  }
+}
+
+fn Referee.release_one(edit self) {
+  outcome = @room.next()
+  position = @held.find_where(item => item.needs.all(id => @is_present(id))) else {
+    expect outcome is none
+    return
+  }
+
+  item = @held.remove(position)
+  expect outcome is some(:released(back)) and back == item
+  expect not item.provides.any(id => @is_present(id) or @refused.has(id))
+  @present.push(item.provides)
+}
+
+fn Referee.mark_present(edit self, id: Id) {
+  if @is_parked(id) {
+    expect @room.mark_present(id) fails _
+    return
+  }
+
+  expect @room.mark_present(id) succeeds
+  @refused.swap_remove(id)
+  @settle(id)
+  if not @is_present(id) { @present.push([id]) }
+}
+
+fn Referee.forget(edit self, id: Id) {
+  is_group_needed = @present.any(ids => ids.has(id) and ids.any(member => @is_needed(member)))
+  if @is_parked(id) or @is_needed(id) or is_group_needed {
+    expect @room.forget(id) fails _
+    return
+  }
+
+  expect @room.forget(id) succeeds and @room.status(id) != :rejected
+  @present.retain(ids => not ids.has(id))
+  @refused.swap_remove(id)
+  @given_up.swap_remove(id)
+}
+
+fn Referee.poll(edit self, elapsed: Duration) {
+  @now += elapsed
+  requests = @room.poll(@now)
+  @open.retain(request => request.deadline > @now)
+  for id in 0..40 {
+    is_spent = @sources.all(source => @tries_of(id, source) >= @options.tries_per_source)
+    if @is_missing(id) and not @is_requested(id) and not @sources.is_empty() and is_spent {
+      expect @room.status(id) == :rejected
+      @given_up.add(id)
+    }
+  }
+
+  @take_rejections()
+  for request in requests {
+    expect @is_missing(request.id) and not @is_requested(request.id)
+    expect @sources.has(request.source) and request.deadline == @now + @options.timeout
+
+    tries = @tries_of(request.id, request.source)
+    expect tries < @options.tries_per_source
+    expect @sources.all(source => @tries_of(request.id, source) >= tries)
+    @tries[(request.id, request.source)] = tries + 1
+    @open.push(request)
+  }
+
+  expect @open.size <= @options.max_open
+  for id in 0..40 {
+    if @sources.is_empty() or not @is_missing(id) or @is_requested(id) { continue }
+    expect @open.size == @options.max_open
+    expect requests.all(request => @blocked_by([request.id]).size >= @blocked_by([id]).size)
+  }
+}
+
+// Takes what the room has rejected, and leaves its releases for a later step.
+fn Referee.take_rejections(edit self) {
+  var chains = List<(Entry, Chain<Id, Source>)>()
+  loop {
+    var preview = copy @room
+    some(:rejected(item, chain)) = preview.next() else break
+    _ = @room.next()
+    position = @held.find(item) else panic("a rejected item was held, and comes back only once")
+    @thrown_out.push(@held.remove(position))
+    chains.push((item, chain))
+  }
+
+  for (item, chain) in chains { @check_chain(item, chain) }
+}
+
+fn Referee.is_link(self, provided: Id, needed: Id) -> Bool {
+  @thrown_out.any(item => item.provides.has(provided) and item.needs.has(needed))
+}
+
+fn Referee.check_chain(self, item: Entry, chain: Chain<Id, Source>) {
+  ids = chain.ids()
+  expect (item.provides + ids).all(id => @room.status(id) == :rejected)
+  if ids.first() is some(first) { expect item.needs.has(first) }
+  for i in 1..ids.size { expect @is_link(ids[i - 1], ids[i]) }
+
+  match chain.cause() {
+    :refused(id, _) => expect @refused.has(id) and (ids.size > 0 or item.provides.has(id))
+    :unobtainable(id, _) => expect @given_up.has(id) and ids.last() == id
+    :loop(around) => for i, id in around {
+      expect @room.status(id) == :rejected and @is_link(id, around[(i + 1) % around.size])
+    }
+  }
+}
+
+fn Referee.check_state(edit self) {
+  expect @room.size() == @held.size
+  expect @room.next_deadline() == @open.map(request => request.deadline).min()
+  for item in @held {
+    expect not @blocked_by(item.provides).has(item.value)
+    expect (item.provides + item.needs).all(id => @room.status(id) != :rejected)
+  }
+
+  for id in 0..40 {
+    status = @room.status(id)
+    expect (status == :parked) == @is_parked(id) and (status == :present) == @is_present(id)
+    expect (status == :requested) == @is_requested(id)
+    expect (status == :missing) == (@is_missing(id) and not @is_requested(id))
+    if @refused.has(id) { expect status == :rejected }
+  }
+
+  // An id that nothing needs starts afresh, except that its open request counts as a try.
+  @tries = @tries.filter(((id, _), _) => @is_missing(id))
+  for request in @open { _ = @tries.get_or_insert((request.id, request.source), 1) }
+}
