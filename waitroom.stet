@@ -96,7 +96,7 @@ pub fn Room.poll(edit self, now: MonotonicTime) -> List<Request<Id, Source>> {
   @scheduler.expire(now)
   @reject_unobtainable(@scheduler.give_up())
   var opened = List<Request<Id, Source>>()
-  chosen = @scheduler.choose(id => @parking.count_blocked(id))
+  chosen = @scheduler.choose((id, limit) => @parking.count_blocked(id, limit))
   for id in chosen { opened.push(@scheduler.ask(id, @parking.senders(id), now)) }
   opened
 }

@@ -1,12 +1,13 @@
 // Counts the items that a missing id blocks, directly or through others.
 //
 // A count is worked out when it's asked for, and is kept until an item that it covers comes or
-// goes. Whatever depends on a counted item is counted too, so marking counts as stale can stop at
-// the first item that isn't.
+// goes. It marks each item that it passes through, so dropping stale counts can stop at the first
+// item that has no mark.
 
 part of parking
 
-pub fn Parking.count_blocked(edit self, id: Id) -> Int {
+// The count stops at the limit, which has to be the same in every call.
+pub fn Parking.count_blocked(edit self, id: Id, limit: Int) -> Int {
   // Along an unbranched line, each item blocks one more than the next. Keeping those counts makes
   // each step back through a history take constant time.
   var line = List<Ticket>(), waiting = @waiting_for([id]), count = 0
@@ -19,7 +20,7 @@ pub fn Parking.count_blocked(edit self, id: Id) -> Int {
   if waiting.size == 1 and @items[waiting.key_at(0)].weight is some(weight) {
     count = weight
   } else {
-    count = @count_with_dependents(waiting)
+    count = @count_with_dependents(waiting, limit)
   }
 
   for ticket in reverse line {
@@ -29,7 +30,7 @@ pub fn Parking.count_blocked(edit self, id: Id) -> Int {
     parked.weight = count
   }
 
-  count
+  min(count, limit)
 }
 
 // Drops the counts that change when an item with these needs comes or goes. Returns the ids whose
@@ -59,9 +60,9 @@ fn Parking.waiting_for(self, ids: [Id]) -> Set<Ticket> {
   tickets
 }
 
-fn Parking.count_with_dependents(edit self, take tickets: Set<Ticket>) -> Int {
+fn Parking.count_with_dependents(edit self, take tickets: Set<Ticket>, limit: Int) -> Int {
   var found = tickets, visited = 0
-  while visited < found.size {
+  while visited < found.size < limit {
     edit parked = @items[found.key_at(visited)]
     parked.is_counted = true
     for id in parked.item.provides {
@@ -71,5 +72,5 @@ fn Parking.count_with_dependents(edit self, take tickets: Set<Ticket>) -> Int {
     visited += 1
   }
 
-  found.size
+  min(found.size, limit)
 }

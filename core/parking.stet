@@ -17,10 +17,11 @@ type Parked<Id: Owned, Source: Key + Owned, Value: Owned> {
   // The sources that have sent a copy of the item.
   also_from: Set<Source> = Set(),
 
-  // Whether some count that's being kept includes this item.
+  // Whether a count that's being kept may have passed through this item.
   is_counted: Bool = false,
 
-  // The number of items that this one blocks, plus itself, if that's being kept.
+  // The number of items that this one blocks, plus itself, if that's being kept. Past the count
+  // limit, it may be too low.
   weight: Int? = none,
 }
 

@@ -16,6 +16,10 @@ pub data Options {
 
   // How many times each source is asked for an id before that id is called unobtainable.
   tries_per_source: Positive = 2,
+
+  // Ids that block at least this many items count as equal. Exact counts can take quadratic time on
+  // a large graph whose branches keep merging, and a limit of 1,000 or so prevents that.
+  count_limit: Positive? = none,
 }
 
 // A smaller serial number means that the id has been missing for longer.
@@ -115,10 +119,12 @@ pub fn Scheduler.give_up(edit self) -> List<Id> {
 }
 
 // Takes as many ids from the backlog as there's room to request. Each has to be passed to `ask`.
-pub fn Scheduler.choose(edit self, count_blocked: fn(Id) -> Int) -> List<Id> {
+pub fn Scheduler.choose(edit self, count_blocked: fn(Id, Int) -> Int) -> List<Id> {
   if @sources.is_empty() { return [] }
 
-  @backlog.take_top(@options.max_open - @requests.size(), count_blocked)
+  free = @options.max_open - @requests.size()
+  limit: Int = @options.count_limit else Int.max_value()
+  @backlog.take_top(free, id => count_blocked(id, limit))
 }
 
 // Opens a request. The senders are the sources of the items that need the id.

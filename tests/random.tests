@@ -15,7 +15,10 @@ test "any steps keep the rules" (steps: List<Step>, max_open: Few, tries_per_sou
 // slightly smaller id.
 test "a long run keeps the rules" (seed: u64, max_open: Few, tries_per_source: Few) {
   set_time_limit(120s)
-  var rng = random.new(seed), referee = Referee.new(Options { max_open, tries_per_source })
+  var rng = random.new(seed), options = Options { max_open, tries_per_source }
+  if rng.below(3) == 0 { options.count_limit = 1 + rng.below(6) }
+
+  var referee = Referee.new(options)
   id_count = 6 + rng.below(35)
   for _ in 0..200 { referee.play(random_step(edit rng, id_count)) }
   referee.finish()

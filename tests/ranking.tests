@@ -56,3 +56,11 @@ test "an arrival passes its dependents on to its own needs" {
   send(edit room, "b", "a")
   expect supply_next(edit room) == "a" and drain(edit room) == ["a", "b", "x", "y", "z"]
 }
+
+test "ids that reach the count limit tie, and still outrank the rest" {
+  var room = TextRoom.new(Options { max_open: 1, count_limit: 2 })
+  send(edit room, "p", "one")
+  for id in ["q", "r"] { send(edit room, id, "two") }
+  for id in ["x", "y", "z"] { send(edit room, id, "three") }
+  expect List.filled_by(3, _ => supply_next(edit room)) == ["two", "three", "one"]
+}

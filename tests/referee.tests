@@ -111,6 +111,11 @@ fn Referee.blocked_by(self, ids: [Id]) -> Set<Int> {
   blocked
 }
 
+fn Referee.urgency(self, id: Id) -> Int {
+  count = @blocked_by([id]).size
+  if @options.count_limit is some(limit) { min(count, limit) } else { count }
+}
+
 fn Referee.settle(edit self, id: Id) {
   @open.retain(request => request.id != id)
   @given_up.swap_remove(id)
@@ -197,7 +202,7 @@ fn Referee.poll(edit self, elapsed: Duration) {
   for id in 0..40 {
     if @sources.is_empty() or not @is_missing(id) or @is_requested(id) { continue }
     expect @open.size == @options.max_open
-    expect requests.all(request => @blocked_by([request.id]).size >= @blocked_by([id]).size)
+    expect requests.all(request => @urgency(request.id) >= @urgency(id))
   }
 }
 
