@@ -1,0 +1,90 @@
+// Runs the shapes of data that could take quadratic time or deep recursion, and prints how long
+// each takes. The number of items can be given as an argument.
+
+import random
+import waitroom { Item, Options, Room }
+
+type IntRoom = Room<Int, Int, Int>
+data Tally { released: Int = 0, rejected: Int = 0 }
+
+fn send(edit room: IntRoom, id: Int, take needs: List<Int>) {
+  room.submit(Item { value: id, provides: [id], needs, source: id % 4 })
+}
+
+fn drain(edit room: IntRoom, edit tally: Tally) {
+  while room.next() is some(outcome) {
+    match outcome {
+      :released(_) => tally.released += 1
+      :rejected(_, _) => tally.rejected += 1
+      :duplicate(_) | :conflict(_, _) => panic("each id is sent once")
+    }
+  }
+}
+
+// Sends these items, then answers one request at a time, and polls after each answer.
+fn sync(tips: [Int], needs_of: fn(Int) -> List<Int>, options: Options = Options {}) -> Tally {
+  var room = IntRoom.new(options), tally = Tally {}, asked = Deque<Int>()
+  for id in tips { send(edit room, id, needs_of(id)) }
+  loop {
+    drain(edit room, edit tally)
+    for request in room.poll(MonotonicTime.distant_past()) { asked.push_back(request.id) }
+    id = asked.pop_front() else return tally
+    send(edit room, id, needs_of(id))
+  }
+}
+
+// Sends each item of a chain that starts at 1, in this order, and then ends it somehow.
+fn chain(order: [Int], end: fn(edit IntRoom)) -> Tally {
+  var room = IntRoom.new(), tally = Tally {}
+  for id in order { send(edit room, id, [id - 1]) }
+  end(edit room)
+  drain(edit room, edit tally)
+  tally
+}
+
+fn measure(name: Str, expected: Tally, run: fn() -> Tally) {
+  start = Clock.monotonic()
+  tally = run()
+  if tally != expected { panic("{name}: {tally}") }
+  Console.print("{name}: {(Clock.monotonic() - start).ms()} ms")
+}
+
+// The ids that are these distances before an id. The first id is 1.
+fn before(id: Int, distances: [Int]) -> List<Int> {
+  distances.map(distance => id - distance).filter(need => need >= 1)
+}
+
+fn main() {
+  n = if Env.args() is [count] { count.to_int() else panic("not a number") } else { 100_000 }
+  all = Tally { released: n }
+  ids = List.filled_by(n, i => i + 1)
+  tips = ids.last_items(100)
+  var shuffled = copy ids, rng = random.new(1)
+  rng.shuffle(edit shuffled)
+
+  measure(
+    "a chain, oldest first",
+    Tally { released: n + 1 },
+    () => chain(ids, (edit room) => send(edit room, 0, [])),
+  )
+  measure(
+    "a shuffled chain, rejected",
+    Tally { rejected: n },
+    () => chain(shuffled, (edit room) => room.reject(0, "forged")),
+  )
+  measure(
+    "one long loop",
+    Tally { rejected: n + 1 },
+    () => chain(shuffled, (edit room) => send(edit room, 0, [n])),
+  )
+  measure("100 chains, from their tips", all, () => sync(tips, id => before(id, [100])))
+  measure("orphans with a parent each", all, () => sync(ids[n / 2..], id => before(id, [n / 2])))
+  measure("one parent of all", all, () => sync(ids[1..], id => if id > 1 { [1] } else { [] }))
+  measure("one child of all", all, () => sync([1], id => if id == 1 { copy ids[1..] } else { [] }))
+  measure("a narrow history with merges", all, () => sync([n], id => before(id, [1, 5])))
+  measure(
+    "a wide history with merges, and a count limit",
+    all,
+    () => sync(tips, id => before(id, [100, 101]), Options { count_limit: 1_000 }),
+  )
+}
