@@ -2,7 +2,7 @@
 
 part counting, loops
 
-import sorted { SortedSet }
+import sorted { SortedMap }
 import ./item { Item }
 
 // Names a parked item. Tickets count up, so a smaller one was submitted earlier.
@@ -36,9 +36,29 @@ pub type Parking<Id: Key + Copy + Owned, Source: Key + Copy + Owned, Value: Owne
   present: Map<Id, Frozen<List<Id>>?> = Map(),
 
   // The items that have all they need.
-  ready: SortedSet<Ticket> = SortedSet.new(),
+  ready: SortedMap<Ticket, ()> = SortedMap.new(),
   tickets_issued: Int = 0,
 }
+  claim @ready.is_valid()
+  claim every ticket, _ in @items { Int(ticket) < @tickets_issued }
+
+  // An item is only ready when all of its needs are present.
+  claim every ticket, parked in @items {
+    parked.met <= parked.item.needs.size
+      and (not @ready.has(ticket) or parked.met == parked.item.needs.size)
+      and every i in 0..parked.met { @present.has(parked.item.needs[i]) }
+  }
+  claim every ticket: Ticket { not @ready.has(ticket) or @items.has(ticket) }
+
+  // No two items provide the same id, and none provides one that's present.
+  claim every ticket, parked in @items {
+    every id in parked.item.provides { @providers.get(id) == ticket and not @present.has(id) }
+  }
+
+  // An item can be found from each of its needs.
+  claim every ticket, parked in @items {
+    every id in parked.item.needs { is_listed(@waiters, id, ticket) }
+  }
 
 pub fn Parking.new() -> Parking<Id, Source, Value> { Parking {} }
 
@@ -88,7 +108,15 @@ pub fn Parking.park(edit self, take item: Item<Id, Source, Value>) -> Ticket {
   ticket = Ticket(@tickets_issued)
   @tickets_issued += 1
   for id in item.provides { @providers[id] = ticket }
-  for id in item.needs { @waiters.get_or_insert(id, Set()).add(ticket) }
+  for at, id in item.needs {
+    invariant every i in 0..at { is_listed(@waiters, item.needs[i], ticket) }
+    invariant every other, parked in @items {
+      every need in parked.item.needs { is_listed(@waiters, need, other) }
+    }
+
+    @waiters.get_or_insert(id, Set()).add(ticket)
+  }
+
   @items[ticket] = Parked { item, met: 0 }
   @check_needs(ticket)
   ticket
@@ -96,7 +124,12 @@ pub fn Parking.park(edit self, take item: Item<Id, Source, Value>) -> Ticket {
 
 // Takes out the oldest item that has all it needs, and makes its ids present.
 pub fn Parking.release(edit self) -> Item<Id, Source, Value>? {
-  item = @remove(try @ready.first())
+  claim if result is some(item) {
+    (every id in item.needs { (old self).is_present(id) })
+      and every id in item.provides { not (old self).is_present(id) and @is_present(id) }
+  }
+
+  item = @remove((try @ready.first()).key)
   group = if item.provides.size > 1 { some(Frozen.of(item.provides)) } else { none }
   for id in item.provides { @make_present(id, group) }
   item
@@ -109,11 +142,10 @@ pub fn Parking.mark_present(edit self, id: Id) {
   @make_present(id, none)
 }
 
-// Undoes an id's presence, along with that of the ids that came with it, and returns them all. The
-// caller has to remove the items that need them.
+// Undoes an id's presence, along with that of the ids that came with it, and returns them all.
 pub fn Parking.withdraw(edit self, id: Id) -> List<Id> {
   ids = @group_of(id)
-  for member in ids { @present.swap_remove(member) }
+  for member in ids { @make_absent(member) }
   ids
 }
 
@@ -131,13 +163,34 @@ pub fn Parking.remove(edit self, ticket: Ticket) -> Item<Id, Source, Value> {
 }
 
 fn Parking.make_present(edit self, id: Id, group: Frozen<List<Id>>?) {
+  proved require not @providers.has(id)
+
   @present[id] = group
   for ticket in @waiters_of(id) { @check_needs(ticket) }
+}
+
+fn Parking.make_absent(edit self, id: Id) {
+  if @waiters.get(id) is some(tickets) {
+    for ticket in tickets {
+      invariant every other, parked in @items {
+        parked.met == 0 or _rest.has(other) or not parked.item.needs.has(id)
+      }
+
+      _ = @ready.remove(ticket)
+      @items[ticket].met = 0
+    }
+  }
+
+  @present.swap_remove(id)
 }
 
 // Moves past the needs that are present, and marks the item as ready if that's all of them.
 fn Parking.check_needs(edit self, ticket: Ticket) {
   edit parked = @items[ticket]
   while parked.item.needs.get(parked.met) is some(id) and @present.has(id) { parked.met += 1 }
-  if parked.met == parked.item.needs.size { _ = @ready.add(ticket) }
+  if parked.met == parked.item.needs.size { _ = @ready.put(ticket, ()) }
+}
+
+spec fn is_listed<Id: Key + Owned>(waiters: Map<Id, Set<Ticket>>, id: Id, ticket: Ticket) -> Bool {
+  waiters.get(id) is some(tickets) and tickets.has(ticket)
 }
