@@ -57,6 +57,13 @@ pub type Room<Id: Key + Copy + Owned, Source: Key + Copy + Owned, Value: Owned> 
   // The items that won't be released, until `next` hands them back.
   returns: Deque<Outcome<Id, Source, Value>>,
 }
+  claim every outcome in @returns.items() { outcome is not :released(_) }
+
+  // An id that's parked or present has no open request, and isn't in line for one.
+  claim every id: Id { not (@parking.is_taken(id) and @scheduler.is_tracking(id)) }
+
+  // An id stays present until the user rejects or forgets it, so it can't be released again.
+  claim every method except [reject, forget] { @parking.keeps_present(old @parking) }
 
 pub fn Room.new(options: Options = Options {}) -> Room<Id, Source, Value> {
   Room {
@@ -84,6 +91,12 @@ pub fn Room.submit(edit self, take item: Item<Id, Source, Value>) {
 // Hands back one item, or none if all the rest have to wait. Of the items that can be released, the
 // one that was submitted first goes first.
 pub fn Room.next(edit self) -> Outcome<Id, Source, Value>? {
+  claim if result is some(:released(item)) {
+    (every id in item.needs { (old @parking).is_present(id) }) and every id in item.provides {
+      not (old @parking).is_present(id) and @parking.is_present(id)
+    }
+  }
+
   @returns.pop_front() else :released(try @parking.release())
 }
 
@@ -93,6 +106,8 @@ pub fn Room.next(edit self) -> Outcome<Id, Source, Value>? {
 //
 // If there isn't room to request every missing id, it picks those that block the most items.
 pub fn Room.poll(edit self, now: MonotonicTime) -> List<Request<Id, Source>> {
+  claim every request in result { not @parking.is_taken(request.id) }
+
   @scheduler.expire(now)
   @reject_unobtainable(@scheduler.give_up())
   var opened = List<Request<Id, Source>>()
@@ -167,7 +182,6 @@ pub fn Room.size(self) -> Int { @parking.size() + @returns.size }
 
 // Parks or rejects an item whose ids aren't taken.
 fn Room.admit(edit self, take item: Item<Id, Source, Value>) {
-  for id in item.provides { @scheduler.settle(id) }
   @reconsider(item)
   for id in item.provides {
     if @rejections.refusal(id) is some(cause) {
@@ -186,9 +200,19 @@ fn Room.admit(edit self, take item: Item<Id, Source, Value>) {
 }
 
 fn Room.park(edit self, take item: Item<Id, Source, Value>) -> Ticket {
+  for at, id in item.provides {
+    invariant every i in 0..at { not @scheduler.is_tracking(item.provides[i]) }
+
+    @scheduler.settle(id)
+  }
+
   needs = copy item.needs
   ticket = @parking.park(item)
   for id in needs {
+    invariant every other: Id {
+      not (@parking.is_taken(other) and @scheduler.is_tracking(other))
+    }
+
     if not @parking.is_taken(id) { @scheduler.want(id) }
   }
 
@@ -254,7 +278,11 @@ fn Room.turn_away(
   blamed: Id,
 ) -> List<Id> {
   ids = copy item.provides
-  for id in ids { @rejections.add(id, chain, blamed) }
+  for id in ids {
+    @rejections.add(id, chain, blamed)
+    @scheduler.settle(id)
+  }
+
   @returns.push_back(:rejected(item, chain))
   ids
 }

@@ -104,6 +104,9 @@ pub fn Parking.add_sender(edit self, id: Id, source: Source) {
 
 pub fn Parking.park(edit self, take item: Item<Id, Source, Value>) -> Ticket {
   require item.provides.all(id => not @is_taken(id))
+  claim every id: Id {
+    @is_taken(id) == ((old self).is_taken(id) or (old item).provides.has(id))
+  }
 
   ticket = Ticket(@tickets_issued)
   @tickets_issued += 1
@@ -124,6 +127,11 @@ pub fn Parking.park(edit self, take item: Item<Id, Source, Value>) -> Ticket {
 
 // Takes out the oldest item that has all it needs, and makes its ids present.
 pub fn Parking.release(edit self) -> Item<Id, Source, Value>? {
+  claim @keeps_present(old self)
+  claim every id: Id {
+    if @is_taken(id) { (old self).is_taken(id) }
+  }
+
   claim if result is some(item) {
     (every id in item.needs { (old self).is_present(id) })
       and every id in item.provides { not (old self).is_present(id) and @is_present(id) }
@@ -189,6 +197,13 @@ fn Parking.check_needs(edit self, ticket: Ticket) {
   edit parked = @items[ticket]
   while parked.item.needs.get(parked.met) is some(id) and @present.has(id) { parked.met += 1 }
   if parked.met == parked.item.needs.size { _ = @ready.put(ticket, ()) }
+}
+
+// Whether every id that was present before still is.
+pub spec fn Parking.keeps_present(self, before: Parking<Id, Source, Value>) -> Bool {
+  every id: Id {
+    if before.is_present(id) { @is_present(id) }
+  }
 }
 
 spec fn is_listed<Id: Key + Owned>(waiters: Map<Id, Set<Ticket>>, id: Id, ticket: Ticket) -> Bool {

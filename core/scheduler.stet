@@ -45,6 +45,8 @@ pub fn Scheduler.is_wanted(self, id: Id) -> Bool { @wanted.has(id) }
 
 pub fn Scheduler.is_requested(self, id: Id) -> Bool { @requests.has(id) }
 
+pub spec fn Scheduler.is_tracking(self, id: Id) -> Bool { @is_wanted(id) or @is_requested(id) }
+
 pub fn Scheduler.next_deadline(self) -> MonotonicTime? { @requests.next_deadline() }
 
 pub fn Scheduler.all_sources(self) -> List<Source> { @sources.keys() }
