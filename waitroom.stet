@@ -65,6 +65,9 @@ pub type Room<Id: Key + Copy + Owned, Source: Key + Copy + Owned, Value: Owned> 
   // An id stays present until the user rejects or forgets it, so it can't be released again.
   claim every method except [reject, forget] { @parking.keeps_present(old @parking) }
 
+  // Items come in only by `submit`, and go out only by `next`.
+  claim every pub method except [submit, next] { @size() == (old self).size() }
+
 pub fn Room.new(options: Options = Options {}) -> Room<Id, Source, Value> {
   Room {
     parking: Parking.new(),
@@ -76,6 +79,8 @@ pub fn Room.new(options: Options = Options {}) -> Room<Id, Source, Value> {
 
 // Takes in an item. Call `next` to get it back, along with whatever it unblocks.
 pub fn Room.submit(edit self, take item: Item<Id, Source, Value>) {
+  claim @size() == (old self).size() + 1
+
   @scheduler.add_source(item.source)
   taken = item.provides.filter(id => @parking.is_taken(id))
   if taken.is_empty() {
@@ -91,6 +96,7 @@ pub fn Room.submit(edit self, take item: Item<Id, Source, Value>) {
 // Hands back one item, or none if all the rest have to wait. Of the items that can be released, the
 // one that was submitted first goes first.
 pub fn Room.next(edit self) -> Outcome<Id, Source, Value>? {
+  claim @size() == (old self).size() - Int(result is not none)
   claim if result is some(:released(item)) {
     (every id in item.needs { (old @parking).is_present(id) }) and every id in item.provides {
       not (old @parking).is_present(id) and @parking.is_present(id)
@@ -182,6 +188,8 @@ pub fn Room.size(self) -> Int { @parking.size() + @returns.size }
 
 // Parks or rejects an item whose ids aren't taken.
 fn Room.admit(edit self, take item: Item<Id, Source, Value>) {
+  claim @size() == (old self).size() + 1
+
   @reconsider(item)
   for id in item.provides {
     if @rejections.refusal(id) is some(cause) {
@@ -200,6 +208,8 @@ fn Room.admit(edit self, take item: Item<Id, Source, Value>) {
 }
 
 fn Room.park(edit self, take item: Item<Id, Source, Value>) -> Ticket {
+  claim @size() == (old self).size() + 1
+
   for at, id in item.provides {
     invariant every i in 0..at { not @scheduler.is_tracking(item.provides[i]) }
 
@@ -221,6 +231,8 @@ fn Room.park(edit self, take item: Item<Id, Source, Value>) -> Ticket {
 }
 
 fn Room.unpark(edit self, ticket: Ticket) -> Item<Id, Source, Value> {
+  claim @size() == (old self).size() - 1
+
   item = @parking.remove(ticket)
   for id in item.needs {
     if not @parking.is_needed(id) { @scheduler.unwant(id) }
@@ -235,6 +247,8 @@ fn Room.recount(edit self, needs: [Id]) {
 }
 
 fn Room.reject_unobtainable(edit self, ids: [Id]) {
+  claim @size() == (old self).size()
+
   for id in ids {
     cause: Cause<Id, Source> = :unobtainable(id, @scheduler.all_sources())
     @rejections.add(id, chains.start(cause), none)
@@ -246,8 +260,12 @@ fn Room.reject_unobtainable(edit self, ids: [Id]) {
 // Each item on the loop is blamed on the next, so that correcting any of them lifts the whole
 // loop's rejection.
 fn Room.reject_loop(edit self, ids: [Id]) {
+  claim @size() == (old self).size()
+
   var chain = chains.start<Id, Source>(:loop(copy ids)), blamed = ids[0], rejected = List<Id>()
   for id in reverse ids {
+    invariant @size() == (old self).size()
+
     ticket = @parking.provider(id) else panic("a loop passes each parked item once")
     item = @unpark(ticket)
     rejected.append(@turn_away(item, chain, blamed))
@@ -277,6 +295,8 @@ fn Room.turn_away(
   chain: Chain<Id, Source>,
   blamed: Id,
 ) -> List<Id> {
+  claim @size() == (old self).size() + 1
+
   ids = copy item.provides
   for id in ids {
     @rejections.add(id, chain, blamed)
@@ -289,11 +309,17 @@ fn Room.turn_away(
 
 // Rejects all that waits for these rejected ids. The nearest go first, which keeps chains short.
 fn Room.reject_dependents(edit self, ids: [Id]) {
+  claim @size() == (old self).size()
+
   var queue = Deque<Id>()
   for id in ids { queue.push_back(id) }
   while queue.pop_front() is some(id) {
+    invariant @size() == (old self).size()
+
     chain = @rejections.chain(id) else panic("only rejected ids are queued")
     for ticket in @parking.waiters_of(id) {
+      invariant @size() == (old self).size()
+
       item = @unpark(ticket)
       for provided in @turn_away(item, chain, id) { queue.push_back(provided) }
     }

@@ -104,6 +104,7 @@ pub fn Parking.add_sender(edit self, id: Id, source: Source) {
 
 pub fn Parking.park(edit self, take item: Item<Id, Source, Value>) -> Ticket {
   require item.provides.all(id => not @is_taken(id))
+  claim @size() == (old self).size() + 1
   claim every id: Id {
     @is_taken(id) == ((old self).is_taken(id) or (old item).provides.has(id))
   }
@@ -127,6 +128,7 @@ pub fn Parking.park(edit self, take item: Item<Id, Source, Value>) -> Ticket {
 
 // Takes out the oldest item that has all it needs, and makes its ids present.
 pub fn Parking.release(edit self) -> Item<Id, Source, Value>? {
+  claim @size() == (old self).size() - Int(result is not none)
   claim @keeps_present(old self)
   claim every id: Id {
     if @is_taken(id) { (old self).is_taken(id) }
@@ -152,6 +154,8 @@ pub fn Parking.mark_present(edit self, id: Id) {
 
 // Undoes an id's presence, along with that of the ids that came with it, and returns them all.
 pub fn Parking.withdraw(edit self, id: Id) -> List<Id> {
+  claim @size() == (old self).size()
+
   ids = @group_of(id)
   for member in ids { @make_absent(member) }
   ids
@@ -171,6 +175,8 @@ pub fn Parking.remove(edit self, ticket: Ticket) -> Item<Id, Source, Value> {
 }
 
 fn Parking.make_present(edit self, id: Id, group: Frozen<List<Id>>?) {
+  claim @size() == (old self).size()
+
   proved require not @providers.has(id)
 
   @present[id] = group
