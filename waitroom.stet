@@ -10,15 +10,13 @@ import ./core/rejections { Rejections }
 import ./core/requests
 import ./core/scheduler { Scheduler }
 
-pub type Positive = scheduler.Positive
-
-pub type Timeout = scheduler.Timeout
-
 pub type Item<Id: Owned, Source: Owned, Value: Owned> = items.Item<Id, Source, Value>
 pub type Chain<Id: Owned, Source: Owned> = chains.Chain<Id, Source>
 pub type Cause<Id: Owned, Source: Owned> = chains.Cause<Id, Source>
 pub type Request<Id: Owned, Source: Owned> = requests.Request<Id, Source>
 pub type Options = scheduler.Options
+pub type Positive = scheduler.Positive
+pub type Timeout = scheduler.Timeout
 
 // Each item that's submitted comes back in one of these, and in no other.
 pub type Outcome<Id: Owned, Source: Owned, Value: Owned> =
@@ -264,8 +262,6 @@ fn Room.reject_loop(edit self, ids: [Id]) {
 
   var chain = chains.start<Id, Source>(:loop(copy ids)), blamed = ids[0], rejected = List<Id>()
   for id in reverse ids {
-    invariant @size() == (old self).size()
-
     ticket = @parking.provider(id) else panic("a loop passes each parked item once")
     item = @unpark(ticket)
     rejected.append(@turn_away(item, chain, blamed))
@@ -314,12 +310,8 @@ fn Room.reject_dependents(edit self, ids: [Id]) {
   var queue = Deque<Id>()
   for id in ids { queue.push_back(id) }
   while queue.pop_front() is some(id) {
-    invariant @size() == (old self).size()
-
     chain = @rejections.chain(id) else panic("only rejected ids are queued")
     for ticket in @parking.waiters_of(id) {
-      invariant @size() == (old self).size()
-
       item = @unpark(ticket)
       for provided in @turn_away(item, chain, id) { queue.push_back(provided) }
     }

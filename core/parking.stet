@@ -141,7 +141,12 @@ pub fn Parking.release(edit self) -> Item<Id, Source, Value>? {
 
   item = @remove((try @ready.first()).key)
   group = if item.provides.size > 1 { some(Frozen.of(item.provides)) } else { none }
-  for id in item.provides { @make_present(id, group) }
+  for at, id in item.provides {
+    invariant every i in 0..at { @present.has(item.provides[i]) }
+
+    @make_present(id, group)
+  }
+
   item
 }
 

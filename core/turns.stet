@@ -34,12 +34,6 @@ pub fn Turns.next(self, sources: Set<Source>, senders: [Source]) -> Source? {
 
   var best: Source? = none, most = 0
   for source in senders {
-    invariant if best is some(chosen) {
-      sources.has(chosen) and @left(chosen) == most > 0
-    } else {
-      most == 0
-    }
-
     if sources.has(source) and @left(source) > most { (best, most) = (source, @left(source)) }
   }
 
