@@ -19,3 +19,26 @@
 5. When an item is rejected, every item that needs it comes back with a true chain that says why.
 6. Nothing is called unobtainable until every source has had its turn.
 7. When not everything can be requested at once, the ids that block the most go first.
+
+## Other rules
+- Of the items that can be released, the one submitted first goes first. Rejections, duplicates and
+  conflicts come back before any release.
+- Between ids that block equally many items, the one missing longest is requested first. The order
+  within one poll's list means nothing.
+- The source with the most tries left is asked. Among equals, those that sent an item which needs the
+  id (or a copy of one) come first, and then the rest in the order they became known.
+- A request times out at its deadline exactly. It stays open, and keeps its place in `max_open`, even
+  if nothing needs its id any more.
+- A source that declines an id isn't asked for it again while the id stays missing.
+- While there are no sources at all, nothing is requested or given up. A removed source comes back if
+  it sends another item.
+- A duplicate or a conflict provides nothing and rejects nothing. A conflict's other ids stay missing.
+- An id that the user rejected stays rejected, for its first reason, until `forget` or `mark_present`.
+  Items that were released before that stay present, even if they needed it.
+- Any other rejected id may be submitted again, and is judged afresh.
+- Rejections are remembered, so a later item that needs a rejected id is rejected at once. If the cause
+  is an unobtainable id that this item's source was never asked for, the id gets another round instead.
+- When a rejection ends, so do those that followed from it. The items that came back aren't kept, so
+  they have to be submitted again, or are requested when something needs them.
+- `mark_present` fails for an id that a parked item provides. `forget` also fails for one that a parked
+  item needs, and drops all of a released item's ids together.
