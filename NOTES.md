@@ -35,9 +35,14 @@
 - A duplicate or a conflict provides nothing and rejects nothing. A conflict's other ids stay missing.
 - An id that the user rejected stays rejected, for its first reason, until `forget` or `mark_present`.
   Items that were released before that stay present, even if they needed it.
-- Any other rejected id may be submitted again, and is judged afresh.
+- Any other rejected id may be submitted again, and is judged afresh. Its rejection lasts, with its
+  first chain, if the new item still needs the id that brought it down, or provides that id and the
+  user rejected it. Otherwise it ends.
+- If the user rejects an id that was rejected for another reason, that ends the earlier rejection.
 - Rejections are remembered, so a later item that needs a rejected id is rejected at once. If the cause
-  is an unobtainable id that this item's source was never asked for, the id gets another round instead.
+  is an unobtainable id, and doesn't list this item's source, the id gets another round instead.
+- An `unobtainable` cause lists the sources that the room had when it gave up, in the order they became
+  known. One that had been removed by then isn't listed, even if it was asked.
 - When a rejection ends, so do those that followed from it. The items that came back aren't kept, so
   they have to be submitted again, or are requested when something needs them.
 - `mark_present` fails for an id that a parked item provides. `forget` also fails for one that a parked

@@ -2,6 +2,7 @@
 // its own account of what was submitted and returned, and shares no code with the package.
 
 import waitroom { Cause, Chain, Item, Options, Outcome, Request, Room }
+import ./verdicts { Verdicts }
 
 pub type Id = Int where 0 <= it < 40
 pub type Source = ann | bo | cy
@@ -30,9 +31,11 @@ pub type Referee {
 
   // The ids of each released item, and each id that was marked as present.
   present: List<List<Id>> = [],
-  refused: Set<Id> = Set(),
-  given_up: Set<Id> = Set(),
-  sources: Set<Source> = Set(),
+  verdicts: Verdicts = Verdicts.new(),
+  refusals: Int = 0,
+
+  // In the order that they became known.
+  sources: List<Source> = [],
   open: List<Request<Id, Source>> = [],
   tries: Map<(Id, Source), Int> = Map(),
 }
@@ -44,12 +47,7 @@ pub fn Referee.play(edit self, step: Step) {
     :submit(provides, needs, source) => @submit(Item { value: @submitted, provides, needs, source })
     :next => @release_one()
     :poll(seconds) => @poll(1s * seconds)
-    :reject(id) => {
-      @room.reject(id, "bad")
-      @refused.add(id)
-      @settle(id)
-      @present.retain(ids => not ids.has(id))
-    }
+    :reject(id) => @reject(id)
     :decline(id, source) => {
       @room.decline(id, source)
       @open.retain(request => request.id != id or request.source != source)
@@ -59,11 +57,11 @@ pub fn Referee.play(edit self, step: Step) {
     :forget(id) => @forget(id)
     :add_source(source) => {
       @room.add_source(source)
-      @sources.add(source)
+      @sources.push_unique(source)
     }
     :remove_source(source) => {
       @room.remove_source(source)
-      @sources.swap_remove(source)
+      @sources.retain(other => other != source)
       @open.retain(request => request.source != source)
     }
   }
@@ -116,18 +114,16 @@ fn Referee.urgency(self, id: Id) -> Int {
   if @options.count_limit is some(limit) { min(count, limit) } else { count }
 }
 
-fn Referee.settle(edit self, id: Id) {
-  @open.retain(request => request.id != id)
-  @given_up.swap_remove(id)
-}
+fn Referee.settle(edit self, id: Id) { @open.retain(request => request.id != id) }
 
 fn Referee.submit(edit self, item: Entry) {
   @room.submit(item)
   @submitted += 1
-  @sources.add(item.source)
+  @sources.push_unique(item.source)
   taken = item.provides.filter(id => @is_parked(id) or @is_present(id))
   if taken.is_empty() {
     @held.push(item)
+    @verdicts.judge_afresh(item.provides, item.needs, item.source)
     for id in item.provides { @settle(id) }
   } else if item.provides.all(id => taken.has(id)) {
     expect @room.next() is some(:duplicate(back)) and back == item
@@ -145,8 +141,23 @@ fn Referee.release_one(edit self) {
 
   item = @held.remove(position)
   expect outcome is some(:released(back)) and back == item
-  expect not item.provides.any(id => @is_present(id) or @refused.has(id))
+  expect not item.provides.any(id => @is_present(id) or @verdicts.has(id))
   @present.push(item.provides)
+}
+
+fn Referee.reject(edit self, id: Id) {
+  // Each reason is different, so that a chain shows which call it came from.
+  @refusals += 1
+  reason = "refusal {@refusals}"
+  @room.reject(id, reason)
+  if @verdicts.is_refused(id) { return }
+
+  @verdicts.end(id)
+  @verdicts.add(id, [], :refused(id, reason), none)
+  @settle(id)
+  if @present.find_where(ids => ids.has(id)) is some(position) {
+    for member in @present.remove(position) { @verdicts.add(member, [], :refused(id, reason), id) }
+  }
 }
 
 fn Referee.mark_present(edit self, id: Id) {
@@ -156,7 +167,7 @@ fn Referee.mark_present(edit self, id: Id) {
   }
 
   expect @room.mark_present(id) succeeds
-  @refused.swap_remove(id)
+  @verdicts.end(id)
   @settle(id)
   if not @is_present(id) { @present.push([id]) }
 }
@@ -170,8 +181,7 @@ fn Referee.forget(edit self, id: Id) {
 
   expect @room.forget(id) succeeds and @room.status(id) != :rejected
   @present.retain(ids => not ids.has(id))
-  @refused.swap_remove(id)
-  @given_up.swap_remove(id)
+  @verdicts.end(id)
 }
 
 fn Referee.poll(edit self, elapsed: Duration) {
@@ -182,7 +192,7 @@ fn Referee.poll(edit self, elapsed: Duration) {
     is_spent = @sources.all(source => @tries_of(id, source) >= @options.tries_per_source)
     if @is_missing(id) and not @is_requested(id) and not @sources.is_empty() and is_spent {
       expect @room.status(id) == :rejected
-      @given_up.add(id)
+      @verdicts.add(id, [], :unobtainable(id, @sources), none)
     }
   }
 
@@ -214,11 +224,41 @@ fn Referee.take_rejections(edit self) {
     some(:rejected(item, chain)) = preview.next() else break
     _ = @room.next()
     position = @held.find(item) else panic("a rejected item was held, and comes back only once")
+    culprit = @culprit(item, chain)
+    for id in item.provides { @verdicts.add(id, chain.ids(), chain.cause(), culprit) }
     @thrown_out.push(@held.remove(position))
     chains.push((item, chain))
   }
 
   for (item, chain) in chains { @check_chain(item, chain) }
+}
+
+// Checks that a held item's chain gives a reason that holds right now, and returns the id that the
+// rejection rests on. If there are several such reasons, the room may pick any.
+fn Referee.culprit(self, item: Entry, chain: Chain<Id, Source>) -> Id {
+  if chain.ids().first() is some(need) {
+    expect item.needs.has(need)
+      and @verdicts.get(need) is some(verdict)
+      and verdict.path == chain.ids()
+      and verdict.cause == chain.cause()
+    return need
+  }
+
+  match chain.cause() {
+    :refused(id, _) => {
+      expect item.provides.has(id) and @verdicts.get(id)?.cause == chain.cause()
+      id
+    }
+    :loop(around) => {
+      expect item.needs.has(around[0]) and item.provides.has(around[around.size - 1])
+      for i in 1..around.size {
+        expect @held.any(other => other.provides.has(around[i - 1]) and other.needs.has(around[i]))
+      }
+
+      around[0]
+    }
+    :unobtainable(_, _) => panic("an item that has arrived isn't unobtainable")
+  }
 }
 
 fn Referee.is_link(self, provided: Id, needed: Id) -> Bool {
@@ -232,8 +272,8 @@ fn Referee.check_chain(self, item: Entry, chain: Chain<Id, Source>) {
   for i in 1..ids.size { expect @is_link(ids[i - 1], ids[i]) }
 
   match chain.cause() {
-    :refused(id, _) => expect @refused.has(id) and (ids.size > 0 or item.provides.has(id))
-    :unobtainable(id, _) => expect @given_up.has(id) and ids.last() == id
+    :refused(id, _) => expect @verdicts.is_refused(id) and (ids.size > 0 or item.provides.has(id))
+    :unobtainable(id, _) => expect @verdicts.get(id)?.cause == chain.cause() and ids.last() == id
     :loop(around) => for i, id in around {
       expect @room.status(id) == :rejected and @is_link(id, around[(i + 1) % around.size])
     }
@@ -253,7 +293,7 @@ fn Referee.check_state(edit self) {
     expect (status == :parked) == @is_parked(id) and (status == :present) == @is_present(id)
     expect (status == :requested) == @is_requested(id)
     expect (status == :missing) == (@is_missing(id) and not @is_requested(id))
-    if @refused.has(id) { expect status == :rejected }
+    expect (status == :rejected) == @verdicts.has(id)
   }
 
   // An id that nothing needs starts afresh, except that its open request counts as a try.
