@@ -23,10 +23,12 @@
 ## Other rules
 - Of the items that can be released, the one submitted first goes first. Rejections, duplicates and
   conflicts come back before any release.
-- Between ids that block equally many items, the one missing longest is requested first. The order
-  within one poll's list means nothing.
+- Between ids that block equally many items, the one missing longest is requested first. Ids that went
+  missing together go in the order of the item's needs. The order within one poll's list means nothing.
 - The source with the most tries left is asked. Among equals, those that sent an item which needs the
-  id (or a copy of one) come first, and then the rest in the order they became known.
+  id (or a copy of one) come first, starting with the oldest item's, and then the rest in the order
+  they became known.
+- A request uses up a try even if `remove_source` cuts it short.
 - A request times out at its deadline exactly. It stays open, and keeps its place in `max_open`, even
   if nothing needs its id any more.
 - A source that declines an id isn't asked for it again while the id stays missing.

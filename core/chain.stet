@@ -7,7 +7,7 @@ pub type Cause<Id: Owned, Source: Owned> =
   // An item needs the first of these ids and provides the last, and the item that provides each of
   // the others needs the next.
   | loop(List<Id>)
-  // Each of these sources declined this id, or let all of its requests time out.
+  // Each of these sources declined this id, or used up its tries without supplying it.
   | unobtainable(Id, List<Source>)
 
 // The needs that lead from a rejected item to the cause. Chains share their tails, so rejecting a

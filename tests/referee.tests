@@ -38,6 +38,12 @@ pub type Referee {
   sources: List<Source> = [],
   open: List<Request<Id, Source>> = [],
   tries: Map<(Id, Source), Int> = Map(),
+
+  // The missing ids, starting with the one that has been missing longest.
+  missing: List<Id> = [],
+
+  // A held item's number and a source that sent a copy of it, in the order that the copies came.
+  copies: List<(Int, Source)> = [],
 }
 
 pub fn Referee.new(options: Options) -> Referee { Referee { room: Room.new(options), options } }
@@ -127,6 +133,9 @@ fn Referee.submit(edit self, item: Entry) {
     for id in item.provides { @settle(id) }
   } else if item.provides.all(id => taken.has(id)) {
     expect @room.next() is some(:duplicate(back)) and back == item
+    for original in @held {
+      if original.provides.any(id => taken.has(id)) { @copies.push((original.value, item.source)) }
+    }
   } else {
     expect @room.next() is some(:conflict(back, ids)) and back == item and ids == taken
   }
@@ -197,7 +206,9 @@ fn Referee.poll(edit self, elapsed: Duration) {
   }
 
   @take_rejections()
+  expect requests.map(request => request.id).sorted() == @due().sorted()
   for request in requests {
+    expect request.source == @whose_turn(request.id)
     expect @is_missing(request.id) and not @is_requested(request.id)
     expect @sources.has(request.source) and request.deadline == @now + @options.timeout
 
@@ -214,6 +225,28 @@ fn Referee.poll(edit self, elapsed: Duration) {
     expect @open.size == @options.max_open
     expect requests.all(request => @urgency(request.id) >= @urgency(id))
   }
+}
+
+// The ids to request now. The sort is stable, so the one that has been missing longest wins a tie.
+fn Referee.due(self) -> List<Id> {
+  if @sources.is_empty() { return [] }
+
+  waiting = @missing.filter(id => @is_missing(id) and not @is_requested(id))
+  copy waiting.sorted_by(id => -@urgency(id)).first_items(@options.max_open - @open.size)
+}
+
+// The first source with the fewest tries. Those that sent what needs the id come before the rest.
+fn Referee.whose_turn(self, id: Id) -> Source {
+  var line = List<Source>()
+  for item in @held.filter(item => item.needs.has(id)) {
+    line.push(item.source)
+    for (original, source) in @copies {
+      if original == item.value { line.push(source) }
+    }
+  }
+
+  line = line.filter(source => @sources.has(source)) + @sources
+  line.sorted_by(source => @tries_of(id, source))[0]
 }
 
 // Takes what the room has rejected, and leaves its releases for a later step.
@@ -294,6 +327,11 @@ fn Referee.check_state(edit self) {
     expect (status == :requested) == @is_requested(id)
     expect (status == :missing) == (@is_missing(id) and not @is_requested(id))
     expect (status == :rejected) == @verdicts.has(id)
+  }
+
+  @missing = @missing.filter(id => @is_missing(id))
+  for id in @held.flat_map(item => item.needs) {
+    if @is_missing(id) { @missing.push_unique(id) }
   }
 
   // An id that nothing needs starts afresh, except that its open request counts as a try.
