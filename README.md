@@ -56,11 +56,16 @@ and its `cause()` is `refused`, `unobtainable` or `loop`.
 | `count_limit` | none | Ids that block at least this many items count as equal. See below. |
 
 ## Size and trust
-- A million items in chains or fans took 1 to 2 seconds and under 1 GB, and a chain that arrived in
-  random order took about 25 seconds.
+- A million items in chains or fans took 1 to 2 seconds and under 1 GB.
+- Items that arrive in random order cost more, since each has to be checked for a loop, which
+  `count_limit` doesn't help. A chain of a million took about 20 seconds. Where item k needs k-1 and
+  k-5, 100,000 took 1 second and a million took 12.
 - **Set `count_limit` for a large graph whose branches keep merging.** When more ids are missing than
   can be requested, exact counts take quadratic time there. 100,000 such items took 69 seconds, and
   about 10 with a limit of 1,000.
+- **Set it low if such a graph also arrives in random order while you poll.** Thousands of ids are then
+  missing at once, and a poll may count each of them again, up to the limit. 40,000 items took 68
+  seconds with a limit of 1,000, 10 with a limit of 100, and 1 with a limit of 10.
 - The room remembers each present or rejected id until you `forget` it, and parks whatever it's given.
   It also believes what an item says it provides. With sources that you don't trust, check that before
   you submit, and watch `size()`.

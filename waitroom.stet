@@ -202,7 +202,7 @@ fn Room.admit(edit self, take item: Item<Id, Source, Value>) {
   }
 
   ticket = @park(item)
-  if @parking.loop_through(ticket) is some(ids) { @reject_loop(ids) }
+  if @parking.fit_in(ticket) is some(ids) { @reject_loop(ids) }
 }
 
 fn Room.park(edit self, take item: Item<Id, Source, Value>) -> Ticket {

@@ -1,52 +1,122 @@
 // Finds the loop that a newly parked item closes.
+//
+// The parked items are kept in a line, where each comes after the items that it needs. A new item
+// closes a loop just when it can't be fitted into that line. Finding out only has to look at the
+// items that are out of order, and not at all that the item needs or blocks. This is the two-way
+// search of Haeupler, Kavitha, Mathew, Sen and Tarjan.
 
 part of parking
 
 type Direction = toward_needs | toward_dependents
-type Search<Id: Owned> = found(List<Id>) | no_loop | over_budget
 
-// One step between two parked items, one of which needs the id that the other provides.
+// One half of the search, which spreads from the new item in one direction.
+type Front {
+  direction: Direction,
+  seen: Set<Ticket> = Set(),
+
+  // The items whose links haven't been followed yet, each with its rank in the line.
+  ahead: Heap<(u64, Ticket)> = Heap(),
+  passed: List<Ticket> = [],
+  links_followed: Int = 0,
+}
+
+// These places have to go just after the anchor, or to the front if there's none.
+type Move { anchor: Place?, places: List<Place> }
+
+// The way to a parked item: it needs this id, which the item with this ticket provides.
 type Step<Id: Owned> { id: Id, ticket: Ticket }
 
-// Returns the ids around a shortest loop through this item, if it's on one. The item needs the
-// first, the provider of each needs the next, and the item provides the last.
-pub fn Parking.loop_through(self, ticket: Ticket) -> List<Id>? {
-  item = @items[ticket].item
-  if not item.provides.any(id => @is_needed(id)) { return none }
-  if not item.needs.any(id => @providers.has(id)) { return none }
+// Has to be called for each item as it's parked. If the item is on a loop, it has to be removed,
+// and this returns the ids around a shortest one. The item needs the first, the provider of each
+// needs the next, and the item provides the last.
+pub fn Parking.fit_in(edit self, ticket: Ticket) -> List<Id>? {
+  // It's parked at the end of the line, which suits an item that nothing needs.
+  if not @items[ticket].item.provides.any(id => @is_needed(id)) { return none }
 
-  // A search in either direction settles it. Taking turns keeps the cost near that of the cheaper
-  // one, so that adding to either end of a long chain doesn't walk the chain.
+  move = @find_move(ticket) else return @shortest_loop(ticket)
+  @line.move_after(move.anchor, move.places)
+  none
+}
+
+// Works out how to put the line in order again, or returns none if the item is on a loop.
+fn Parking.find_move(self, ticket: Ticket) -> Move? {
+  parked = @items[ticket]
+  if not parked.item.needs.any(id => @providers.has(id)) {
+    return Move { anchor: none, places: [parked.place] }
+  }
+
+  var needs = Front { direction: :toward_needs }
+  var dependents = Front { direction: :toward_dependents }
+  if @follow(ticket, edit needs, dependents) or @follow(ticket, edit dependents, needs) {
+    return none
+  }
+
+  // Either front can settle it. Taking turns keeps the cost near that of the cheaper one.
   var budget = 8
-  loop {
-    for direction in Direction.all {
-      match @search(ticket, direction, budget) {
-        :found(ids) => return ids
-        :no_loop => return none
-        :over_budget => {}
-      }
+  while is_out_of_order(needs, dependents) {
+    if @advance(edit needs, dependents, budget) or @advance(edit dependents, needs, budget) {
+      return none
     }
 
     budget *= 2
   }
+
+  // All that has to move goes just after the last need that can stay where it is.
+  anchor = needs.ahead.peek().map(((_, last)) => @items[last].place)
+  var places = needs.passed.reversed().map(need => @items[need].place)
+  places.push(parked.place)
+  for dependent in dependents.passed {
+    place = @items[dependent].place
+    if anchor is some(last) and @line.rank(place) < @line.rank(last) { places.push(place) }
+  }
+
+  Move { anchor, places }
 }
 
-// Searches breadth first for a way back to the start, and looks at no more than `budget` links.
-fn Parking.search(self, start: Ticket, direction: Direction, budget: Int) -> Search<Id> {
-  var way_back = Map<Ticket, Step<Id>>(), queue = Deque<Ticket>(), spent = 0
-  queue.push_back(start)
-  while queue.pop_front() is some(ticket) {
-    spent += @link_count(ticket, direction)
-    if spent > budget { return :over_budget }
-    for step in @steps(ticket, direction) {
-      if way_back.has(step.ticket) { continue }
-      way_back[step.ticket] = Step { id: step.id, ticket }
-      if step.ticket == start { return :found(retrace(way_back, start, direction)) }
-      queue.push_back(step.ticket)
+// Moves a front on while there's need and budget for that. Returns true if it meets the other.
+fn Parking.advance(self, edit front: Front, other: Front, budget: Int) -> Bool {
+  while is_out_of_order(front, other) and front.ahead.peek() is some((_, nearest)) {
+    ticket = copy nearest
+    cost = @link_count(ticket, front.direction)
+    if front.links_followed + cost > budget { break }
+
+    direction = front.direction
+    front.ahead.pop((a, b) => is_nearer(direction, a.0, b.0))
+    front.passed.push(ticket)
+    front.links_followed += cost
+    if @follow(ticket, edit front, other) { return true }
+  }
+
+  false
+}
+
+// Adds an item's neighbors to a front. Returns true if the other front has seen one of them.
+fn Parking.follow(self, ticket: Ticket, edit front: Front, other: Front) -> Bool {
+  direction = front.direction
+  for neighbor in @neighbors(ticket, direction) {
+    if other.seen.has(neighbor) { return true }
+    if front.seen.add(neighbor) {
+      rank = @line.rank(@items[neighbor].place)
+      front.ahead.push((rank, neighbor), (a, b) => is_nearer(direction, a.0, b.0))
     }
   }
 
-  :no_loop
+  false
+}
+
+// Whether a front that goes this way along the line comes to rank a before rank b.
+fn is_nearer(direction: Direction, a: u64, b: u64) -> Bool {
+  match direction {
+    :toward_needs => a > b
+    :toward_dependents => a < b
+  }
+}
+
+// Whether one of the dependents that are still ahead comes before one of the needs.
+fn is_out_of_order(front: Front, other: Front) -> Bool {
+  front.ahead.peek() is some(own)
+    and other.ahead.peek() is some(theirs)
+    and is_nearer(front.direction, own.0, theirs.0)
 }
 
 fn Parking.link_count(self, ticket: Ticket, direction: Direction) -> Int {
@@ -57,29 +127,39 @@ fn Parking.link_count(self, ticket: Ticket, direction: Direction) -> Int {
   }
 }
 
-fn Parking.steps(self, ticket: Ticket, direction: Direction) -> List<Step<Id>> {
+fn Parking.neighbors(self, ticket: Ticket, direction: Direction) -> List<Ticket> {
   item = @items[ticket].item
   match direction {
-    :toward_needs => item.needs.filter_map(id => Step<Id> { id, ticket: try @provider(id) })
-    :toward_dependents => item.provides.flat_map(id => {
-      @waiters_of(id).map(waiter => Step<Id> { id, ticket: waiter })
-    })
+    :toward_needs => item.needs.filter_map(id => @provider(id))
+    :toward_dependents => item.provides.flat_map(id => @waiters.get(id)?.keys() else [])
   }
 }
 
-fn retrace<Id: Copy + Owned>(
-  way_back: Map<Ticket, Step<Id>>,
-  start: Ticket,
-  direction: Direction,
-) -> List<Id> {
+// Searches breadth first for a way back to the start. It only visits the item's dependents, which
+// are all about to be rejected, so no item is paid for twice.
+fn Parking.shortest_loop(self, start: Ticket) -> List<Id> {
+  var way_back = Map<Ticket, Step<Id>>(), queue = Deque<Ticket>()
+  queue.push_back(start)
+  while not way_back.has(start) {
+    ticket = queue.pop_front() else panic("an item that doesn't fit in the line is on a loop")
+    for id in @items[ticket].item.provides {
+      for waiter in @waiters_of(id) {
+        if way_back.has(waiter) { continue }
+        way_back[waiter] = Step { id, ticket }
+        queue.push_back(waiter)
+      }
+    }
+  }
+
+  retrace(way_back, start)
+}
+
+fn retrace<Id: Copy + Owned>(way_back: Map<Ticket, Step<Id>>, start: Ticket) -> List<Id> {
   var ids = List<Id>(), at = start
   loop {
     step = way_back[at]
     ids.push(step.id)
     at = step.ticket
-    if at == start { break }
+    if at == start { return ids }
   }
-
-  if direction is :toward_needs { ids.reverse() }
-  ids
 }

@@ -6,6 +6,8 @@
 
 pub type Place = distinct Int
 
+const end_step: u64 = 1 << 32
+
 type Link { label: u64, previous: Int, next: Int }
 
 // The first link isn't a place. It marks where the circle starts and ends.
@@ -51,8 +53,13 @@ fn Order.link_after(edit self, previous: Int, at: Int) {
   next = @links[previous].next
   if @distance(previous, next) < 2 { @spread_after(previous) }
 
-  label = @links[previous].label +% @distance(previous, next) / 2
-  @links[at] = Link { label, previous, next }
+  // Halving the room at either end of a growing line would soon use it up.
+  room = @distance(previous, next)
+  var offset = room / 2
+  if previous != 0 and next == 0 { offset = min(offset, end_step) }
+  if previous == 0 and next != 0 { offset = room - min(offset, end_step) }
+
+  @links[at] = Link { label: @links[previous].label +% offset, previous, next }
   @links[previous].next = at
   @links[next].previous = at
 }

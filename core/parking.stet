@@ -4,12 +4,14 @@ part counting, loops
 
 import sorted { SortedMap }
 import ./item { Item }
+import ./order { Order, Place }
 
 // Names a parked item. Tickets count up, so a smaller one was submitted earlier.
 pub type Ticket = distinct Int
 
 type Parked<Id: Owned, Source: Key + Owned, Value: Owned> {
   item: Item<Id, Source, Value>,
+  place: Place,
 
   // How many of the item's needs, from the start of its list, are present.
   met: Size,
@@ -37,6 +39,9 @@ pub type Parking<Id: Key + Copy + Owned, Source: Key + Copy + Owned, Value: Owne
 
   // The items that have all they need.
   ready: SortedMap<Ticket, ()> = SortedMap.new(),
+
+  // Each item's place is after those of the items that it needs.
+  line: Order = Order.new(),
   tickets_issued: Int = 0,
 }
   claim @ready.is_valid()
@@ -121,7 +126,7 @@ pub fn Parking.park(edit self, take item: Item<Id, Source, Value>) -> Ticket {
     @waiters.get_or_insert(id, Set()).add(ticket)
   }
 
-  @items[ticket] = Parked { item, met: 0 }
+  @items[ticket] = Parked { item, place: @line.add_last(), met: 0 }
   @check_needs(ticket)
   ticket
 }
@@ -169,6 +174,7 @@ pub fn Parking.withdraw(edit self, id: Id) -> List<Id> {
 pub fn Parking.remove(edit self, ticket: Ticket) -> Item<Id, Source, Value> {
   parked = @items.swap_remove(ticket) else panic("only a parked item is removed")
   _ = @ready.remove(ticket)
+  @line.remove(parked.place)
   for id in parked.item.provides { @providers.swap_remove(id) }
   for id in parked.item.needs {
     edit tickets = @waiters.get(id) else continue  // The item lists this need twice.

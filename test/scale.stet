@@ -1,5 +1,5 @@
 // Runs the shapes of data that could take quadratic time or deep recursion, and prints how long
-// each takes. The number of items can be given as an argument.
+// each takes. It fails if one is far too slow. The number of items can be given as an argument.
 
 import random
 import waitroom { Item, Options, Room }
@@ -42,16 +42,46 @@ fn chain(order: [Int], end: fn(edit IntRoom)) -> Tally {
   tally
 }
 
+// Sends all the items in this order, and never polls.
+fn load(order: [Int], needs_of: fn(Int) -> List<Int>) -> Tally {
+  var room = IntRoom.new(), tally = Tally {}
+  for id in order { send(edit room, id, needs_of(id)) }
+  drain(edit room, edit tally)
+  tally
+}
+
+// The same, with a poll after each item. A request is only answered when its item's turn comes.
+fn load_and_poll(order: [Int], needs_of: fn(Int) -> List<Int>, options: Options) -> Tally {
+  var room = IntRoom.new(options), tally = Tally {}
+  for id in order {
+    send(edit room, id, needs_of(id))
+    _ = room.poll(MonotonicTime.distant_past())
+  }
+
+  drain(edit room, edit tally)
+  tally
+}
+
 fn measure(name: Str, expected: Tally, run: fn() -> Tally) {
   start = Clock.monotonic()
   tally = run()
   if tally != expected { panic("{name}: {tally}") }
-  Console.print("{name}: {(Clock.monotonic() - start).ms()} ms")
+
+  elapsed = Clock.monotonic() - start
+  Console.print("{name}: {elapsed.ms()} ms")
+
+  // The slowest case takes a tenth of this. A search of the whole graph for each item goes over.
+  if elapsed > 1s + 1ms * (tally.released + tally.rejected) { panic("{name} was too slow") }
 }
 
 // The ids that are these distances before an id. The first id is 1.
 fn before(id: Int, distances: [Int]) -> List<Int> {
   distances.map(distance => id - distance).filter(need => need >= 1)
+}
+
+fn near_and_far(id: Int) -> List<Int> {
+  var rng = random.new(u64(id))
+  before(id, [1 + rng.below(10), 1 + rng.below(1_000), 1 + rng.below(id)])
 }
 
 fn main() {
@@ -76,6 +106,14 @@ fn main() {
     "one long loop",
     Tally { rejected: n + 1 },
     () => chain(shuffled, (edit room) => send(edit room, 0, [n])),
+  )
+  measure("a shuffled narrow history", all, () => load(shuffled, id => before(id, [1, 5])))
+  measure("a shuffled wide history", all, () => load(shuffled, id => before(id, [100, 101])))
+  measure("shuffled, with needs near and far", all, () => load(shuffled, near_and_far))
+  measure(
+    "a shuffled narrow history, with polls and a low count limit",
+    all,
+    () => load_and_poll(shuffled, id => before(id, [1, 5]), Options { count_limit: 10 }),
   )
   measure("100 chains, from their tips", all, () => sync(tips, id => before(id, [100])))
   measure("orphans with a parent each", all, () => sync(ids[n / 2..], id => before(id, [n / 2])))

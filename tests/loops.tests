@@ -31,7 +31,7 @@ test "two ways to the same need aren't a loop, and a loop's own needs are spared
   expect drain(edit room) == ["x: there's a loop through x", "root", "base", "left", "right", "top"]
 }
 
-test "a long loop reads the same whichever search finds it" {
+test "a long loop reads the same whichever end of the search finds it" {
   var room = TextRoom.new()
   for i in 1..30 { send(edit room, "{i}", "{i + 1}") }
 
