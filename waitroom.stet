@@ -95,6 +95,9 @@ pub fn Room.submit(edit self, take item: Item<Id, Source, Value>) {
 // one that was submitted first goes first.
 pub fn Room.next(edit self) -> Outcome<Id, Source, Value>? {
   claim @size() == (old self).size() - Int(result is not none)
+
+  // Nothing is held back: there's no answer only if every item needs an id that isn't present.
+  claim (result is none) == ((old @returns).is_empty() and (old @parking).is_all_waiting())
   claim if result is some(:released(item)) {
     (every id in item.needs { (old @parking).is_present(id) }) and every id in item.provides {
       not (old @parking).is_present(id) and @parking.is_present(id)
@@ -186,6 +189,7 @@ pub fn Room.size(self) -> Int { @parking.size() + @returns.size }
 
 // Parks or rejects an item whose ids aren't taken.
 fn Room.admit(edit self, take item: Item<Id, Source, Value>) {
+  proved require every id in item.provides { not @parking.is_taken(id) }
   claim @size() == (old self).size() + 1
 
   @reconsider(item)
@@ -206,6 +210,7 @@ fn Room.admit(edit self, take item: Item<Id, Source, Value>) {
 }
 
 fn Room.park(edit self, take item: Item<Id, Source, Value>) -> Ticket {
+  proved require every id in item.provides { not @parking.is_taken(id) }
   claim @size() == (old self).size() + 1
 
   for at, id in item.provides {

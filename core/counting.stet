@@ -54,7 +54,7 @@ pub fn Parking.drop_counts(edit self, needs: [Id]) -> List<Id> {
 fn Parking.waiting_for(self, ids: [Id]) -> Set<Ticket> {
   var tickets = Set<Ticket>()
   for id in ids {
-    if @waiters.get(id) is some(more) { tickets.add_all(more) }
+    if @waiters.by_id.get(id) is some(more) { tickets.add_all(more) }
   }
 
   tickets
@@ -66,7 +66,7 @@ fn Parking.count_with_dependents(edit self, take tickets: Set<Ticket>, limit: In
     edit parked = @items[found.key_at(visited)]
     parked.is_counted = true
     for id in parked.item.provides {
-      if @waiters.get(id) is some(more) { found.add_all(more) }
+      if @waiters.by_id.get(id) is some(more) { found.add_all(more) }
     }
 
     visited += 1

@@ -123,7 +123,7 @@ fn Parking.link_count(self, ticket: Ticket, direction: Direction) -> Int {
   item = @items[ticket].item
   match direction {
     :toward_needs => item.needs.size
-    :toward_dependents => item.provides.sum(id => 1 + (@waiters.get(id)?.size else 0))
+    :toward_dependents => item.provides.sum(id => 1 + (@waiters.by_id.get(id)?.size else 0))
   }
 }
 
@@ -131,7 +131,7 @@ fn Parking.neighbors(self, ticket: Ticket, direction: Direction) -> List<Ticket>
   item = @items[ticket].item
   match direction {
     :toward_needs => item.needs.filter_map(id => @provider(id))
-    :toward_dependents => item.provides.flat_map(id => @waiters.get(id)?.keys() else [])
+    :toward_dependents => item.provides.flat_map(id => @waiters.by_id.get(id)?.keys() else [])
   }
 }
 

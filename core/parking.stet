@@ -1,6 +1,6 @@
 // The parked items, the ids that link them, and the ids that are already present.
 
-part counting, loops
+part counting, indexes, loops
 
 import sorted { SortedMap }
 import ./item { Item }
@@ -27,15 +27,16 @@ type Parked<Id: Owned, Source: Key + Owned, Value: Owned> {
   weight: Int? = none,
 }
 
+// For an id whose item provided several, this holds them all, since they're rejected together.
+type Present<Id: Key + Owned> = Map<Id, Frozen<List<Id>>?>
+
 pub type Parking<Id: Key + Copy + Owned, Source: Key + Copy + Owned, Value: Owned> {
   items: Map<Ticket, Parked<Id, Source, Value>> = Map(),
   providers: Map<Id, Ticket> = Map(),
 
-  // The parked items that need each id, whether or not it's present. No set is empty.
-  waiters: Map<Id, Set<Ticket>> = Map(),
+  waiters: Waiters<Id> = Waiters {},
 
-  // For an id whose item provided several, this holds them all, since they're rejected together.
-  present: Map<Id, Frozen<List<Id>>?> = Map(),
+  present: Present<Id> = Map(),
 
   // The items that have all they need.
   ready: SortedMap<Ticket, ()> = SortedMap.new(),
@@ -55,14 +56,24 @@ pub type Parking<Id: Key + Copy + Owned, Source: Key + Copy + Owned, Value: Owne
   }
   claim every ticket: Ticket { not @ready.has(ticket) or @items.has(ticket) }
 
+  // And it's ready as soon as they are.
+  claim every ticket, parked in @items { @ready.has(ticket) or is_waiting(parked.item, @present) }
+
   // No two items provide the same id, and none provides one that's present.
   claim every ticket, parked in @items {
     every id in parked.item.provides { @providers.get(id) == ticket and not @present.has(id) }
   }
 
-  // An item can be found from each of its needs.
+  // An item can be found from each of its needs, and from no other id.
   claim every ticket, parked in @items {
-    every id in parked.item.needs { is_listed(@waiters, id, ticket) }
+    every id in parked.item.needs { @waiters.has(id, ticket) }
+  }
+  claim every id: Id {
+    every ticket: Ticket {
+      if @waiters.has(id, ticket) {
+        @items.get(ticket) is some(parked) and parked.item.needs.has(id)
+      }
+    }
   }
 
 pub fn Parking.new() -> Parking<Id, Source, Value> { Parking {} }
@@ -76,7 +87,7 @@ pub fn Parking.provider(self, id: Id) -> Ticket? { try @providers.get(id) }
 // Whether an item can no longer provide this id, because something else does.
 pub fn Parking.is_taken(self, id: Id) -> Bool { @present.has(id) or @providers.has(id) }
 
-pub fn Parking.is_needed(self, id: Id) -> Bool { @waiters.has(id) }
+pub fn Parking.is_needed(self, id: Id) -> Bool { @waiters.by_id.has(id) }
 
 // This id, and any others that were released with it.
 pub fn Parking.group_of(self, id: Id) -> List<Id> {
@@ -85,7 +96,7 @@ pub fn Parking.group_of(self, id: Id) -> List<Id> {
 
 // The parked items that need this id, oldest first.
 pub fn Parking.waiters_of(self, id: Id) -> List<Ticket> {
-  var tickets = @waiters.get(id)?.keys() else []
+  var tickets = @waiters.by_id.get(id)?.keys() else []
   tickets.sort_by_int(ticket => Int(ticket))
   tickets
 }
@@ -108,7 +119,7 @@ pub fn Parking.add_sender(edit self, id: Id, source: Source) {
 }
 
 pub fn Parking.park(edit self, take item: Item<Id, Source, Value>) -> Ticket {
-  require item.provides.all(id => not @is_taken(id))
+  proved require every id in item.provides { not @is_taken(id) }
   claim @size() == (old self).size() + 1
   claim every id: Id {
     @is_taken(id) == ((old self).is_taken(id) or (old item).provides.has(id))
@@ -116,24 +127,19 @@ pub fn Parking.park(edit self, take item: Item<Id, Source, Value>) -> Ticket {
 
   ticket = Ticket(@tickets_issued)
   @tickets_issued += 1
-  for id in item.provides { @providers[id] = ticket }
-  for at, id in item.needs {
-    invariant every i in 0..at { is_listed(@waiters, item.needs[i], ticket) }
-    invariant every other, parked in @items {
-      every need in parked.item.needs { is_listed(@waiters, need, other) }
-    }
+  add_provider(edit @providers, item.provides, ticket)
+  @waiters.add(item.needs, ticket)
 
-    @waiters.get_or_insert(id, Set()).add(ticket)
-  }
-
-  @items[ticket] = Parked { item, place: @line.add_last(), met: 0 }
-  @check_needs(ticket)
+  var parked = Parked { item, place: @line.add_last(), met: 0 }
+  if parked.check_needs(@present) { _ = @ready.put(ticket, ()) }
+  @items[ticket] = parked
   ticket
 }
 
 // Takes out the oldest item that has all it needs, and makes its ids present.
 pub fn Parking.release(edit self) -> Item<Id, Source, Value>? {
   claim @size() == (old self).size() - Int(result is not none)
+  claim (result is none) == (old self).is_all_waiting()
   claim @keeps_present(old self)
   claim every id: Id {
     if @is_taken(id) { (old self).is_taken(id) }
@@ -166,22 +172,27 @@ pub fn Parking.mark_present(edit self, id: Id) {
 pub fn Parking.withdraw(edit self, id: Id) -> List<Id> {
   claim @size() == (old self).size()
 
+  claim every other: Id {
+    if @is_taken(other) { (old self).is_taken(other) }
+  }
+
   ids = @group_of(id)
   for member in ids { @make_absent(member) }
   ids
 }
 
 pub fn Parking.remove(edit self, ticket: Ticket) -> Item<Id, Source, Value> {
+  claim @size() == (old self).size() - 1
+  claim identical(@present, old @present)
+  claim every id: Id {
+    if @is_taken(id) { (old self).is_taken(id) }
+  }
+
   parked = @items.swap_remove(ticket) else panic("only a parked item is removed")
   _ = @ready.remove(ticket)
   @line.remove(parked.place)
-  for id in parked.item.provides { @providers.swap_remove(id) }
-  for id in parked.item.needs {
-    edit tickets = @waiters.get(id) else continue  // The item lists this need twice.
-    tickets.swap_remove(ticket)
-    if tickets.is_empty() { @waiters.swap_remove(id) }
-  }
-
+  remove_provider(edit @providers, parked.item.provides)
+  @waiters.remove(parked.item.needs, ticket)
   take parked.item
 }
 
@@ -191,14 +202,26 @@ fn Parking.make_present(edit self, id: Id, group: Frozen<List<Id>>?) {
   proved require not @providers.has(id)
 
   @present[id] = group
-  for ticket in @waiters_of(id) { @check_needs(ticket) }
+  if @waiters.by_id.get(id) is some(tickets) {
+    for ticket in tickets {
+      invariant every other, parked in @items {
+        _rest.has(other) or @ready.has(other) or is_waiting(parked.item, @present)
+      }
+
+      if @items[ticket].check_needs(@present) { _ = @ready.put(ticket, ()) }
+    }
+  }
 }
 
 fn Parking.make_absent(edit self, id: Id) {
-  if @waiters.get(id) is some(tickets) {
+  if @waiters.by_id.get(id) is some(tickets) {
     for ticket in tickets {
       invariant every other, parked in @items {
         parked.met == 0 or _rest.has(other) or not parked.item.needs.has(id)
+      }
+
+      invariant every other, parked in @items {
+        @ready.has(other) or is_waiting(parked.item, @present) or parked.item.needs.has(id)
       }
 
       _ = @ready.remove(ticket)
@@ -209,11 +232,31 @@ fn Parking.make_absent(edit self, id: Id) {
   @present.swap_remove(id)
 }
 
-// Moves past the needs that are present, and marks the item as ready if that's all of them.
-fn Parking.check_needs(edit self, ticket: Ticket) {
-  edit parked = @items[ticket]
-  while parked.item.needs.get(parked.met) is some(id) and @present.has(id) { parked.met += 1 }
-  if parked.met == parked.item.needs.size { _ = @ready.put(ticket, ()) }
+// Moves past the needs that are present, and returns true if that's all of them.
+fn Parked.check_needs<Id: Key + Owned, Source: Key + Owned, Value: Owned>(
+  edit self,
+  present: Present<Id>,
+) -> Bool {
+  proved require @met <= @item.needs.size and every i in 0..@met { present.has(@item.needs[i]) }
+  claim identical(self, Parked { ..old self, met: @met })
+  claim @met <= @item.needs.size and every i in 0..@met { present.has(@item.needs[i]) }
+  claim result == (@met == @item.needs.size)
+  claim result or is_waiting(@item, present)
+
+  while @item.needs.get(@met) is some(id) and present.has(id) { @met += 1 }
+  @met == @item.needs.size
+}
+
+// Whether every parked item needs some id that isn't present.
+pub spec fn Parking.is_all_waiting(self) -> Bool {
+  every _, parked in @items { is_waiting(parked.item, @present) }
+}
+
+spec fn is_waiting<Id: Key + Owned, Source: Owned, Value: Owned>(
+  item: Item<Id, Source, Value>,
+  present: Present<Id>,
+) -> Bool {
+  any id in item.needs { not present.has(id) }
 }
 
 // Whether every id that was present before still is.
@@ -221,8 +264,4 @@ pub spec fn Parking.keeps_present(self, before: Parking<Id, Source, Value>) -> B
   every id: Id {
     if before.is_present(id) { @is_present(id) }
   }
-}
-
-spec fn is_listed<Id: Key + Owned>(waiters: Map<Id, Set<Ticket>>, id: Id, ticket: Ticket) -> Bool {
-  waiters.get(id) is some(tickets) and tickets.has(ticket)
 }

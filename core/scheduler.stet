@@ -102,6 +102,10 @@ pub fn Scheduler.recount(edit self, id: Id) {
 
 // Notes that this id has arrived, or has been rejected.
 pub fn Scheduler.settle(edit self, id: Id) {
+  claim every other: Id {
+    @is_tracking(other) == (other != id and (old self).is_tracking(other))
+  }
+
   @unwant(id)
   @requests.close(id)
 }
