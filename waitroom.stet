@@ -3,6 +3,8 @@
 
 pub module
 
+part rules
+
 import ./core/chain as chains
 import ./core/item as items
 import ./core/parking { Parking, Ticket }
@@ -65,6 +67,7 @@ pub type Room<Id: Key + Copy + Owned, Source: Key + Copy + Owned, Value: Owned> 
 
   // Items come in only by `submit`, and go out only by `next`.
   claim every pub method except [submit, next] { @size() == (old self).size() }
+  claim every pub method except [submit, next] { @keeps_items(old self) }
 
 pub fn Room.new(options: Options = Options {}) -> Room<Id, Source, Value> {
   Room {
@@ -78,6 +81,7 @@ pub fn Room.new(options: Options = Options {}) -> Room<Id, Source, Value> {
 // Takes in an item. Call `next` to get it back, along with whatever it unblocks.
 pub fn Room.submit(edit self, take item: Item<Id, Source, Value>) {
   claim @size() == (old self).size() + 1
+  claim @has_gained(old item, old self)
 
   @scheduler.add_source(item.source)
   taken = item.provides.filter(id => @parking.is_taken(id))
@@ -95,6 +99,11 @@ pub fn Room.submit(edit self, take item: Item<Id, Source, Value>) {
 // one that was submitted first goes first.
 pub fn Room.next(edit self) -> Outcome<Id, Source, Value>? {
   claim @size() == (old self).size() - Int(result is not none)
+  claim if result is some(outcome) {
+    (old self).has_gained(item_in(outcome), self)
+  } else {
+    @keeps_items(old self)
+  }
 
   // Nothing is held back: there's no answer only if every item needs an id that isn't present.
   claim (result is none) == ((old @returns).is_empty() and (old @parking).is_all_waiting())
@@ -118,7 +127,13 @@ pub fn Room.poll(edit self, now: MonotonicTime) -> List<Request<Id, Source>> {
   @scheduler.expire(now)
   @reject_unobtainable(@scheduler.give_up())
   var opened = List<Request<Id, Source>>()
-  chosen = @scheduler.choose((id, limit) => @parking.count_blocked(id, limit))
+  spec before = @parking
+  chosen = @scheduler.choose((id, limit) => {
+    invariant @parking.keeps_items(before)
+
+    @parking.count_blocked(id, limit)
+  })
+
   for id in chosen { opened.push(@scheduler.ask(id, @parking.senders(id), now)) }
   opened
 }
@@ -190,7 +205,7 @@ pub fn Room.size(self) -> Int { @parking.size() + @returns.size }
 // Parks or rejects an item whose ids aren't taken.
 fn Room.admit(edit self, take item: Item<Id, Source, Value>) {
   proved require every id in item.provides { not @parking.is_taken(id) }
-  claim @size() == (old self).size() + 1
+  claim @size() == (old self).size() + 1 and @has_gained(old item, old self)
 
   @reconsider(item)
   for id in item.provides {
@@ -211,7 +226,7 @@ fn Room.admit(edit self, take item: Item<Id, Source, Value>) {
 
 fn Room.park(edit self, take item: Item<Id, Source, Value>) -> Ticket {
   proved require every id in item.provides { not @parking.is_taken(id) }
-  claim @size() == (old self).size() + 1
+  claim @size() == (old self).size() + 1 and @has_gained(old item, old self)
 
   for at, id in item.provides {
     invariant every i in 0..at { not @scheduler.is_tracking(item.provides[i]) }
@@ -234,7 +249,7 @@ fn Room.park(edit self, take item: Item<Id, Source, Value>) -> Ticket {
 }
 
 fn Room.unpark(edit self, ticket: Ticket) -> Item<Id, Source, Value> {
-  claim @size() == (old self).size() - 1
+  claim @size() == (old self).size() - 1 and (old self).has_gained(result, self)
 
   item = @parking.remove(ticket)
   for id in item.needs {
@@ -246,11 +261,13 @@ fn Room.unpark(edit self, ticket: Ticket) -> Item<Id, Source, Value> {
 }
 
 fn Room.recount(edit self, needs: [Id]) {
+  claim @keeps_items(old self)
+
   for id in @parking.drop_counts(needs) { @scheduler.recount(id) }
 }
 
 fn Room.reject_unobtainable(edit self, ids: [Id]) {
-  claim @size() == (old self).size()
+  claim @size() == (old self).size() and @keeps_items(old self)
 
   for id in ids {
     cause: Cause<Id, Source> = :unobtainable(id, @scheduler.all_sources())
@@ -263,7 +280,7 @@ fn Room.reject_unobtainable(edit self, ids: [Id]) {
 // Each item on the loop is blamed on the next, so that correcting any of them lifts the whole
 // loop's rejection.
 fn Room.reject_loop(edit self, ids: [Id]) {
-  claim @size() == (old self).size()
+  claim @size() == (old self).size() and @keeps_items(old self)
 
   var chain = chains.start<Id, Source>(:loop(copy ids)), blamed = ids[0], rejected = List<Id>()
   for id in reverse ids {
@@ -296,7 +313,7 @@ fn Room.turn_away(
   chain: Chain<Id, Source>,
   blamed: Id,
 ) -> List<Id> {
-  claim @size() == (old self).size() + 1
+  claim @size() == (old self).size() + 1 and @has_gained(old item, old self)
 
   ids = copy item.provides
   for id in ids {
@@ -310,13 +327,17 @@ fn Room.turn_away(
 
 // Rejects all that waits for these rejected ids. The nearest go first, which keeps chains short.
 fn Room.reject_dependents(edit self, ids: [Id]) {
-  claim @size() == (old self).size()
+  claim @size() == (old self).size() and @keeps_items(old self)
 
   var queue = Deque<Id>()
   for id in ids { queue.push_back(id) }
   while queue.pop_front() is some(id) {
+    invariant @keeps_items(old self)
+
     chain = @rejections.chain(id) else panic("only rejected ids are queued")
     for ticket in @parking.waiters_of(id) {
+      invariant @keeps_items(old self)
+
       item = @unpark(ticket)
       for provided in @turn_away(item, chain, id) { queue.push_back(provided) }
     }

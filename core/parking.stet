@@ -76,9 +76,17 @@ pub type Parking<Id: Key + Copy + Owned, Source: Key + Copy + Owned, Value: Owne
     }
   }
 
+  // Items come and go only by these three.
+  claim every method except [park, release, remove] { @keeps_items(old self) }
+
 pub fn Parking.new() -> Parking<Id, Source, Value> { Parking {} }
 
 pub fn Parking.size(self) -> Size { @items.size }
+
+// How many of the parked items are just like this one.
+pub spec fn Parking.copies(self, item: Item<Id, Source, Value>) -> Int {
+  @items.entry_list().count(entry => identical(entry.value.item, item))
+}
 
 pub fn Parking.is_present(self, id: Id) -> Bool { @present.has(id) }
 
@@ -121,6 +129,10 @@ pub fn Parking.add_sender(edit self, id: Id, source: Source) {
 pub fn Parking.park(edit self, take item: Item<Id, Source, Value>) -> Ticket {
   proved require every id in item.provides { not @is_taken(id) }
   claim @size() == (old self).size() + 1
+  claim every other: Item<Id, Source, Value> {
+    @copies(other) == (old self).copies(other) + Int(identical(old item, other))
+  }
+
   claim every id: Id {
     @is_taken(id) == ((old self).is_taken(id) or (old item).provides.has(id))
   }
@@ -139,6 +151,11 @@ pub fn Parking.park(edit self, take item: Item<Id, Source, Value>) -> Ticket {
 // Takes out the oldest item that has all it needs, and makes its ids present.
 pub fn Parking.release(edit self) -> Item<Id, Source, Value>? {
   claim @size() == (old self).size() - Int(result is not none)
+  claim every other: Item<Id, Source, Value> {
+    @copies(other)
+      == (old self).copies(other) - Int(result is some(item) and identical(item, other))
+  }
+
   claim (result is none) == (old self).is_all_waiting()
   claim @keeps_present(old self)
   claim every id: Id {
@@ -183,6 +200,10 @@ pub fn Parking.withdraw(edit self, id: Id) -> List<Id> {
 
 pub fn Parking.remove(edit self, ticket: Ticket) -> Item<Id, Source, Value> {
   claim @size() == (old self).size() - 1
+  claim every other: Item<Id, Source, Value> {
+    @copies(other) == (old self).copies(other) - Int(identical(result, other))
+  }
+
   claim identical(@present, old @present)
   claim every id: Id {
     if @is_taken(id) { (old self).is_taken(id) }
@@ -214,6 +235,11 @@ fn Parking.make_present(edit self, id: Id, group: Frozen<List<Id>>?) {
 }
 
 fn Parking.make_absent(edit self, id: Id) {
+  claim identical(@providers, old @providers)
+  claim every other: Id {
+    @is_present(other) == (other != id and (old self).is_present(other))
+  }
+
   if @waiters.by_id.get(id) is some(tickets) {
     for ticket in tickets {
       invariant every other, parked in @items {
@@ -257,6 +283,10 @@ spec fn is_waiting<Id: Key + Owned, Source: Owned, Value: Owned>(
   present: Present<Id>,
 ) -> Bool {
   any id in item.needs { not present.has(id) }
+}
+
+pub spec fn Parking.keeps_items(self, before: Parking<Id, Source, Value>) -> Bool {
+  every item: Item<Id, Source, Value> { @copies(item) == before.copies(item) }
 }
 
 // Whether every id that was present before still is.
