@@ -69,6 +69,11 @@ pub type Room<Id: Key + Copy + Owned, Source: Key + Copy + Owned, Value: Owned> 
   claim every pub method except [submit, next] { @size() == (old self).size() }
   claim every pub method except [submit, next] { @keeps_items(old self) }
 
+  // Only these open or close a request, and each says which.
+  claim every pub method except [submit, poll, decline, remove_source, reject, mark_present] {
+    @scheduler.keeps_requests(old @scheduler, [])
+  }
+
 pub fn Room.new(options: Options = Options {}) -> Room<Id, Source, Value> {
   Room {
     parking: Parking.new(),
@@ -82,6 +87,7 @@ pub fn Room.new(options: Options = Options {}) -> Room<Id, Source, Value> {
 pub fn Room.submit(edit self, take item: Item<Id, Source, Value>) {
   claim @size() == (old self).size() + 1
   claim @has_gained(old item, old self)
+  claim @scheduler.keeps_requests(old @scheduler, (old item).provides)
 
   @scheduler.add_source(item.source)
   taken = item.provides.filter(id => @parking.is_taken(id))
@@ -124,17 +130,43 @@ pub fn Room.next(edit self) -> Outcome<Id, Source, Value>? {
 pub fn Room.poll(edit self, now: MonotonicTime) -> List<Request<Id, Source>> {
   claim every request in result { not @parking.is_taken(request.id) }
 
+  // An id isn't requested while an earlier request for it has time left, or twice in one poll.
+  claim every request in result {
+    if (old @scheduler).request(request.id) is some(earlier) { earlier.deadline <= now }
+  }
+
+  claim every j in 0..result.size {
+    every i in 0..j { result[i].id != result[j].id }
+  }
+
+  // The room remembers each request, the new ones too, for as long as it has time left.
+  claim every request in result { @scheduler.request(request.id) == request }
+  claim @scheduler.keeps_live(old @scheduler, now)
+
   @scheduler.expire(now)
   @reject_unobtainable(@scheduler.give_up())
-  var opened = List<Request<Id, Source>>()
   spec before = @parking
-  chosen = @scheduler.choose((id, limit) => {
+  @scheduler.rank((id, limit) => {
     invariant @parking.keeps_items(before)
 
     @parking.count_blocked(id, limit)
   })
 
-  for id in chosen { opened.push(@scheduler.ask(id, @parking.senders(id), now)) }
+  var opened = List<Request<Id, Source>>()
+  while @scheduler.next_due() is some(id) {
+    invariant @scheduler.keeps_live(old @scheduler, now)
+    invariant every request in opened {
+      @scheduler.request(request.id) == request
+        and not ((old @scheduler).request(request.id) is some(earlier) and earlier.deadline > now)
+    }
+
+    invariant every j in 0..opened.size {
+      every i in 0..j { opened[i].id != opened[j].id }
+    }
+
+    opened.push(@scheduler.ask(id, @parking.senders(id), now))
+  }
+
   opened
 }
 
@@ -142,17 +174,28 @@ pub fn Room.poll(edit self, now: MonotonicTime) -> List<Request<Id, Source>> {
 pub fn Room.next_deadline(self) -> MonotonicTime? { @scheduler.next_deadline() }
 
 // Says that a source has answered that it doesn't have an id, so that the next poll moves on.
-pub fn Room.decline(edit self, id: Id, source: Source) { @scheduler.decline(id, source) }
+pub fn Room.decline(edit self, id: Id, source: Source) {
+  claim @scheduler.keeps_others(old @scheduler, source)
+  claim @scheduler.keeps_requests(old @scheduler, [id])
+
+  @scheduler.decline(id, source)
+}
 
 // Adds a source to ask. One that sends an item is added without this.
 pub fn Room.add_source(edit self, source: Source) { @scheduler.add_source(source) }
 
 // Stops asking a source, and closes its requests. The items that it sent stay parked.
-pub fn Room.remove_source(edit self, source: Source) { @scheduler.remove_source(source) }
+pub fn Room.remove_source(edit self, source: Source) {
+  claim @scheduler.keeps_others(old @scheduler, source)
+
+  @scheduler.remove_source(source)
+}
 
 // Rejects an id, the item that provides it, and every item that needs it, now or later. The id may
 // be parked, present or not yet seen. Items that were released already aren't affected.
 pub fn Room.reject(edit self, id: Id, reason: Str) {
+  claim @scheduler.keeps_requests(old @scheduler, [id])
+
   if @rejections.refusal(id) is not none { return }
 
   chain = chains.start<Id, Source>(:refused(id, reason))
@@ -172,6 +215,8 @@ pub fn Room.reject(edit self, id: Id, reason: Str) {
 // Says that you have this id already, as from an earlier run. It overrules a rejection. It fails if
 // a parked item provides the id, since what needs that item has to come after it.
 pub fn Room.mark_present(edit self, id: Id) fails InUse {
+  claim @scheduler.keeps_requests(old @scheduler, [id])
+
   if @parking.provider(id) is not none { fail InUse {} }
   if @parking.is_present(id) { return }
 
@@ -206,6 +251,7 @@ pub fn Room.size(self) -> Int { @parking.size() + @returns.size }
 fn Room.admit(edit self, take item: Item<Id, Source, Value>) {
   proved require every id in item.provides { not @parking.is_taken(id) }
   claim @size() == (old self).size() + 1 and @has_gained(old item, old self)
+  claim @scheduler.keeps_requests(old @scheduler, (old item).provides)
 
   @reconsider(item)
   for id in item.provides {
@@ -227,6 +273,7 @@ fn Room.admit(edit self, take item: Item<Id, Source, Value>) {
 fn Room.park(edit self, take item: Item<Id, Source, Value>) -> Ticket {
   proved require every id in item.provides { not @parking.is_taken(id) }
   claim @size() == (old self).size() + 1 and @has_gained(old item, old self)
+  claim @scheduler.keeps_requests(old @scheduler, (old item).provides)
 
   for at, id in item.provides {
     invariant every i in 0..at { not @scheduler.is_tracking(item.provides[i]) }
@@ -250,6 +297,8 @@ fn Room.park(edit self, take item: Item<Id, Source, Value>) -> Ticket {
 
 fn Room.unpark(edit self, ticket: Ticket) -> Item<Id, Source, Value> {
   claim @size() == (old self).size() - 1 and (old self).has_gained(result, self)
+  claim @scheduler.keeps_requests(old @scheduler, [])
+  claim every id in result.provides { not @scheduler.is_tracking(id) }
 
   item = @parking.remove(ticket)
   for id in item.needs {
@@ -261,13 +310,14 @@ fn Room.unpark(edit self, ticket: Ticket) -> Item<Id, Source, Value> {
 }
 
 fn Room.recount(edit self, needs: [Id]) {
-  claim @keeps_items(old self)
+  claim @keeps_items(old self) and @scheduler.keeps_requests(old @scheduler, [])
 
   for id in @parking.drop_counts(needs) { @scheduler.recount(id) }
 }
 
 fn Room.reject_unobtainable(edit self, ids: [Id]) {
   claim @size() == (old self).size() and @keeps_items(old self)
+  claim @scheduler.keeps_requests(old @scheduler, [])
 
   for id in ids {
     cause: Cause<Id, Source> = :unobtainable(id, @scheduler.all_sources())
@@ -281,9 +331,12 @@ fn Room.reject_unobtainable(edit self, ids: [Id]) {
 // loop's rejection.
 fn Room.reject_loop(edit self, ids: [Id]) {
   claim @size() == (old self).size() and @keeps_items(old self)
+  claim @scheduler.keeps_requests(old @scheduler, [])
 
   var chain = chains.start<Id, Source>(:loop(copy ids)), blamed = ids[0], rejected = List<Id>()
   for id in reverse ids {
+    invariant @keeps_items(old self) and @scheduler.keeps_requests(old @scheduler, [])
+
     ticket = @parking.provider(id) else panic("a loop passes each parked item once")
     item = @unpark(ticket)
     rejected.append(@turn_away(item, chain, blamed))
@@ -314,6 +367,9 @@ fn Room.turn_away(
   blamed: Id,
 ) -> List<Id> {
   claim @size() == (old self).size() + 1 and @has_gained(old item, old self)
+  claim @scheduler.keeps_requests(old @scheduler, (old item).provides)
+
+  claim every id in (old item).provides { not @scheduler.is_tracking(id) }
 
   ids = copy item.provides
   for id in ids {
@@ -328,15 +384,16 @@ fn Room.turn_away(
 // Rejects all that waits for these rejected ids. The nearest go first, which keeps chains short.
 fn Room.reject_dependents(edit self, ids: [Id]) {
   claim @size() == (old self).size() and @keeps_items(old self)
+  claim @scheduler.keeps_requests(old @scheduler, [])
 
   var queue = Deque<Id>()
   for id in ids { queue.push_back(id) }
   while queue.pop_front() is some(id) {
-    invariant @keeps_items(old self)
+    invariant @keeps_items(old self) and @scheduler.keeps_requests(old @scheduler, [])
 
     chain = @rejections.chain(id) else panic("only rejected ids are queued")
     for ticket in @parking.waiters_of(id) {
-      invariant @keeps_items(old self)
+      invariant @keeps_items(old self) and @scheduler.keeps_requests(old @scheduler, [])
 
       item = @unpark(ticket)
       for provided in @turn_away(item, chain, id) { queue.push_back(provided) }

@@ -205,6 +205,7 @@ pub fn Parking.remove(edit self, ticket: Ticket) -> Item<Id, Source, Value> {
   }
 
   claim identical(@present, old @present)
+  claim every id in result.provides { (old self).is_taken(id) }
   claim every id: Id {
     if @is_taken(id) { (old self).is_taken(id) }
   }

@@ -14,8 +14,18 @@ pub type Requests<Id: Key + Copy + Owned, Source: Key + Copy + Owned> {
   timers: SortedMap<Timer, Id> = SortedMap.new(),
   opened: Int = 0,
 }
+  // Each timer belongs to an open request.
+  claim @timers.is_valid()
+  claim every timer: Timer {
+    if @timers.get(timer) is some(id) { @by_id.get(id) is some(open) and open.timer == timer }
+  }
 
 pub fn Requests.new() -> Requests<Id, Source> { Requests {} }
+
+pub spec fn Requests.get(self, id: Id) -> Request<Id, Source>? {
+  open = try @by_id.get(id)
+  Request { id, source: open.source, deadline: open.timer.0 }
+}
 
 pub fn Requests.size(self) -> Size { @by_id.size }
 
@@ -24,6 +34,8 @@ pub fn Requests.has(self, id: Id) -> Bool { @by_id.has(id) }
 pub fn Requests.source(self, id: Id) -> Source? { (try @by_id.get(id)).source }
 
 pub fn Requests.asked_of(self, source: Source) -> List<Id> {
+  claim every id in result { @source(id) == source }
+
   @by_id.filter_map((id, open) => if open.source == source { some(copy id) } else { none })
 }
 
@@ -31,12 +43,18 @@ pub fn Requests.next_deadline(self) -> MonotonicTime? { (try @timers.first()).ke
 
 // The id whose request timed out first, if any has.
 pub fn Requests.first_overdue(self, now: MonotonicTime) -> Id? {
+  claim if result is some(id) { @get(id) is some(request) and request.deadline <= now }
+
   first = try @timers.first()
   if first.key.0 <= now { first.value } else { none }
 }
 
 pub fn Requests.open(edit self, request: Request<Id, Source>) {
-  require not @has(request.id)
+  // An id has at most one open request.
+  proved require not @has(request.id)
+  claim every id: Id {
+    @get(id) == if id == request.id { some(request) } else { (old self).get(id) }
+  }
 
   timer = (request.deadline, @opened)
   @opened += 1
@@ -45,5 +63,9 @@ pub fn Requests.open(edit self, request: Request<Id, Source>) {
 }
 
 pub fn Requests.close(edit self, id: Id) {
+  claim every other: Id {
+    @get(other) == if other == id { none } else { (old self).get(other) }
+  }
+
   if @by_id.swap_remove(id) is some(open) { _ = @timers.remove(open.timer) }
 }

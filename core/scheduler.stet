@@ -38,6 +38,14 @@ pub type Scheduler<Id: Key + Copy + Owned, Source: Key + Copy + Owned> {
   // The ids that may have run out of sources since the last poll.
   in_doubt: Set<Id> = Set(),
 }
+  // An id that has an open request isn't in line for another.
+  claim every serial: Int {
+    every id: Id {
+      if @backlog.has(serial, id) {
+        not @requests.has(id) and @wanted.get(id) is some(wanted) and wanted.serial == serial
+      }
+    }
+  }
 
 pub fn Scheduler.new(options: Options) -> Scheduler<Id, Source> { Scheduler { options } }
 
@@ -47,6 +55,27 @@ pub fn Scheduler.is_requested(self, id: Id) -> Bool { @requests.has(id) }
 
 pub spec fn Scheduler.is_tracking(self, id: Id) -> Bool { @is_wanted(id) or @is_requested(id) }
 
+pub spec fn Scheduler.request(self, id: Id) -> Request<Id, Source>? { @requests.get(id) }
+
+// Whether the open requests are as they were before, except perhaps for these ids.
+pub spec fn Scheduler.keeps_requests(self, before: Scheduler<Id, Source>, but_for: [Id]) -> Bool {
+  every id: Id { but_for.has(id) or @request(id) == before.request(id) }
+}
+
+// Whether each request that was open before, with time left, still is.
+pub spec fn Scheduler.keeps_live(self, before: Scheduler<Id, Source>, now: MonotonicTime) -> Bool {
+  every id: Id {
+    if before.request(id) is some(request) and request.deadline > now { @request(id) == request }
+  }
+}
+
+// Whether each request that was open before, to any other source, still is.
+pub spec fn Scheduler.keeps_others(self, before: Scheduler<Id, Source>, source: Source) -> Bool {
+  every id: Id {
+    if before.request(id) is some(request) and request.source != source { @request(id) == request }
+  }
+}
+
 pub fn Scheduler.next_deadline(self) -> MonotonicTime? { @requests.next_deadline() }
 
 pub fn Scheduler.all_sources(self) -> List<Source> { @sources.keys() }
@@ -54,8 +83,15 @@ pub fn Scheduler.all_sources(self) -> List<Source> { @sources.keys() }
 pub fn Scheduler.add_source(edit self, source: Source) { @sources.add(source) }
 
 pub fn Scheduler.remove_source(edit self, source: Source) {
+  claim @keeps_others(old self, source)
+
   @sources.retain(other => other != source)
-  for id in @requests.asked_of(source) { @close_unanswered(id) }
+  for id in @requests.asked_of(source) {
+    invariant @keeps_others(old self, source)
+
+    @close_unanswered(id)
+  }
+
   for id, wanted in @wanted {
     if not wanted.turns.is_untouched() { @in_doubt.add(id) }
   }
@@ -63,6 +99,8 @@ pub fn Scheduler.remove_source(edit self, source: Source) {
 
 // Notes that a source doesn't have an id. A late answer doesn't close another source's request.
 pub fn Scheduler.decline(edit self, id: Id, source: Source) {
+  claim @keeps_others(old self, source) and @keeps_requests(old self, [id])
+
   if @requests.source(id) == source { @close_unanswered(id) }
   if edit @wanted.get(id) is some(wanted) {
     wanted.turns.use_all(source)
@@ -106,12 +144,20 @@ pub fn Scheduler.settle(edit self, id: Id) {
     @is_tracking(other) == (other != id and (old self).is_tracking(other))
   }
 
+  claim @keeps_requests(old self, [id])
+
   @unwant(id)
   @requests.close(id)
 }
 
 pub fn Scheduler.expire(edit self, now: MonotonicTime) {
-  while @requests.first_overdue(now) is some(id) { @close_unanswered(id) }
+  claim @keeps_live(old self, now)
+
+  while @requests.first_overdue(now) is some(id) {
+    invariant @keeps_live(old self, now)
+
+    @close_unanswered(id)
+  }
 }
 
 // Stops wanting the ids that no source is left to ask for, and returns them.
@@ -124,13 +170,17 @@ pub fn Scheduler.give_up(edit self) -> List<Id> {
   lost
 }
 
-// Takes as many ids from the backlog as there's room to request. Each has to be passed to `ask`.
-pub fn Scheduler.choose(edit self, count_blocked: fn(Id, Int) -> Int) -> List<Id> {
-  if @sources.is_empty() { return [] }
-
-  free = @options.max_open - @requests.size()
+// Brings the backlog's order up to date, if there isn't room to request all of it.
+pub fn Scheduler.rank(edit self, count_blocked: fn(Id, Int) -> Int) {
   limit: Int = @options.count_limit else Int.max_value()
-  @backlog.take_top(free, id => count_blocked(id, limit))
+  @backlog.rank(@free_slots(), id => count_blocked(id, limit))
+}
+
+// The id to request next, if there's room for one.
+pub fn Scheduler.next_due(self) -> Id? {
+  claim if result is some(id) { @is_wanted(id) and not @is_requested(id) }
+
+  if @free_slots() > 0 { (try @backlog.top()).1 } else { none }
 }
 
 // Opens a request. The senders are the sources of the items that need the id.
@@ -140,12 +190,20 @@ pub fn Scheduler.ask(
   senders: [Source],
   now: MonotonicTime,
 ) -> Request<Id, Source> {
-  edit turns = @wanted[id].turns
-  source = turns.next(@sources, senders) else panic("a chosen id has a source left")
-  turns.use_one(source)
+  proved require not @is_requested(id)
+  claim result.id == id and @request(id) == result and @keeps_requests(old self, [id])
+
+  edit wanted = @wanted[id]
+  source = wanted.turns.next(@sources, senders) else panic("a chosen id has a source left")
+  wanted.turns.use_one(source)
+  @backlog.remove(wanted.serial)
   request = Request<Id, Source> { id, source, deadline: now + @options.timeout }
   @requests.open(request)
   request
+}
+
+fn Scheduler.free_slots(self) -> Int {
+  if @sources.is_empty() { 0 } else { @options.max_open - @requests.size() }
 }
 
 fn Scheduler.is_exhausted(self, id: Id) -> Bool {
@@ -154,6 +212,8 @@ fn Scheduler.is_exhausted(self, id: Id) -> Bool {
 }
 
 fn Scheduler.close_unanswered(edit self, id: Id) {
+  claim @keeps_requests(old self, [id])
+
   @requests.close(id)
   if @wanted.get(id) is some(wanted) {
     @backlog.add(wanted.serial, id)
