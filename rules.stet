@@ -30,3 +30,54 @@ spec fn Room.has_gained(
     @copies(other) == before.copies(other) + Int(identical(item, other))
   }
 }
+
+// Whether this item is still parked, though it needs this id, which has been rejected.
+spec fn Room.is_stranded(self, ticket: Ticket, id: Id) -> Bool {
+  @parking.needs(ticket, id) and @rejections.has(id)
+}
+
+spec fn Room.strands_nothing(self) -> Bool {
+  every ticket: Ticket {
+    every id: Id { not @is_stranded(ticket, id) }
+  }
+}
+
+// Whether each item that's stranded was so before.
+spec fn Room.strands_no_more(self, before: Room<Id, Source, Value>) -> Bool {
+  every ticket: Ticket {
+    every id: Id {
+      if @is_stranded(ticket, id) { before.is_stranded(ticket, id) }
+    }
+  }
+}
+
+// Whether each id that has been rejected since then is one of these.
+spec fn Room.rejects_only(self, ids: [Id], before: Room<Id, Source, Value>) -> Bool {
+  every id: Id {
+    if @rejections.has(id) { before.rejections.has(id) or ids.has(id) }
+  }
+}
+
+// Whether each outcome that has been queued since then is a rejection, of an item whose ids are now
+// all rejected.
+spec fn Room.only_queued_rejections(self, before: Room<Id, Source, Value>) -> Bool {
+  @returns.size >= before.returns.size and every i, outcome in @returns.items() {
+    if i < before.returns.size {
+      identical(outcome, before.returns.items()[i])
+    } else {
+      outcome is :rejected(item, _) and every id in item.provides { @rejections.has(id) }
+    }
+  }
+}
+
+// Whether all that has happened since then is that some ids and parked items were rejected.
+spec fn Room.only_rejected(self, before: Room<Id, Source, Value>) -> Bool {
+  @size() == before.size()
+    and @keeps_items(before)
+    and @scheduler.keeps_requests(before.scheduler, [])
+    and @parking.is_within(before.parking)
+    and @only_queued_rejections(before)
+    and every id: Id {
+      if before.rejections.has(id) { @rejections.has(id) }
+    }
+}

@@ -63,7 +63,7 @@ pub type Room<Id: Key + Copy + Owned, Source: Key + Copy + Owned, Value: Owned> 
   claim every id: Id { not (@parking.is_taken(id) and @scheduler.is_tracking(id)) }
 
   // An id stays present until the user rejects or forgets it, so it can't be released again.
-  claim every method except [reject, forget] { @parking.keeps_present(old @parking) }
+  claim every method except [reject, refuse, forget] { @parking.keeps_present(old @parking) }
 
   // Items come in only by `submit`, and go out only by `next`.
   claim every pub method except [submit, next] { @size() == (old self).size() }
@@ -74,7 +74,17 @@ pub type Room<Id: Key + Copy + Owned, Source: Key + Copy + Owned, Value: Owned> 
     @scheduler.keeps_requests(old @scheduler, [])
   }
 
+  // No item is left parked once an id that it needs has been rejected.
+  claim every pub method {
+    if (old self).strands_nothing() { @strands_nothing() }
+  }
+
+  // Whatever leaves the parked items without being released is rejected, along with all of its ids.
+  claim every pub method except [submit, next] { @only_queued_rejections(old self) }
+
 pub fn Room.new(options: Options = Options {}) -> Room<Id, Source, Value> {
+  claim result.size() == 0 and result.strands_nothing()
+
   Room {
     parking: Parking.new(),
     rejections: Rejections.new(),
@@ -88,6 +98,11 @@ pub fn Room.submit(edit self, take item: Item<Id, Source, Value>) {
   claim @size() == (old self).size() + 1
   claim @has_gained(old item, old self)
   claim @scheduler.keeps_requests(old @scheduler, (old item).provides)
+
+  // So it is here, unless one of the new item's ids is taken.
+  claim if every id in (old item).provides { not (old @parking).is_taken(id) } {
+    @only_queued_rejections(old self)
+  }
 
   @scheduler.add_source(item.source)
   taken = item.provides.filter(id => @parking.is_taken(id))
@@ -195,21 +210,9 @@ pub fn Room.remove_source(edit self, source: Source) {
 // be parked, present or not yet seen. Items that were released already aren't affected.
 pub fn Room.reject(edit self, id: Id, reason: Str) {
   claim @scheduler.keeps_requests(old @scheduler, [id])
+  claim @rejections.has(id)
 
-  if @rejections.refusal(id) is not none { return }
-
-  chain = chains.start<Id, Source>(:refused(id, reason))
-  @rejections.lift(id)
-  @rejections.add(id, chain, none)
-  @scheduler.settle(id)
-  if @parking.provider(id) is some(ticket) {
-    item = @unpark(ticket)
-    @reject_dependents(@turn_away(item, chain, id))
-  } else {
-    ids = @parking.withdraw(id)
-    for member in ids { @rejections.add(member, chain, id) }
-    @reject_dependents(ids)
-  }
+  if @rejections.refusal(id) is none { @reject_dependents(@refuse(id, reason)) }
 }
 
 // Says that you have this id already, as from an earlier run. It overrules a rejection. It fails if
@@ -252,6 +255,7 @@ fn Room.admit(edit self, take item: Item<Id, Source, Value>) {
   proved require every id in item.provides { not @parking.is_taken(id) }
   claim @size() == (old self).size() + 1 and @has_gained(old item, old self)
   claim @scheduler.keeps_requests(old @scheduler, (old item).provides)
+  claim @strands_no_more(old self) and @only_queued_rejections(old self)
 
   @reconsider(item)
   for id in item.provides {
@@ -260,7 +264,9 @@ fn Room.admit(edit self, take item: Item<Id, Source, Value>) {
     }
   }
 
-  for id in item.needs {
+  for at, id in item.needs {
+    invariant every i in 0..at { not @rejections.has(item.needs[i]) }
+
     if @rejections.chain(id) is some(chain) {
       return @reject_dependents(@turn_away(item, chain, copy id))
     }
@@ -274,6 +280,7 @@ fn Room.park(edit self, take item: Item<Id, Source, Value>) -> Ticket {
   proved require every id in item.provides { not @parking.is_taken(id) }
   claim @size() == (old self).size() + 1 and @has_gained(old item, old self)
   claim @scheduler.keeps_requests(old @scheduler, (old item).provides)
+  claim if every id in (old item).needs { not @rejections.has(id) } { @strands_no_more(old self) }
 
   for at, id in item.provides {
     invariant every i in 0..at { not @scheduler.is_tracking(item.provides[i]) }
@@ -299,6 +306,8 @@ fn Room.unpark(edit self, ticket: Ticket) -> Item<Id, Source, Value> {
   claim @size() == (old self).size() - 1 and (old self).has_gained(result, self)
   claim @scheduler.keeps_requests(old @scheduler, [])
   claim every id in result.provides { not @scheduler.is_tracking(id) }
+  claim @parking.is_within(old @parking) and @parking.item(ticket) is none
+  claim identical((old @parking).item(ticket), some(result))
 
   item = @parking.remove(ticket)
   for id in item.needs {
@@ -311,15 +320,40 @@ fn Room.unpark(edit self, ticket: Ticket) -> Item<Id, Source, Value> {
 
 fn Room.recount(edit self, needs: [Id]) {
   claim @keeps_items(old self) and @scheduler.keeps_requests(old @scheduler, [])
+  claim @parking.is_within(old @parking)
 
   for id in @parking.drop_counts(needs) { @scheduler.recount(id) }
 }
 
-fn Room.reject_unobtainable(edit self, ids: [Id]) {
+// Rejects an id for the user, with the item that provides it. Returns all of that item's ids.
+fn Room.refuse(edit self, id: Id, reason: Str) -> List<Id> {
   claim @size() == (old self).size() and @keeps_items(old self)
-  claim @scheduler.keeps_requests(old @scheduler, [])
+  claim @scheduler.keeps_requests(old @scheduler, [id])
+  claim @parking.is_within(old @parking) and @only_queued_rejections(old self)
+  claim @rejections.has(id) and @rejects_only(result, old self)
+
+  chain = chains.start<Id, Source>(:refused(id, reason))
+  @rejections.lift(id)
+  @rejections.add(id, chain, none)
+  @scheduler.settle(id)
+  if @parking.provider(id) is some(ticket) { return @reject_parked(ticket, chain, id) }
+
+  ids = @parking.withdraw(id)
+  for member in ids {
+    invariant @rejections.has(id) and @rejects_only(ids, old self)
+
+    @rejections.add(member, chain, id)
+  }
+
+  ids
+}
+
+fn Room.reject_unobtainable(edit self, ids: [Id]) {
+  claim @only_rejected(old self) and @strands_no_more(old self)
 
   for id in ids {
+    invariant @only_rejected(old self) and @rejects_only(ids, old self)
+
     cause: Cause<Id, Source> = :unobtainable(id, @scheduler.all_sources())
     @rejections.add(id, chains.start(cause), none)
   }
@@ -330,16 +364,14 @@ fn Room.reject_unobtainable(edit self, ids: [Id]) {
 // Each item on the loop is blamed on the next, so that correcting any of them lifts the whole
 // loop's rejection.
 fn Room.reject_loop(edit self, ids: [Id]) {
-  claim @size() == (old self).size() and @keeps_items(old self)
-  claim @scheduler.keeps_requests(old @scheduler, [])
+  claim @only_rejected(old self) and @strands_no_more(old self)
 
   var chain = chains.start<Id, Source>(:loop(copy ids)), blamed = ids[0], rejected = List<Id>()
   for id in reverse ids {
-    invariant @keeps_items(old self) and @scheduler.keeps_requests(old @scheduler, [])
+    invariant @only_rejected(old self) and @rejects_only(rejected, old self)
 
     ticket = @parking.provider(id) else panic("a loop passes each parked item once")
-    item = @unpark(ticket)
-    rejected.append(@turn_away(item, chain, blamed))
+    rejected.append(@reject_parked(ticket, chain, blamed))
     chain = chains.through(id, chain)
     blamed = id
   }
@@ -349,6 +381,8 @@ fn Room.reject_loop(edit self, ids: [Id]) {
 
 // Lifts the rejections that this item puts out of date.
 fn Room.reconsider(edit self, item: Item<Id, Source, Value>) {
+  claim @rejections.is_within(old @rejections)
+
   for id in item.provides {
     if not @rejections.applies_to(id, item.provides, item.needs) { @rejections.lift(id) }
   }
@@ -368,8 +402,11 @@ fn Room.turn_away(
 ) -> List<Id> {
   claim @size() == (old self).size() + 1 and @has_gained(old item, old self)
   claim @scheduler.keeps_requests(old @scheduler, (old item).provides)
-
   claim every id in (old item).provides { not @scheduler.is_tracking(id) }
+  claim result == (old item).provides and @only_queued_rejections(old self)
+  claim every id: Id {
+    @rejections.has(id) == ((old @rejections).has(id) or result.has(id))
+  }
 
   ids = copy item.provides
   for id in ids {
@@ -383,20 +420,48 @@ fn Room.turn_away(
 
 // Rejects all that waits for these rejected ids. The nearest go first, which keeps chains short.
 fn Room.reject_dependents(edit self, ids: [Id]) {
-  claim @size() == (old self).size() and @keeps_items(old self)
-  claim @scheduler.keeps_requests(old @scheduler, [])
+  claim @only_rejected(old self) and @strands_no_more(old self)
 
-  var queue = Deque<Id>()
-  for id in ids { queue.push_back(id) }
-  while queue.pop_front() is some(id) {
-    invariant @keeps_items(old self) and @scheduler.keeps_requests(old @scheduler, [])
+  claim every id in ids { @parking.is_unneeded(id) }
 
-    chain = @rejections.chain(id) else panic("only rejected ids are queued")
-    for ticket in @parking.waiters_of(id) {
-      invariant @keeps_items(old self) and @scheduler.keeps_requests(old @scheduler, [])
+  var rejected = copy ids, done = 0
+  while done < rejected.size {
+    invariant @only_rejected(old self) and 0 <= done <= rejected.size and ids.is_prefix_of(rejected)
+    invariant @rejects_only(rejected, old self)
+    invariant every i in 0..done { @parking.is_unneeded(rejected[i]) }
 
-      item = @unpark(ticket)
-      for provided in @turn_away(item, chain, id) { queue.push_back(provided) }
-    }
+    rejected.append(@reject_waiters(copy rejected[done]))
+    done += 1
   }
+}
+
+// Rejects the items that need this rejected id themselves. Returns the ids that they provide.
+fn Room.reject_waiters(edit self, id: Id) -> List<Id> {
+  claim @only_rejected(old self)
+  claim @parking.is_unneeded(id) and @rejects_only(result, old self)
+
+  chain = @rejections.chain(id) else panic("only rejected ids are queued")
+  tickets = @parking.waiters_of(id)
+  var rejected = List<Id>()
+  for at, ticket in tickets {
+    invariant @only_rejected(old self)
+    invariant every i in 0..at { @parking.item(tickets[i]) is none }
+    invariant @rejects_only(rejected, old self)
+
+    rejected.append(@reject_parked(ticket, chain, id))
+  }
+
+  rejected
+}
+
+// Rejects one parked item, because of the id `blamed`. Returns the ids that it provides.
+fn Room.reject_parked(edit self, ticket: Ticket, chain: Chain<Id, Source>, blamed: Id) -> List<Id> {
+  claim @only_rejected(old self) and @parking.item(ticket) is none
+  claim (old @parking).item(ticket) is some(item) and result == item.provides
+  claim every id: Id {
+    @rejections.has(id) == ((old @rejections).has(id) or result.has(id))
+  }
+
+  item = @unpark(ticket)
+  @turn_away(item, chain, blamed)
 }

@@ -64,6 +64,8 @@ pub type Parking<Id: Key + Copy + Owned, Source: Key + Copy + Owned, Value: Owne
     every id in parked.item.provides { @providers.get(id) == ticket and not @present.has(id) }
   }
 
+  claim every id, ticket in @providers { @item(ticket) is some(item) and item.provides.has(id) }
+
   // An item can be found from each of its needs, and from no other id.
   claim every ticket, parked in @items {
     every id in parked.item.needs { @waiters.has(id, ticket) }
@@ -76,8 +78,13 @@ pub type Parking<Id: Key + Copy + Owned, Source: Key + Copy + Owned, Value: Owne
     }
   }
 
-  // Items come and go only by these three.
+  claim every id, group in @present {
+    if group is some(ids) { ids.value.has(id) }
+  }
+
+  // Items come and go only by these three, and never change while they're parked.
   claim every method except [park, release, remove] { @keeps_items(old self) }
+  claim every method except [park] { @is_within(old self) }
 
 pub fn Parking.new() -> Parking<Id, Source, Value> { Parking {} }
 
@@ -86,6 +93,19 @@ pub fn Parking.size(self) -> Size { @items.size }
 // How many of the parked items are just like this one.
 pub spec fn Parking.copies(self, item: Item<Id, Source, Value>) -> Int {
   @items.entry_list().count(entry => identical(entry.value.item, item))
+}
+
+pub spec fn Parking.item(self, ticket: Ticket) -> Item<Id, Source, Value>? {
+  (try @items.get(ticket)).item
+}
+
+// Whether this item is parked, and needs this id.
+pub spec fn Parking.needs(self, ticket: Ticket, id: Id) -> Bool {
+  @item(ticket) is some(item) and item.needs.has(id)
+}
+
+pub spec fn Parking.is_unneeded(self, id: Id) -> Bool {
+  every ticket: Ticket { not @needs(ticket, id) }
 }
 
 pub fn Parking.is_present(self, id: Id) -> Bool { @present.has(id) }
@@ -104,6 +124,8 @@ pub fn Parking.group_of(self, id: Id) -> List<Id> {
 
 // The parked items that need this id, oldest first.
 pub fn Parking.waiters_of(self, id: Id) -> List<Ticket> {
+  claim every ticket: Ticket { result.has(ticket) == @needs(ticket, id) }
+
   var tickets = @waiters.by_id.get(id)?.keys() else []
   tickets.sort_by_int(ticket => Int(ticket))
   tickets
@@ -135,6 +157,11 @@ pub fn Parking.park(edit self, take item: Item<Id, Source, Value>) -> Ticket {
 
   claim every id: Id {
     @is_taken(id) == ((old self).is_taken(id) or (old item).provides.has(id))
+  }
+
+  claim identical(@present, old @present) and identical(@item(result), some(old item))
+  claim every other: Ticket {
+    other == result or identical(@item(other), (old self).item(other))
   }
 
   ticket = Ticket(@tickets_issued)
@@ -188,7 +215,7 @@ pub fn Parking.mark_present(edit self, id: Id) {
 // Undoes an id's presence, along with that of the ids that came with it, and returns them all.
 pub fn Parking.withdraw(edit self, id: Id) -> List<Id> {
   claim @size() == (old self).size()
-
+  claim result == (old self).group_of(id) and result.has(id)
   claim every other: Id {
     if @is_taken(other) { (old self).is_taken(other) }
   }
@@ -204,6 +231,7 @@ pub fn Parking.remove(edit self, ticket: Ticket) -> Item<Id, Source, Value> {
     @copies(other) == (old self).copies(other) - Int(identical(result, other))
   }
 
+  claim identical((old self).item(ticket), some(result)) and @item(ticket) is none
   claim identical(@present, old @present)
   claim every id in result.provides { (old self).is_taken(id) }
   claim every id: Id {
@@ -222,6 +250,7 @@ fn Parking.make_present(edit self, id: Id, group: Frozen<List<Id>>?) {
   claim @size() == (old self).size()
 
   proved require not @providers.has(id)
+  proved require if group is some(ids) { ids.value.has(id) }
 
   @present[id] = group
   if @waiters.by_id.get(id) is some(tickets) {
@@ -288,6 +317,13 @@ spec fn is_waiting<Id: Key + Owned, Source: Owned, Value: Owned>(
 
 pub spec fn Parking.keeps_items(self, before: Parking<Id, Source, Value>) -> Bool {
   every item: Item<Id, Source, Value> { @copies(item) == before.copies(item) }
+}
+
+// Whether every item was parked before, with the same ticket.
+pub spec fn Parking.is_within(self, before: Parking<Id, Source, Value>) -> Bool {
+  every ticket: Ticket {
+    @item(ticket) is none or identical(@item(ticket), before.item(ticket))
+  }
 }
 
 // Whether every id that was present before still is.

@@ -22,6 +22,13 @@ pub fn Rejections.new() -> Rejections<Id, Source> { Rejections {} }
 
 pub fn Rejections.has(self, id: Id) -> Bool { @by_id.has(id) }
 
+// Whether every id that's rejected was so before, with the same chain.
+pub spec fn Rejections.is_within(self, before: Rejections<Id, Source>) -> Bool {
+  every id: Id {
+    if @has(id) { before.has(id) and identical(@chain(id), before.chain(id)) }
+  }
+}
+
 // The chain for an item that needs this id.
 pub fn Rejections.chain(self, id: Id) -> Chain<Id, Source>? { (try @by_id.get(id)).chain }
 
@@ -47,6 +54,8 @@ pub fn Rejections.untried_cause(self, id: Id, source: Source) -> Id? {
 
 // Rejects an id whose item has this chain. An id that's already rejected keeps its first reason.
 pub fn Rejections.add(edit self, id: Id, chain: Chain<Id, Source>, blamed: Id?) {
+  claim every other: Id { @has(other) == ((old self).has(other) or other == id) }
+
   if @by_id.has(id) { return }
   @by_id[id] = Rejection { chain: through(id, chain), blamed }
   if blamed is some(culprit) { @casualties.get_or_insert(culprit, Set()).add(id) }
@@ -54,6 +63,8 @@ pub fn Rejections.add(edit self, id: Id, chain: Chain<Id, Source>, blamed: Id?) 
 
 // Forgets an id's rejection, and all those that followed from it.
 pub fn Rejections.lift(edit self, id: Id) {
+  claim not @has(id) and @is_within(old self)
+
   if not @by_id.has(id) { return }
   if @blamed(id) is some(culprit) {
     edit others = @casualties[culprit]
@@ -63,6 +74,8 @@ pub fn Rejections.lift(edit self, id: Id) {
 
   var pending: List<Id> = [id]
   while pending.pop() is some(lifted) {
+    invariant @is_within(old self) and (not @has(id) or pending == [id])
+
     @by_id.swap_remove(lifted)
     if @casualties.swap_remove(lifted) is some(ids) { pending.append(ids.into_list()) }
   }
