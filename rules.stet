@@ -81,3 +81,36 @@ spec fn Room.only_rejected(self, before: Room<Id, Source, Value>) -> Bool {
       if before.rejections.has(id) { @rejections.has(id) }
     }
 }
+
+// Whether the history has every item that's parked, and every group of ids that were released.
+spec fn knows<Id: Key + Copy + Owned, Source: Key + Copy + Owned, Value: Owned>(
+  history: History<Id>,
+  parking: Parking<Id, Source, Value>,
+) -> Bool {
+  (every ticket: Ticket {
+    if parking.item(ticket) is some(item) { history.has(item.provides, item.needs) }
+  })
+    and every id: Id {
+      every other: Id {
+        if parking.groups(id, other) { history.pairs(id, other) }
+      }
+    }
+}
+
+// Whether the chain that's kept for each rejected id is true.
+spec fn explains_all<Id: Key + Copy + Owned, Source: Key + Copy + Owned>(
+  history: History<Id>,
+  rejections: Rejections<Id, Source>,
+) -> Bool {
+  every id: Id {
+    if rejections.chain(id) is some(chain) { history.explains_need(chain, id) }
+  }
+}
+
+// Whether an outcome's chain is true, if it has one.
+spec fn is_truthful<Id: Key + Copy + Owned, Source: Owned, Value: Owned>(
+  history: History<Id>,
+  outcome: Outcome<Id, Source, Value>,
+) -> Bool {
+  if outcome is :rejected(item, chain) { history.explains(chain, item.provides, item.needs) }
+}

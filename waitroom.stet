@@ -6,8 +6,9 @@ pub module
 part rules
 
 import ./core/chain as chains
+import ./core/history { Arrival, History, passes_on, stays_true }
 import ./core/item as items
-import ./core/parking { Parking, Ticket }
+import ./core/parking { Parking, Ticket, still_leads }
 import ./core/rejections { Rejections }
 import ./core/requests
 import ./core/scheduler { Scheduler }
@@ -56,6 +57,7 @@ pub type Room<Id: Key + Copy + Owned, Source: Key + Copy + Owned, Value: Owned> 
 
   // The items that won't be released, until `next` hands them back.
   returns: Deque<Outcome<Id, Source, Value>>,
+  history: ProofOnly<History<Id>>,
 }
   claim every outcome in @returns.items() { outcome is not :released(_) }
 
@@ -82,6 +84,12 @@ pub type Room<Id: Key + Copy + Owned, Source: Key + Copy + Owned, Value: Owned> 
   // Whatever leaves the parked items without being released is rejected, along with all of its ids.
   claim every pub method except [submit, next] { @only_queued_rejections(old self) }
 
+  // Every chain is true to what the user has submitted and rejected.
+  claim every outcome in @returns.items() { is_truthful(@history, outcome) }
+  claim explains_all(@history, @rejections)
+  claim knows(@history, @parking)
+  claim every pub method except [submit, reject] { identical(@history, old @history) }
+
 pub fn Room.new(options: Options = Options {}) -> Room<Id, Source, Value> {
   claim result.size() == 0 and result.strands_nothing()
 
@@ -90,6 +98,7 @@ pub fn Room.new(options: Options = Options {}) -> Room<Id, Source, Value> {
     rejections: Rejections.new(),
     scheduler: Scheduler.new(options),
     returns: Deque(),
+    history: proof_only(History { arrivals: [], refusals: [] }),
   }
 }
 
@@ -107,6 +116,7 @@ pub fn Room.submit(edit self, take item: Item<Id, Source, Value>) {
   @scheduler.add_source(item.source)
   taken = item.provides.filter(id => @parking.is_taken(id))
   if taken.is_empty() {
+    @note_arrival(item)
     @admit(item)
   } else if taken.size == item.provides.size {
     for id in taken { @parking.add_sender(id, item.source) }
@@ -133,6 +143,9 @@ pub fn Room.next(edit self) -> Outcome<Id, Source, Value>? {
       not (old @parking).is_present(id) and @parking.is_present(id)
     }
   }
+
+  // A rejected item's chain is true.
+  claim if result is some(outcome) { is_truthful(@history, outcome) }
 
   @returns.pop_front() else :released(try @parking.release())
 }
@@ -212,6 +225,7 @@ pub fn Room.reject(edit self, id: Id, reason: Str) {
   claim @scheduler.keeps_requests(old @scheduler, [id])
   claim @rejections.has(id)
 
+  @note_refusal(id, reason)
   if @rejections.refusal(id) is none { @reject_dependents(@refuse(id, reason)) }
 }
 
@@ -253,6 +267,7 @@ pub fn Room.size(self) -> Int { @parking.size() + @returns.size }
 // Parks or rejects an item whose ids aren't taken.
 fn Room.admit(edit self, take item: Item<Id, Source, Value>) {
   proved require every id in item.provides { not @parking.is_taken(id) }
+  proved require @history.has(item.provides, item.needs)
   claim @size() == (old self).size() + 1 and @has_gained(old item, old self)
   claim @scheduler.keeps_requests(old @scheduler, (old item).provides)
   claim @strands_no_more(old self) and @only_queued_rejections(old self)
@@ -273,11 +288,12 @@ fn Room.admit(edit self, take item: Item<Id, Source, Value>) {
   }
 
   ticket = @park(item)
-  if @parking.fit_in(ticket) is some(ids) { @reject_loop(ids) }
+  if @parking.fit_in(ticket) is some(ids) { @reject_dependents(@reject_loop(ids)) }
 }
 
 fn Room.park(edit self, take item: Item<Id, Source, Value>) -> Ticket {
   proved require every id in item.provides { not @parking.is_taken(id) }
+  proved require @history.has(item.provides, item.needs)
   claim @size() == (old self).size() + 1 and @has_gained(old item, old self)
   claim @scheduler.keeps_requests(old @scheduler, (old item).provides)
   claim if every id in (old item).needs { not @rejections.has(id) } { @strands_no_more(old self) }
@@ -327,6 +343,7 @@ fn Room.recount(edit self, needs: [Id]) {
 
 // Rejects an id for the user, with the item that provides it. Returns all of that item's ids.
 fn Room.refuse(edit self, id: Id, reason: Str) -> List<Id> {
+  proved require @history.refusals.has((id, reason))
   claim @size() == (old self).size() and @keeps_items(old self)
   claim @scheduler.keeps_requests(old @scheduler, [id])
   claim @parking.is_within(old @parking) and @only_queued_rejections(old self)
@@ -339,8 +356,10 @@ fn Room.refuse(edit self, id: Id, reason: Str) -> List<Id> {
   if @parking.provider(id) is some(ticket) { return @reject_parked(ticket, chain, id) }
 
   ids = @parking.withdraw(id)
+  prove every member in ids { @history.pairs(id, member) }
   for member in ids {
     invariant @rejections.has(id) and @rejects_only(ids, old self)
+    invariant explains_all(@history, @rejections)
 
     @rejections.add(member, chain, id)
   }
@@ -362,21 +381,36 @@ fn Room.reject_unobtainable(edit self, ids: [Id]) {
 }
 
 // Each item on the loop is blamed on the next, so that correcting any of them lifts the whole
-// loop's rejection.
-fn Room.reject_loop(edit self, ids: [Id]) {
-  claim @only_rejected(old self) and @strands_no_more(old self)
+// loop's rejection. Returns the ids that those items provide.
+fn Room.reject_loop(edit self, ids: [Id]) -> List<Id> {
+  proved require @parking.is_loop(ids)
+  claim @only_rejected(old self) and @rejects_only(result, old self)
 
   var chain = chains.start<Id, Source>(:loop(copy ids)), blamed = ids[0], rejected = List<Id>()
-  for id in reverse ids {
+  prove every i in 1..ids.size { @history.links(ids[i - 1], ids[i]) }
+  prove @history.links(ids[ids.size - 1], ids[0])
+  for at, id in reverse ids {
+    invariant blamed == if at == ids.size { ids[0] } else { ids[at] }
+    invariant chain.cause() is :loop(around) and around == ids
+    invariant if at == ids.size {
+      chain.path().is_empty()
+    } else {
+      @history.explains_need(chain, blamed)
+    }
+
     invariant @only_rejected(old self) and @rejects_only(rejected, old self)
 
     ticket = @parking.provider(id) else panic("a loop passes each parked item once")
+    spec item = @parking.item(ticket)
+    proof still_leads(old @parking, @parking, id, blamed)
+    prove item is some(member) and @history.explains(chain, member.provides, member.needs)
+    proof if item is some(member) { passes_on(@history, chain, member.provides, member.needs) }
     rejected.append(@reject_parked(ticket, chain, blamed))
     chain = chains.through(id, chain)
     blamed = id
   }
 
-  @reject_dependents(rejected)
+  rejected
 }
 
 // Lifts the rejections that this item puts out of date.
@@ -400,6 +434,8 @@ fn Room.turn_away(
   chain: Chain<Id, Source>,
   blamed: Id,
 ) -> List<Id> {
+  proved require @history.has(item.provides, item.needs)
+  proved require @history.explains(chain, item.provides, item.needs)
   claim @size() == (old self).size() + 1 and @has_gained(old item, old self)
   claim @scheduler.keeps_requests(old @scheduler, (old item).provides)
   claim every id in (old item).provides { not @scheduler.is_tracking(id) }
@@ -408,8 +444,11 @@ fn Room.turn_away(
     @rejections.has(id) == ((old @rejections).has(id) or result.has(id))
   }
 
+  proof passes_on(@history, chain, item.provides, item.needs)
   ids = copy item.provides
   for id in ids {
+    invariant explains_all(@history, @rejections)
+
     @rejections.add(id, chain, blamed)
     @scheduler.settle(id)
   }
@@ -456,6 +495,10 @@ fn Room.reject_waiters(edit self, id: Id) -> List<Id> {
 
 // Rejects one parked item, because of the id `blamed`. Returns the ids that it provides.
 fn Room.reject_parked(edit self, ticket: Ticket, chain: Chain<Id, Source>, blamed: Id) -> List<Id> {
+  proved require if @parking.item(ticket) is some(item) {
+    @history.explains(chain, item.provides, item.needs)
+  }
+
   claim @only_rejected(old self) and @parking.item(ticket) is none
   claim (old @parking).item(ticket) is some(item) and result == item.provides
   claim every id: Id {
@@ -464,4 +507,28 @@ fn Room.reject_parked(edit self, ticket: Ticket, chain: Chain<Id, Source>, blame
 
   item = @unpark(ticket)
   @turn_away(item, chain, blamed)
+}
+
+// These two only keep the history for proofs, and do nothing when they run.
+fn Room.note_arrival(edit self, item: Item<Id, Source, Value>) {
+  claim @history.has(item.provides, item.needs)
+
+  @history = proof_only(
+    History {
+      ..@history,
+      arrivals: @history.arrivals + [Arrival { provides: item.provides, needs: item.needs }],
+    }
+  )
+  prove every chain: Chain<Id, Source> { @history.still_explains(chain, old @history) } by {
+    stays_true(old @history, @history, chain)
+  }
+}
+
+fn Room.note_refusal(edit self, id: Id, reason: Str) {
+  claim @history.refusals.has((id, reason))
+
+  @history = proof_only(History { ..@history, refusals: @history.refusals + [(id, reason)] })
+  prove every chain: Chain<Id, Source> { @history.still_explains(chain, old @history) } by {
+    stays_true(old @history, @history, chain)
+  }
 }

@@ -22,6 +22,8 @@ type Link<Id: Owned> { id: Id, next: Frozen<Link<Id>>? }
 // The chain for the item that the cause struck. This and `through` aren't methods, so that the
 // package's users can't make up a chain.
 pub fn start<Id: Owned, Source: Owned>(take cause: Cause<Id, Source>) -> Chain<Id, Source> {
+  claim result.path().is_empty() and identical(result.cause(), old cause)
+
   Chain { first: none, root: Frozen.of(cause) }
 }
 
@@ -30,6 +32,8 @@ pub fn through<Id: Copy + Owned, Source: Owned>(
   id: Id,
   rest: Chain<Id, Source>,
 ) -> Chain<Id, Source> {
+  claim result.extends(id, rest)
+
   Chain { first: Frozen.of(Link<Id> { id, next: rest.first }), root: rest.root }
 }
 
@@ -38,13 +42,30 @@ pub fn Chain.cause(self) -> read Cause<Id, Source> { @root.value }
 // The rejected item needs the first of these ids, the item that provides that one needs the second,
 // and so on to the one that the cause struck. It's empty if the cause struck the item itself.
 pub fn Chain.ids<Id: Copy + Owned, Source: Owned>(self) -> List<Id> {
+  claim identical(result[..], @path())
+
   var ids = List<Id>(), rest = @first
   while rest is some(link) {
+    invariant identical(ids + path_from(rest), @path())
+
     ids.push(link.id)
     rest = link.next
   }
 
   ids
+}
+
+// The same ids, for claims.
+pub spec fn Chain.path(self) -> [Id] { path_from(@first) }
+
+// Whether this is the rest, with one more id in front.
+pub spec fn Chain.extends(self, id: Id, rest: Chain<Id, Source>) -> Bool {
+  identical(@path(), [id] + rest.path()) and identical(@cause(), rest.cause())
+}
+
+spec fn path_from<Id: Owned>(first: Frozen<Link<Id>>?) -> [Id] {
+  link = first else return []
+  [link.id] + path_from(link.next)
 }
 
 pub Cause<Id: Owned + Shown, Source: Owned> is Shown {

@@ -30,6 +30,8 @@ type Step<Id: Owned> { id: Id, ticket: Ticket }
 // and this returns the ids around a shortest one. The item needs the first, the provider of each
 // needs the next, and the item provides the last.
 pub fn Parking.fit_in(edit self, ticket: Ticket) -> List<Id>? {
+  claim if result is some(ids) { @is_loop(ids) }
+
   // It's parked at the end of the line, which suits an item that nothing needs.
   if not @items[ticket].item.provides.any(id => @is_needed(id)) { return none }
 
@@ -138,12 +140,20 @@ fn Parking.neighbors(self, ticket: Ticket, direction: Direction) -> List<Ticket>
 // Searches breadth first for a way back to the start. It only visits the item's dependents, which
 // are all about to be rejected, so no item is paid for twice.
 fn Parking.shortest_loop(self, start: Ticket) -> List<Id> {
+  claim @is_loop(result)
+
   var way_back = Map<Ticket, Step<Id>>(), queue = Deque<Ticket>()
   queue.push_back(start)
   while not way_back.has(start) {
+    invariant @has_links(way_back)
+
     ticket = queue.pop_front() else panic("an item that doesn't fit in the line is on a loop")
     for id in @items[ticket].item.provides {
+      invariant @has_links(way_back)
+
       for waiter in @waiters_of(id) {
+        invariant @has_links(way_back)
+
         if way_back.has(waiter) { continue }
         way_back[waiter] = Step { id, ticket }
         queue.push_back(waiter)
@@ -151,15 +161,56 @@ fn Parking.shortest_loop(self, start: Ticket) -> List<Id> {
     }
   }
 
-  retrace(way_back, start)
+  @retrace(way_back, start)
 }
 
-fn retrace<Id: Copy + Owned>(way_back: Map<Ticket, Step<Id>>, start: Ticket) -> List<Id> {
+fn Parking.retrace(self, way_back: Map<Ticket, Step<Id>>, start: Ticket) -> List<Id> {
+  proved require @has_links(way_back)
+  claim @is_loop(result)
+
   var ids = List<Id>(), at = start
   loop {
+    invariant every i in 1..ids.size { @leads(ids[i - 1], ids[i]) }
+    invariant if ids.last() is some(last) {
+      @provider(last) == at and @needs(start, ids[0])
+    } else {
+      at == start
+    }
+
     step = way_back[at]
     ids.push(step.id)
     at = step.ticket
     if at == start { return ids }
+  }
+}
+
+// Whether the parked item that provides each of these ids needs the next, and the last the first.
+pub spec fn Parking.is_loop(self, ids: [Id]) -> Bool {
+  ids.last() is some(last)
+    and @leads(last, ids[0])
+    and every i in 1..ids.size { @leads(ids[i - 1], ids[i]) }
+}
+
+// Whether a parked item provides the first id, and needs the second.
+pub spec fn Parking.leads(self, provided: Id, needed: Id) -> Bool {
+  @provider(provided) is some(ticket) and @needs(ticket, needed)
+}
+
+// An item that's still parked has the ids that it had.
+pub proof fn still_leads<Id: Key + Copy + Owned, Source: Key + Copy + Owned, Value: Owned>(
+  before: Parking<Id, Source, Value>,
+  after: Parking<Id, Source, Value>,
+  provided: Id,
+  needed: Id,
+) {
+  require after.is_within(before) and before.leads(provided, needed)
+  claim if after.provider(provided) is some(ticket) {
+    after.item(ticket) is some(item) and item.provides.has(provided) and item.needs.has(needed)
+  }
+}
+
+spec fn Parking.has_links(self, way_back: Map<Ticket, Step<Id>>) -> Bool {
+  every waiter, step in way_back {
+    @needs(waiter, step.id) and @provider(step.id) == step.ticket
   }
 }

@@ -85,6 +85,7 @@ pub type Parking<Id: Key + Copy + Owned, Source: Key + Copy + Owned, Value: Owne
   // Items come and go only by these three, and never change while they're parked.
   claim every method except [park, release, remove] { @keeps_items(old self) }
   claim every method except [park] { @is_within(old self) }
+  claim every pub method except [release] { @only_groups([], old self) }
 
 pub fn Parking.new() -> Parking<Id, Source, Value> { Parking {} }
 
@@ -120,6 +121,20 @@ pub fn Parking.is_needed(self, id: Id) -> Bool { @waiters.by_id.has(id) }
 // This id, and any others that were released with it.
 pub fn Parking.group_of(self, id: Id) -> List<Id> {
   if @present.get(id) is some(some(group)) { group.value } else { [id] }
+}
+
+// Whether the first id is present, and the second was released with it.
+pub spec fn Parking.groups(self, id: Id, other: Id) -> Bool {
+  @present.get(id) is some(some(group)) and group.value.has(other)
+}
+
+// Whether each group was there before, or is made of these ids.
+pub spec fn Parking.only_groups(self, ids: [Id], before: Parking<Id, Source, Value>) -> Bool {
+  every id: Id {
+    every other: Id {
+      if @groups(id, other) { before.groups(id, other) or (ids.has(id) and ids.has(other)) }
+    }
+  }
 }
 
 // The parked items that need this id, oldest first.
@@ -194,10 +209,18 @@ pub fn Parking.release(edit self) -> Item<Id, Source, Value>? {
       and every id in item.provides { not (old self).is_present(id) and @is_present(id) }
   }
 
+  claim if result is some(item) {
+    @only_groups(item.provides, old self)
+      and any ticket: Ticket { identical((old self).item(ticket), result) }
+  } else {
+    identical(self, old self)
+  }
+
   item = @remove((try @ready.first()).key)
   group = if item.provides.size > 1 { some(Frozen.of(item.provides)) } else { none }
   for at, id in item.provides {
     invariant every i in 0..at { @present.has(item.provides[i]) }
+    invariant @only_groups(item.provides, old self)
 
     @make_present(id, group)
   }
@@ -215,7 +238,7 @@ pub fn Parking.mark_present(edit self, id: Id) {
 // Undoes an id's presence, along with that of the ids that came with it, and returns them all.
 pub fn Parking.withdraw(edit self, id: Id) -> List<Id> {
   claim @size() == (old self).size()
-  claim result == (old self).group_of(id) and result.has(id)
+  claim result.has(id) and every member in result { member == id or (old self).groups(id, member) }
   claim every other: Id {
     if @is_taken(other) { (old self).is_taken(other) }
   }
@@ -249,6 +272,13 @@ pub fn Parking.remove(edit self, ticket: Ticket) -> Item<Id, Source, Value> {
 fn Parking.make_present(edit self, id: Id, group: Frozen<List<Id>>?) {
   claim @size() == (old self).size()
 
+  claim every other: Id {
+    identical(
+      @present.get(other),
+      if other == id { some(group) } else { (old @present).get(other) },
+    )
+  }
+
   proved require not @providers.has(id)
   proved require if group is some(ids) { ids.value.has(id) }
 
@@ -265,7 +295,7 @@ fn Parking.make_present(edit self, id: Id, group: Frozen<List<Id>>?) {
 }
 
 fn Parking.make_absent(edit self, id: Id) {
-  claim identical(@providers, old @providers)
+  claim identical(@providers, old @providers) and @only_groups([], old self)
   claim every other: Id {
     @is_present(other) == (other != id and (old self).is_present(other))
   }

@@ -17,6 +17,11 @@ pub type Rejections<Id: Key + Copy + Owned, Source: Key + Copy + Owned> {
   // For each id, the ids that are blamed on it.
   casualties: Map<Id, Set<Id>> = Map(),
 }
+  claim every id, rejection in @by_id {
+    if rejection.blamed is none and rejection.chain.cause() is :refused(refused, _) {
+      refused == id
+    }
+  }
 
 pub fn Rejections.new() -> Rejections<Id, Source> { Rejections {} }
 
@@ -34,6 +39,13 @@ pub fn Rejections.chain(self, id: Id) -> Chain<Id, Source>? { (try @by_id.get(id
 
 // The cause, if the user rejected this very id.
 pub fn Rejections.refusal(self, id: Id) -> Cause<Id, Source>? {
+  claim if result is some(cause) {
+    cause is :refused(refused, _)
+      and refused == id
+      and @chain(id) is some(chain)
+      and identical(chain.cause(), cause)
+  }
+
   rejection = try @by_id.get(id)
   cause = rejection.chain.cause()
   if rejection.blamed is none and cause is :refused(_, _) { cause } else { none }
@@ -55,6 +67,13 @@ pub fn Rejections.untried_cause(self, id: Id, source: Source) -> Id? {
 // Rejects an id whose item has this chain. An id that's already rejected keeps its first reason.
 pub fn Rejections.add(edit self, id: Id, chain: Chain<Id, Source>, blamed: Id?) {
   claim every other: Id { @has(other) == ((old self).has(other) or other == id) }
+
+  proved require if blamed is none and chain.cause() is :refused(refused, _) { refused == id }
+  claim every other: Id {
+    if other != id or (old self).has(id) { identical(@chain(other), (old self).chain(other)) }
+  }
+
+  claim (old self).has(id) or (@chain(id) is some(added) and added.extends(id, chain))
 
   if @by_id.has(id) { return }
   @by_id[id] = Rejection { chain: through(id, chain), blamed }
