@@ -299,6 +299,7 @@ fn Room.park(edit self, take item: Item<Id, Source, Value>) -> Ticket {
   claim if every id in (old item).needs { not @rejections.has(id) } { @strands_no_more(old self) }
 
   for at, id in item.provides {
+    // These ids are about to be parked, so they mustn't be requested.
     invariant every i in 0..at { not @scheduler.is_tracking(item.provides[i]) }
 
     @scheduler.settle(id)
@@ -357,12 +358,7 @@ fn Room.refuse(edit self, id: Id, reason: Str) -> List<Id> {
 
   ids = @parking.withdraw(id)
   prove every member in ids { @history.pairs(id, member) }
-  for member in ids {
-    invariant @rejections.has(id) and @rejects_only(ids, old self)
-    invariant explains_all(@history, @rejections)
-
-    @rejections.add(member, chain, id)
-  }
+  for member in ids { @rejections.add(member, chain, id) }
 
   ids
 }
@@ -447,8 +443,6 @@ fn Room.turn_away(
   proof passes_on(@history, chain, item.provides, item.needs)
   ids = copy item.provides
   for id in ids {
-    invariant explains_all(@history, @rejections)
-
     @rejections.add(id, chain, blamed)
     @scheduler.settle(id)
   }
@@ -519,6 +513,8 @@ fn Room.note_arrival(edit self, item: Item<Id, Source, Value>) {
       arrivals: @history.arrivals + [Arrival { provides: item.provides, needs: item.needs }],
     }
   )
+
+  // Nothing is taken out, so no chain is spoiled.
   prove every chain: Chain<Id, Source> { @history.still_explains(chain, old @history) } by {
     stays_true(old @history, @history, chain)
   }
@@ -528,6 +524,8 @@ fn Room.note_refusal(edit self, id: Id, reason: Str) {
   claim @history.refusals.has((id, reason))
 
   @history = proof_only(History { ..@history, refusals: @history.refusals + [(id, reason)] })
+
+  // Nothing is taken out, so no chain is spoiled.
   prove every chain: Chain<Id, Source> { @history.still_explains(chain, old @history) } by {
     stays_true(old @history, @history, chain)
   }

@@ -46,8 +46,6 @@ pub fn Chain.ids<Id: Copy + Owned, Source: Owned>(self) -> List<Id> {
 
   var ids = List<Id>(), rest = @first
   while rest is some(link) {
-    invariant identical(ids + path_from(rest), @path())
-
     ids.push(link.id)
     rest = link.next
   }
