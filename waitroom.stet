@@ -67,6 +67,9 @@ pub type Room<Id: Key + Copy + Owned, Source: Key + Copy + Owned, Value: Owned> 
   // An id stays present until the user rejects or forgets it, so it can't be released again.
   claim every method except [reject, refuse, forget] { @parking.keeps_present(old @parking) }
 
+  // And it only becomes present when its item is released, or the user says that it is.
+  claim every method except [next, mark_present] { @parking.only_adds([], old @parking) }
+
   // Items come in only by `submit`, and go out only by `next`.
   claim every pub method except [submit, next] { @size() == (old self).size() }
   claim every pub method except [submit, next] { @keeps_items(old self) }
@@ -108,9 +111,13 @@ pub fn Room.submit(edit self, take item: Item<Id, Source, Value>) {
   claim @has_gained(old item, old self)
   claim @scheduler.keeps_requests(old @scheduler, (old item).provides)
 
-  // So it is here, unless one of the new item's ids is taken.
+  // It's only a duplicate or a conflict if one of its ids is taken, and then no other item is
+  // moved.
   claim if every id in (old item).provides { not (old @parking).is_taken(id) } {
     @only_queued_rejections(old self)
+  } else {
+    @parking.keeps_items(old @parking)
+      and @returns.items().last() is some(:duplicate(_) | :conflict(_, _))
   }
 
   @scheduler.add_source(item.source)
@@ -143,6 +150,14 @@ pub fn Room.next(edit self) -> Outcome<Id, Source, Value>? {
       not (old @parking).is_present(id) and @parking.is_present(id)
     }
   }
+
+  claim if result is some(:released(item)) {
+    @parking.only_adds(item.provides, old @parking)
+  } else {
+    identical(@parking, old @parking)
+  }
+
+  claim @returns.size == max((old @returns).size - 1, 0)
 
   // A rejected item's chain is true.
   claim if result is some(outcome) { is_truthful(@history, outcome) }
@@ -233,6 +248,8 @@ pub fn Room.reject(edit self, id: Id, reason: Str) {
 // a parked item provides the id, since what needs that item has to come after it.
 pub fn Room.mark_present(edit self, id: Id) fails InUse {
   claim @scheduler.keeps_requests(old @scheduler, [id])
+  claim fails == ((old @parking).provider(id) is not none)
+  claim @parking.only_adds([id], old @parking) and (fails or @parking.is_present(id))
 
   if @parking.provider(id) is not none { fail InUse {} }
   if @parking.is_present(id) { return }
@@ -454,7 +471,6 @@ fn Room.turn_away(
 // Rejects all that waits for these rejected ids. The nearest go first, which keeps chains short.
 fn Room.reject_dependents(edit self, ids: [Id]) {
   claim @only_rejected(old self) and @strands_no_more(old self)
-
   claim every id in ids { @parking.is_unneeded(id) }
 
   var rejected = copy ids, done = 0

@@ -63,7 +63,6 @@ pub type Parking<Id: Key + Copy + Owned, Source: Key + Copy + Owned, Value: Owne
   claim every ticket, parked in @items {
     every id in parked.item.provides { @providers.get(id) == ticket and not @present.has(id) }
   }
-
   claim every id, ticket in @providers { @item(ticket) is some(item) and item.provides.has(id) }
 
   // An item can be found from each of its needs, and from no other id.
@@ -78,6 +77,7 @@ pub type Parking<Id: Key + Copy + Owned, Source: Key + Copy + Owned, Value: Owne
     }
   }
 
+  // An id is in its own group.
   claim every id, group in @present {
     if group is some(ids) { ids.value.has(id) }
   }
@@ -199,7 +199,7 @@ pub fn Parking.release(edit self) -> Item<Id, Source, Value>? {
   }
 
   claim (result is none) == (old self).is_all_waiting()
-  claim @keeps_present(old self)
+  claim @keeps_present(old self) and @only_adds(result?.provides else [], old self)
   claim every id: Id {
     if @is_taken(id) { (old self).is_taken(id) }
   }
@@ -220,7 +220,7 @@ pub fn Parking.release(edit self) -> Item<Id, Source, Value>? {
   group = if item.provides.size > 1 { some(Frozen.of(item.provides)) } else { none }
   for at, id in item.provides {
     invariant every i in 0..at { @present.has(item.provides[i]) }
-    invariant @only_groups(item.provides, old self)
+    invariant @only_groups(item.provides, old self) and @only_adds(item.provides, old self)
 
     @make_present(id, group)
   }
@@ -239,9 +239,7 @@ pub fn Parking.mark_present(edit self, id: Id) {
 pub fn Parking.withdraw(edit self, id: Id) -> List<Id> {
   claim @size() == (old self).size()
   claim result.has(id) and every member in result { member == id or (old self).groups(id, member) }
-  claim every other: Id {
-    if @is_taken(other) { (old self).is_taken(other) }
-  }
+  claim identical(@providers, old @providers) and @only_adds([], old self)
 
   ids = @group_of(id)
   for member in ids { @make_absent(member) }
@@ -271,7 +269,6 @@ pub fn Parking.remove(edit self, ticket: Ticket) -> Item<Id, Source, Value> {
 
 fn Parking.make_present(edit self, id: Id, group: Frozen<List<Id>>?) {
   claim @size() == (old self).size()
-
   claim every other: Id {
     identical(
       @present.get(other),
@@ -353,6 +350,13 @@ pub spec fn Parking.keeps_items(self, before: Parking<Id, Source, Value>) -> Boo
 pub spec fn Parking.is_within(self, before: Parking<Id, Source, Value>) -> Bool {
   every ticket: Ticket {
     @item(ticket) is none or identical(@item(ticket), before.item(ticket))
+  }
+}
+
+// Whether every id that's present was so before, or is one of these.
+pub spec fn Parking.only_adds(self, ids: [Id], before: Parking<Id, Source, Value>) -> Bool {
+  every id: Id {
+    if @is_present(id) { before.is_present(id) or ids.has(id) }
   }
 }
 

@@ -57,8 +57,8 @@ pub fn Rejections.applies_to(self, id: Id, provides: [Id], needs: [Id]) -> Bool 
   needs.has(culprit) or (@refusal(culprit) is not none and provides.has(culprit))
 }
 
-// The unobtainable id that this one's rejection goes back to, if this source was never asked for
-// it.
+// The unobtainable id that this one's rejection goes back to, if its cause doesn't list this
+// source.
 pub fn Rejections.untried_cause(self, id: Id, source: Source) -> Id? {
   :unobtainable(lost, asked) = (try @by_id.get(id)).chain.cause() else return none
   if asked.has(source) { none } else { lost }
@@ -66,9 +66,8 @@ pub fn Rejections.untried_cause(self, id: Id, source: Source) -> Id? {
 
 // Rejects an id whose item has this chain. An id that's already rejected keeps its first reason.
 pub fn Rejections.add(edit self, id: Id, chain: Chain<Id, Source>, blamed: Id?) {
-  claim every other: Id { @has(other) == ((old self).has(other) or other == id) }
-
   proved require if blamed is none and chain.cause() is :refused(refused, _) { refused == id }
+  claim every other: Id { @has(other) == ((old self).has(other) or other == id) }
   claim every other: Id {
     if other != id or (old self).has(id) { identical(@chain(other), (old self).chain(other)) }
   }
