@@ -51,6 +51,21 @@ spec fn Room.strands_no_more(self, before: Room<Id, Source, Value>) -> Bool {
   }
 }
 
+// Whether the user has rejected this id, and yet it's parked or present.
+spec fn Room.has_let_in(self, id: Id) -> Bool {
+  @rejections.is_refused(id) and @parking.is_taken(id)
+}
+
+spec fn Room.lets_nothing_in(self) -> Bool {
+  every id: Id { not @has_let_in(id) }
+}
+
+spec fn Room.lets_no_more_in(self, before: Room<Id, Source, Value>) -> Bool {
+  every id: Id {
+    if @has_let_in(id) { before.has_let_in(id) }
+  }
+}
+
 // Whether each id that has been rejected since then is one of these.
 spec fn Room.rejects_only(self, ids: [Id], before: Room<Id, Source, Value>) -> Bool {
   every id: Id {
@@ -76,6 +91,8 @@ spec fn Room.only_rejected(self, before: Room<Id, Source, Value>) -> Bool {
     and @keeps_items(before)
     and @scheduler.keeps_requests(before.scheduler, [])
     and @parking.is_within(before.parking)
+    and @parking.takes_no_more(before.parking)
+    and @rejections.keeps_refusals(before.rejections)
     and @only_queued_rejections(before)
     and every id: Id {
       if before.rejections.has(id) { @rejections.has(id) }

@@ -84,6 +84,11 @@ pub type Room<Id: Key + Copy + Owned, Source: Key + Copy + Owned, Value: Owned> 
     if (old self).strands_nothing() { @strands_nothing() }
   }
 
+  // An id that the user has rejected is neither parked nor present, so nothing releases it.
+  claim every pub method {
+    if (old self).lets_nothing_in() { @lets_nothing_in() }
+  }
+
   // Whatever leaves the parked items without being released is rejected, along with all of its ids.
   claim every pub method except [submit, next] { @only_queued_rejections(old self) }
 
@@ -94,7 +99,7 @@ pub type Room<Id: Key + Copy + Owned, Source: Key + Copy + Owned, Value: Owned> 
   claim every pub method except [submit, reject] { identical(@history, old @history) }
 
 pub fn Room.new(options: Options = Options {}) -> Room<Id, Source, Value> {
-  claim result.size() == 0 and result.strands_nothing()
+  claim result.size() == 0 and result.strands_nothing() and result.lets_nothing_in()
 
   Room {
     parking: Parking.new(),
@@ -238,7 +243,7 @@ pub fn Room.remove_source(edit self, source: Source) {
 // be parked, present or not yet seen. Items that were released already aren't affected.
 pub fn Room.reject(edit self, id: Id, reason: Str) {
   claim @scheduler.keeps_requests(old @scheduler, [id])
-  claim @rejections.has(id)
+  claim @rejections.is_refused(id)
 
   @note_refusal(id, reason)
   if @rejections.refusal(id) is none { @reject_dependents(@refuse(id, reason)) }
@@ -287,10 +292,13 @@ fn Room.admit(edit self, take item: Item<Id, Source, Value>) {
   proved require @history.has(item.provides, item.needs)
   claim @size() == (old self).size() + 1 and @has_gained(old item, old self)
   claim @scheduler.keeps_requests(old @scheduler, (old item).provides)
-  claim @strands_no_more(old self) and @only_queued_rejections(old self)
+  claim @strands_no_more(old self) and @lets_no_more_in(old self)
+  claim @only_queued_rejections(old self)
 
   @reconsider(item)
-  for id in item.provides {
+  for at, id in item.provides {
+    invariant every i in 0..at { not @rejections.is_refused(item.provides[i]) }
+
     if @rejections.refusal(id) is some(cause) {
       return @reject_dependents(@turn_away(item, chains.start(cause), copy id))
     }
@@ -314,6 +322,9 @@ fn Room.park(edit self, take item: Item<Id, Source, Value>) -> Ticket {
   claim @size() == (old self).size() + 1 and @has_gained(old item, old self)
   claim @scheduler.keeps_requests(old @scheduler, (old item).provides)
   claim if every id in (old item).needs { not @rejections.has(id) } { @strands_no_more(old self) }
+  claim if every id in (old item).provides { not @rejections.is_refused(id) } {
+    @lets_no_more_in(old self)
+  }
 
   for at, id in item.provides {
     // These ids are about to be parked, so they mustn't be requested.
@@ -339,7 +350,8 @@ fn Room.park(edit self, take item: Item<Id, Source, Value>) -> Ticket {
 fn Room.unpark(edit self, ticket: Ticket) -> Item<Id, Source, Value> {
   claim @size() == (old self).size() - 1 and (old self).has_gained(result, self)
   claim @scheduler.keeps_requests(old @scheduler, [])
-  claim every id in result.provides { not @scheduler.is_tracking(id) }
+  claim every id in result.provides { not @scheduler.is_tracking(id) and not @parking.is_taken(id) }
+  claim @parking.takes_no_more(old @parking)
   claim @parking.is_within(old @parking) and @parking.item(ticket) is none
   claim identical((old @parking).item(ticket), some(result))
 
@@ -365,7 +377,8 @@ fn Room.refuse(edit self, id: Id, reason: Str) -> List<Id> {
   claim @size() == (old self).size() and @keeps_items(old self)
   claim @scheduler.keeps_requests(old @scheduler, [id])
   claim @parking.is_within(old @parking) and @only_queued_rejections(old self)
-  claim @rejections.has(id) and @rejects_only(result, old self)
+  claim @rejections.is_refused(id) and @rejects_only(result, old self)
+  claim @lets_no_more_in(old self)
 
   chain = chains.start<Id, Source>(:refused(id, reason))
   @rejections.lift(id)
@@ -452,6 +465,7 @@ fn Room.turn_away(
   claim @size() == (old self).size() + 1 and @has_gained(old item, old self)
   claim @scheduler.keeps_requests(old @scheduler, (old item).provides)
   claim every id in (old item).provides { not @scheduler.is_tracking(id) }
+  claim @rejections.keeps_refusals(old @rejections)
   claim result == (old item).provides and @only_queued_rejections(old self)
   claim every id: Id {
     @rejections.has(id) == ((old @rejections).has(id) or result.has(id))
@@ -511,6 +525,7 @@ fn Room.reject_parked(edit self, ticket: Ticket, chain: Chain<Id, Source>, blame
 
   claim @only_rejected(old self) and @parking.item(ticket) is none
   claim (old @parking).item(ticket) is some(item) and result == item.provides
+  claim every id in result { not @parking.is_taken(id) }
   claim every id: Id {
     @rejections.has(id) == ((old @rejections).has(id) or result.has(id))
   }

@@ -200,9 +200,7 @@ pub fn Parking.release(edit self) -> Item<Id, Source, Value>? {
 
   claim (result is none) == (old self).is_all_waiting()
   claim @keeps_present(old self) and @only_adds(result?.provides else [], old self)
-  claim every id: Id {
-    if @is_taken(id) { (old self).is_taken(id) }
-  }
+  claim @takes_no_more(old self)
 
   claim if result is some(item) {
     (every id in item.needs { (old self).is_present(id) })
@@ -240,6 +238,7 @@ pub fn Parking.withdraw(edit self, id: Id) -> List<Id> {
   claim @size() == (old self).size()
   claim result.has(id) and every member in result { member == id or (old self).groups(id, member) }
   claim identical(@providers, old @providers) and @only_adds([], old self)
+  claim every member in result { not @is_present(member) }
 
   ids = @group_of(id)
   for member in ids { @make_absent(member) }
@@ -254,10 +253,8 @@ pub fn Parking.remove(edit self, ticket: Ticket) -> Item<Id, Source, Value> {
 
   claim identical((old self).item(ticket), some(result)) and @item(ticket) is none
   claim identical(@present, old @present)
-  claim every id in result.provides { (old self).is_taken(id) }
-  claim every id: Id {
-    if @is_taken(id) { (old self).is_taken(id) }
-  }
+  claim every id in result.provides { (old self).is_taken(id) and not @is_taken(id) }
+  claim @takes_no_more(old self)
 
   parked = @items.swap_remove(ticket) else panic("only a parked item is removed")
   _ = @ready.remove(ticket)
@@ -350,6 +347,12 @@ pub spec fn Parking.keeps_items(self, before: Parking<Id, Source, Value>) -> Boo
 pub spec fn Parking.is_within(self, before: Parking<Id, Source, Value>) -> Bool {
   every ticket: Ticket {
     @item(ticket) is none or identical(@item(ticket), before.item(ticket))
+  }
+}
+
+pub spec fn Parking.takes_no_more(self, before: Parking<Id, Source, Value>) -> Bool {
+  every id: Id {
+    if @is_taken(id) { before.is_taken(id) }
   }
 }
 

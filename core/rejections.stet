@@ -27,10 +27,25 @@ pub fn Rejections.new() -> Rejections<Id, Source> { Rejections {} }
 
 pub fn Rejections.has(self, id: Id) -> Bool { @by_id.has(id) }
 
-// Whether every id that's rejected was so before, with the same chain.
+// Whether the user rejected this very id.
+pub spec fn Rejections.is_refused(self, id: Id) -> Bool {
+  @by_id.get(id) is some(rejection)
+    and rejection.blamed is none
+    and rejection.chain.cause() is :refused(_, _)
+}
+
+pub spec fn Rejections.keeps_refusals(self, before: Rejections<Id, Source>) -> Bool {
+  every id: Id { @is_refused(id) == before.is_refused(id) }
+}
+
+// Whether every id that's rejected was so before, for the same reason.
 pub spec fn Rejections.is_within(self, before: Rejections<Id, Source>) -> Bool {
   every id: Id {
-    if @has(id) { before.has(id) and identical(@chain(id), before.chain(id)) }
+    if @has(id) {
+      before.has(id)
+        and identical(@chain(id), before.chain(id))
+        and @is_refused(id) == before.is_refused(id)
+    }
   }
 }
 
@@ -39,6 +54,7 @@ pub fn Rejections.chain(self, id: Id) -> Chain<Id, Source>? { (try @by_id.get(id
 
 // The cause, if the user rejected this very id.
 pub fn Rejections.refusal(self, id: Id) -> Cause<Id, Source>? {
+  claim (result is not none) == @is_refused(id)
   claim if result is some(cause) {
     cause is :refused(refused, _)
       and refused == id
@@ -73,6 +89,14 @@ pub fn Rejections.add(edit self, id: Id, chain: Chain<Id, Source>, blamed: Id?) 
   }
 
   claim (old self).has(id) or (@chain(id) is some(added) and added.extends(id, chain))
+  claim every other: Id {
+    @is_refused(other)
+      == if other == id and not (old self).has(id) {
+        blamed is none and chain.cause() is :refused(_, _)
+      } else {
+        (old self).is_refused(other)
+      }
+  }
 
   if @by_id.has(id) { return }
   @by_id[id] = Rejection { chain: through(id, chain), blamed }

@@ -162,6 +162,14 @@ pub fn Scheduler.expire(edit self, now: MonotonicTime) {
 
 // Stops wanting the ids that no source is left to ask for, and returns them.
 pub fn Scheduler.give_up(edit self) -> List<Id> {
+  // There's a source, none has a try left, and none is still at work on it.
+  claim every id in result {
+    not @sources.is_empty()
+      and not @is_requested(id)
+      and (old @wanted).get(id) is some(wanted)
+      and every source in @sources { wanted.turns.left(source) == 0 }
+  }
+
   // With no sources at all, as when the network is down, nothing is known to be unobtainable.
   if @sources.is_empty() { return [] }
 
