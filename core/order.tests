@@ -6,6 +6,12 @@ fn is_in_order(order: Order, places: [Place]) -> Bool {
 
 test "the ranks agree with a plain list" (seed: u64) {
   var rng = random.new(seed), order = Order.new(), line = List<Place>()
+
+  // A line that has been in use for long has crept around the circle, and is short of room at one
+  // end.
+  line.push(order.add_last())
+  order.links[1].label = each(u64(1), u64(1) << 63, u64.max_value() - 1)
+
   for _ in 0..400 {
     if line.size < 3 or rng.below(2) == 0 {
       line.push(order.add_last())
@@ -30,7 +36,11 @@ test "thousands of places fit in one spot" {
   expect is_in_order(order, places)
 
   anchor: Place? = each(none, some(places[0]))
-  for place in places[1..] { order.move_after(anchor, [place]) }
+  for place in places[1..] {
+    order.move_after(anchor, [place])
+    expect order.rank(place) > (anchor.map(before => order.rank(before)) else 0)
+  }
+
   moved = places[1..].reversed()
   expect is_in_order(order, if anchor is none { moved + [places[0]] } else { [places[0]] + moved })
 }
