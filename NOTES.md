@@ -10,6 +10,8 @@
   a loop of one.
 - **Who rejects an item?** The package does, for a loop or an unobtainable need, and so may the user,
   even just after the item's release, since that's often when it's first checked.
+- **Has a source had its turn if `remove_source` cut its request short?** It's taken to have used a try,
+  so one that keeps dropping out and coming back can use up its tries without ever answering.
 
 ## Rules that must always hold
 1. No item is released twice, even if several sources send it.
@@ -28,7 +30,6 @@
 - The source with the most tries left is asked. Among equals, those that sent an item which needs the
   id (or a copy of one) come first, starting with the oldest item's, and then the rest in the order
   they became known.
-- A request uses up a try even if `remove_source` cuts it short.
 - A request times out at its deadline exactly. It stays open, and keeps its place in `max_open`, even
   if nothing needs its id any more.
 - A source that declines an id isn't asked for it again while the id stays missing.

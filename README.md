@@ -58,31 +58,61 @@ and its `cause()` is `refused`, `unobtainable` or `loop`.
 ## Size and trust
 - A million items in chains or fans took 1 to 2 seconds and under 1 GB.
 - Items that arrive in random order cost more, since each has to be checked for a loop, which
-  `count_limit` doesn't help. A chain of a million took about 20 seconds. Where item k needs k-1 and
-  k-5, 100,000 took 1 second and a million took 12.
+  `count_limit` doesn't help. A million took about 12 seconds, both in a chain and where item k needs
+  k-1 and k-5. 100,000 took about 1.
 - **Set `count_limit` for a large graph whose branches keep merging.** When more ids are missing than
   can be requested, exact counts take quadratic time there. 100,000 such items took 69 seconds, and
   about 10 with a limit of 1,000.
 - **Set it low if such a graph also arrives in random order while you poll.** Thousands of ids are then
-  missing at once, and a poll may count each of them again, up to the limit. 40,000 items took 68
-  seconds with a limit of 1,000, 10 with a limit of 100, and 1 with a limit of 10.
+  missing at once, and a poll may count each of them again, up to the limit. 40,000 items took 45 to
+  70 seconds with a limit of 1,000, 10 with a limit of 100, and 1 with a limit of 10.
 - The room remembers each present or rejected id until you `forget` it, and parks whatever it's given.
   It also believes what an item says it provides. With sources that you don't trust, check that before
   you submit, and watch `size()`.
 
 ## What's proved
-These are proved for calls that return, with Int as the type of ids, sources and values.
+These are proved for calls that return, and for the types that are used here: Int ids, sources and
+values, and the demo's. They don't rule out a panic, or say how long a call takes.
+
+**Releasing**
 - An item is released only when every id that it needs is present, and none that it provides is.
-- Its ids are then present until you call `reject` or `forget`, so it can't be released again before
-  that.
+- An id only becomes present by its item's release or by `mark_present`. It stays so until you call
+  `reject` or `forget`, so it can't be released again before that.
+- Nothing is held back: `next` returns none only when no rejection, duplicate or conflict is waiting,
+  and every parked item needs an id that isn't present. The order of releases is only tested.
+
+**Losing nothing**
+- `submit` adds the very item that you passed, `next` takes out the very item that it returns, and no
+  other call adds, drops or changes one. So none comes back twice, or in place of another.
+- An item is only a duplicate or a conflict if one of its ids is parked or present. Which of the two it
+  is, is only tested.
+
+**Requesting**
 - An id that's parked or present is never requested, and has no open request.
-- The number of items in the room goes up by one at each `submit`, down by one when `next` returns an
-  item, and doesn't change otherwise.
-- The choice of a source picks one with the most tries left, and finds none only when none has any.
-  Keeping count of the tries is only tested.
+- An id has at most one open request. It isn't requested again before that one's deadline, unless the
+  source declines or is removed, or you submit, reject or mark the id. That a missing id does get
+  requested, and that a request does time out, are only tested.
+- The choice of a source picks one with the most tries left. An id is only given up when there's a
+  source, none has a try left, and no request for it is open. Keeping count of the tries, and the list
+  of sources in the cause, are only tested.
 
-That an id has at most one open request is checked each time that one is opened.
+**Rejecting**
+- When an item that's in the room is rejected, so are all of its ids, and no item that needs a rejected
+  id stays parked. Each is queued to come back as `rejected`. That rejecting a released id takes its
+  item's other ids with it is only tested.
+- While your rejection of an id lasts, that id is neither parked nor present, so nothing releases it.
+- Every chain is true of what you've submitted. It starts at one of the item's needs, unless the cause
+  struck the item itself. An item provided each id in it and needed the next. It ends at a real loop,
+  at an id that you rejected for that reason or another id of the same item, or at the id that's
+  called unobtainable.
+- The proof would accept a chain that was true once and is out of date. So how long a rejection lasts
+  is only tested, and so is the text that a chain prints as.
 
-The rest is only tested: that whatever can be released is, that the items which come back are the ones
-that went in, finding loops, rejecting every dependent with a true chain, timeouts, and the order of
-requests. Besides the examples, random runs are checked step by step against a plain referee.
+Also only tested are that every loop is found, which ids are requested first, `max_open`, the ties
+between ids and between sources, and what `status` and `next_deadline` say.
+
+Besides the examples, random runs are checked step by step against a plain referee. It works out for
+itself what has to be released, which ids are requested and from whom, and which are rejected, why
+and until when. If an item can be rejected for several reasons, it accepts any one that holds. The
+search for loops is compared with a plain one on deeper graphs, and test/scale.stet fails if a large
+case is far too slow.
