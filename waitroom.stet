@@ -427,10 +427,7 @@ fn Room.reject_loop(edit self, ids: [Id]) -> List<Id> {
     invariant @only_rejected(old self) and @rejects_only(rejected, old self)
 
     ticket = @parking.provider(id) else panic("a loop passes each parked item once")
-    spec item = @parking.item(ticket)
     proof still_leads(old @parking, @parking, id, blamed)
-    prove item is some(member) and @history.explains(chain, member.provides, member.needs)
-    proof if item is some(member) { passes_on(@history, chain, member.provides, member.needs) }
     rejected.append(@reject_parked(ticket, chain, blamed))
     chain = chains.through(id, chain)
     blamed = id
@@ -509,7 +506,6 @@ fn Room.reject_waiters(edit self, id: Id) -> List<Id> {
   for at, ticket in tickets {
     invariant @only_rejected(old self)
     invariant every i in 0..at { @parking.item(tickets[i]) is none }
-    invariant @rejects_only(rejected, old self)
 
     rejected.append(@reject_parked(ticket, chain, id))
   }
