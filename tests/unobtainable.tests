@@ -85,6 +85,18 @@ test "a later dependent is rejected at once, unless its source was never asked" 
   expect drain(edit room) == [] and poll(edit room) == ["b from bo"]
 }
 
+test "a source that has joined since is asked, whoever sends the next dependent" {
+  var room = room_that_gave_up()
+  if each(true, false) { room.add_source("bo") } else { send(edit room, "other", "", "bo") }
+  _ = drain(edit room)
+
+  send(edit room, "b", "a")
+  expect drain(edit room) == [] and poll(edit room) == ["a from ann"]
+
+  room.decline("a", "ann")
+  expect poll(edit room) == ["a from bo"]
+}
+
 test "an id that turns up in a refused item is no longer called unobtainable" {
   var room = room_that_gave_up()
   room.reject("x", "forged")
