@@ -306,7 +306,12 @@ fn Referee.check_chain(self, item: Entry, chain: Chain<Id, Source>) {
 
   match chain.cause() {
     :refused(id, _) => expect @verdicts.is_refused(id) and (ids.size > 0 or item.provides.has(id))
-    :unobtainable(id, _) => expect @verdicts.get(id)?.cause == chain.cause() and ids.last() == id
+    :unobtainable(id, asked) => {
+      expect @verdicts.get(id)?.cause == chain.cause() and ids.last() == id
+
+      // However old the verdict is, no item is dropped while there's a source that could be asked.
+      expect @sources.all(source => asked.has(source))
+    }
     :loop(around) => for i, id in around {
       expect @room.status(id) == :rejected and @is_link(id, around[(i + 1) % around.size])
     }
