@@ -43,7 +43,8 @@
   user rejected it. Otherwise it ends.
 - If the user rejects an id that was rejected for another reason, that ends the earlier rejection.
 - Rejections are remembered, so a later item that needs a rejected id is rejected at once. If the cause
-  is an unobtainable id, and doesn't list this item's source, the id gets another round instead.
+  is an unobtainable id, and doesn't list every source that the room now has, the id gets another
+  round instead, in which they're all asked afresh.
 - An `unobtainable` cause lists the sources that the room had when it gave up, in the order they became
   known. One that had been removed by then isn't listed, even if it was asked.
 - When a rejection ends, so do those that followed from it. The items that came back aren't kept, so

@@ -399,7 +399,7 @@ fn Room.reject_unobtainable(edit self, ids: [Id]) {
   for id in ids {
     invariant @only_rejected(old self) and @rejects_only(ids, old self)
 
-    cause: Cause<Id, Source> = :unobtainable(id, @scheduler.all_sources())
+    cause: Cause<Id, Source> = :unobtainable(id, @scheduler.sources.keys())
     @rejections.add(id, chains.start(cause), none)
   }
 
@@ -444,9 +444,9 @@ fn Room.reconsider(edit self, item: Item<Id, Source, Value>) {
     if not @rejections.applies_to(id, item.provides, item.needs) { @rejections.lift(id) }
   }
 
-  // A new source probably has what its own item needs.
+  // A source that has joined since an id was given up may have it.
   for id in item.needs {
-    if @rejections.untried_cause(id, item.source) is some(lost) { @rejections.lift(lost) }
+    if @rejections.untried_cause(id, @scheduler.sources) is some(lost) { @rejections.lift(lost) }
   }
 }
 

@@ -73,11 +73,11 @@ pub fn Rejections.applies_to(self, id: Id, provides: [Id], needs: [Id]) -> Bool 
   needs.has(culprit) or (@refusal(culprit) is not none and provides.has(culprit))
 }
 
-// The unobtainable id that this one's rejection goes back to, if its cause doesn't list this
-// source.
-pub fn Rejections.untried_cause(self, id: Id, source: Source) -> Id? {
+// The unobtainable id that this one's rejection goes back to, if its cause doesn't list all of
+// these sources.
+pub fn Rejections.untried_cause(self, id: Id, sources: Set<Source>) -> Id? {
   :unobtainable(lost, asked) = (try @by_id.get(id)).chain.cause() else return none
-  if asked.has(source) { none } else { lost }
+  if Set.of(asked).has_all(sources) { none } else { lost }
 }
 
 // Rejects an id whose item has this chain. An id that's already rejected keeps its first reason.

@@ -27,7 +27,7 @@ type Wanted<Source: Key + Copy + Owned> { serial: Int, turns: Turns<Source> }
 
 pub type Scheduler<Id: Key + Copy + Owned, Source: Key + Copy + Owned> {
   options: Options,
-  sources: Set<Source> = Set(),
+  pub readonly sources: Set<Source> = Set(),
   wanted: Map<Id, Wanted<Source>> = Map(),
   requests: Requests<Id, Source> = Requests.new(),
 
@@ -77,8 +77,6 @@ pub spec fn Scheduler.keeps_others(self, before: Scheduler<Id, Source>, source: 
 }
 
 pub fn Scheduler.next_deadline(self) -> MonotonicTime? { @requests.next_deadline() }
-
-pub fn Scheduler.all_sources(self) -> List<Source> { @sources.keys() }
 
 pub fn Scheduler.add_source(edit self, source: Source) { @sources.add(source) }
 

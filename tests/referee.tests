@@ -129,7 +129,7 @@ fn Referee.submit(edit self, item: Entry) {
   taken = item.provides.filter(id => @is_parked(id) or @is_present(id))
   if taken.is_empty() {
     @held.push(item)
-    @verdicts.judge_afresh(item.provides, item.needs, item.source)
+    @verdicts.judge_afresh(item.provides, item.needs, @sources)
     for id in item.provides { @settle(id) }
   } else if item.provides.all(id => taken.has(id)) {
     expect @room.next() is some(:duplicate(back)) and back == item

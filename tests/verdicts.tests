@@ -39,7 +39,7 @@ pub fn Verdicts.end(edit self, id: Id) {
 }
 
 // Ends the rejections that a new item puts out of date.
-pub fn Verdicts.judge_afresh(edit self, provides: [Id], needs: [Id], source: Source) {
+pub fn Verdicts.judge_afresh(edit self, provides: [Id], needs: [Id], sources: [Source]) {
   for id in provides {
     is_still_true = @get(id)?.rests_on is some(other)
       and (needs.has(other) or (provides.has(other) and @is_refused(other)))
@@ -47,9 +47,8 @@ pub fn Verdicts.judge_afresh(edit self, provides: [Id], needs: [Id], source: Sou
   }
 
   for id in needs {
-    if @get(id)?.cause is some(:unobtainable(lost, sources)) and not sources.has(source) {
-      @end(lost)
-    }
+    some(:unobtainable(lost, asked)) = @get(id)?.cause else continue
+    if sources.any(source => not asked.has(source)) { @end(lost) }
   }
 }
 
