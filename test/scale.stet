@@ -62,6 +62,23 @@ fn load_and_poll(order: [Int], needs_of: fn(Int) -> List<Int>, options: Options)
   tally
 }
 
+// Sends a chain, oldest first, whose items each need a file too. The files come at half the pace.
+fn chain_with_files(order: [Int], options: Options) -> Tally {
+  var room = IntRoom.new(options), tally = Tally {}, asked = Deque<Int>()
+  for id in order {
+    send(edit room, id, before(id, [1]) + [-id])
+    if id % 2 == 0 and asked.pop_front() is some(file) { send(edit room, file, []) }
+    for request in room.poll(MonotonicTime.distant_past()) { asked.push_back(request.id) }
+  }
+
+  for id in order {
+    if room.status(-id) != :parked { send(edit room, -id, []) }
+  }
+
+  drain(edit room, edit tally)
+  tally
+}
+
 fn measure(name: Str, expected: Tally, run: fn() -> Tally) {
   start = Clock.monotonic()
   tally = run()
@@ -114,6 +131,11 @@ fn main() {
     "a shuffled narrow history, with polls and a low count limit",
     all,
     () => load_and_poll(shuffled, id => before(id, [1, 5]), Options { count_limit: 10 }),
+  )
+  measure(
+    "a chain whose items each need a file, with a low count limit",
+    Tally { released: 2 * n },
+    () => chain_with_files(ids, Options { count_limit: 10 }),
   )
   measure("100 chains, from their tips", all, () => sync(tips, id => before(id, [100])))
   measure("orphans with a parent each", all, () => sync(ids[n / 2..], id => before(id, [n / 2])))
