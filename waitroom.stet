@@ -8,7 +8,7 @@ part rules
 import ./core/chain as chains
 import ./core/history { Arrival, History, passes_on, stays_true }
 import ./core/item as items
-import ./core/parking { Parking, Ticket, still_leads }
+import ./core/parking { Change, Parking, Ticket, still_leads }
 import ./core/rejections { Rejections }
 import ./core/requests
 import ./core/scheduler { Scheduler }
@@ -343,7 +343,7 @@ fn Room.park(edit self, take item: Item<Id, Source, Value>) -> Ticket {
     if not @parking.is_taken(id) { @scheduler.want(id) }
   }
 
-  @recount(needs)
+  @recount(needs, :arrival)
   ticket
 }
 
@@ -360,15 +360,15 @@ fn Room.unpark(edit self, ticket: Ticket) -> Item<Id, Source, Value> {
     if not @parking.is_needed(id) { @scheduler.unwant(id) }
   }
 
-  @recount(item.needs)
+  @recount(item.needs, :removal)
   item
 }
 
-fn Room.recount(edit self, needs: [Id]) {
+fn Room.recount(edit self, needs: [Id], change: Change) {
   claim @keeps_items(old self) and @scheduler.keeps_requests(old @scheduler, [])
   claim @parking.is_within(old @parking)
 
-  for id in @parking.drop_counts(needs) { @scheduler.recount(id) }
+  for id in @parking.drop_counts(needs, change) { @scheduler.recount(id) }
 }
 
 // Rejects an id for the user, with the item that provides it. Returns all of that item's ids.

@@ -2,19 +2,24 @@
 //
 // A count is worked out when it's asked for, and is kept until an item that it covers comes or
 // goes. It marks each item that it passes through, so dropping stale counts can stop at the first
-// item that has no mark.
+// item that has no mark. An arrival can't change a count that has reached the limit, so only a
+// removal drops one of those.
 
 part of parking
+
+pub type Change = arrival | removal
 
 // The count stops at the limit, which has to be the same in every call.
 pub fn Parking.count_blocked(edit self, id: Id, limit: Int) -> Int {
   // Along an unbranched line, each item blocks one more than the next. Keeping those counts makes
   // each step back through a history take constant time.
-  var line = List<Ticket>(), waiting = @waiting_for([id]), count = 0
+  var line = List<Ticket>(), waiting = Set<Ticket>(), count = 0
+  @add_waiters([id], edit waiting, limit)
   while waiting.size == 1 and @items[waiting.key_at(0)].weight is none {
     ticket = waiting.key_at(0)
     line.push(ticket)
-    waiting = @waiting_for(@items[ticket].item.provides)
+    waiting.clear()
+    @add_waiters(@items[ticket].item.provides, edit waiting, limit)
   }
 
   if waiting.size == 1 and @items[waiting.key_at(0)].weight is some(weight) {
@@ -27,6 +32,7 @@ pub fn Parking.count_blocked(edit self, id: Id, limit: Int) -> Int {
     count += 1
     edit parked = @items[ticket]
     parked.is_counted = true
+    if count < limit { parked.is_counted_exactly = true }
     parked.weight = count
   }
 
@@ -35,13 +41,20 @@ pub fn Parking.count_blocked(edit self, id: Id, limit: Int) -> Int {
 
 // Drops the counts that change when an item with these needs comes or goes. Returns the ids whose
 // counts those were, and perhaps others that nothing provides.
-pub fn Parking.drop_counts(edit self, needs: [Id]) -> List<Id> {
+pub fn Parking.drop_counts(edit self, needs: [Id], change: Change) -> List<Id> {
   var pending = copy needs, stale = List<Id>()
   while pending.pop() is some(id) {
     if @provider(id) is some(ticket) {
       edit parked = @items[ticket]
-      if parked.is_counted { pending.extend(parked.item.needs) }
-      parked.is_counted = false
+      is_stale = match change {
+        :arrival => parked.is_counted_exactly
+        :removal => parked.is_counted
+      }
+
+      if not is_stale { continue }
+      pending.extend(parked.item.needs)
+      parked.is_counted = change == :arrival
+      parked.is_counted_exactly = false
       parked.weight = none
     } else {
       stale.push(id)
@@ -51,26 +64,29 @@ pub fn Parking.drop_counts(edit self, needs: [Id]) -> List<Id> {
   stale
 }
 
-fn Parking.waiting_for(self, ids: [Id]) -> Set<Ticket> {
-  var tickets = Set<Ticket>()
+// Adds the items that need these ids, until there are as many as the limit.
+fn Parking.add_waiters(self, ids: [Id], edit found: Set<Ticket>, limit: Int) {
   for id in ids {
-    if @waiters.by_id.get(id) is some(more) { tickets.add_all(more) }
+    tickets = @waiters.by_id.get(id) else continue
+    for ticket in tickets {
+      if found.size == limit { return }
+      found.add(ticket)
+    }
   }
-
-  tickets
 }
 
 fn Parking.count_with_dependents(edit self, take tickets: Set<Ticket>, limit: Int) -> Int {
   var found = tickets, visited = 0
   while visited < found.size < limit {
-    edit parked = @items[found.key_at(visited)]
-    parked.is_counted = true
-    for id in parked.item.provides {
-      if @waiters.by_id.get(id) is some(more) { found.add_all(more) }
-    }
-
+    @add_waiters(@items[found.key_at(visited)].item.provides, edit found, limit)
     visited += 1
   }
 
-  min(found.size, limit)
+  for at in 0..visited {
+    edit parked = @items[found.key_at(at)]
+    parked.is_counted = true
+    if found.size < limit { parked.is_counted_exactly = true }
+  }
+
+  found.size
 }

@@ -22,6 +22,9 @@ type Parked<Id: Owned, Source: Key + Owned, Value: Owned> {
   // Whether a count that's being kept may have passed through this item.
   is_counted: Bool = false,
 
+  // The same, for a count that's below the limit.
+  is_counted_exactly: Bool = false,
+
   // The number of items that this one blocks, plus itself, if that's being kept. Past the count
   // limit, it may be too low.
   weight: Int? = none,

@@ -48,3 +48,51 @@ test "each item is fitted in after its needs, or else is on a shortest loop" (se
     expect is_in_line(parking)
   }
 }
+
+// How many items need this id, directly or not, by the plainest search.
+fn blocked_count(parking: IntParking, id: Int) -> Int {
+  var reached = Set.of([id]), blocked = Set<Ticket>()
+  while parking.items.keys().first_where(ticket => {
+    not blocked.has(ticket) and parking.items[ticket].item.needs.any(need => reached.has(need))
+  }) is some(ticket) {
+    blocked.add(ticket)
+    reached.extend(parking.items[ticket].item.provides)
+  }
+
+  blocked.size
+}
+
+// The referee only sees a count that's stale if it changes which id is requested.
+test "a count is right until it's dropped, as items come and go" (seed: u64) {
+  set_time_limit(120s)
+  var rng = random.new(seed), parking = IntParking.new(), kept = Map<Int, Int>()
+  limit = each(1, 2, 4, 7, Int.max_value())
+  for _ in 0..100 {
+    id = rng.below(24)
+    var stale = List<Int>()
+    if parking.provider(id) is some(ticket) {
+      // As in the room, an item's dependents are removed with it.
+      var doomed = Set.of([ticket]), done = 0
+      while done < doomed.size {
+        item = parking.remove(doomed.key_at(done))
+        stale.append(parking.drop_counts(item.needs, :removal))
+        doomed.extend(item.provides.flat_map(own => parking.waiters_of(own)))
+        done += 1
+      }
+    } else {
+      var provides: List<Int> = [id]
+      if rng.below(3) == 0 and not parking.is_taken(id + 1) { provides.push(id + 1) }
+      needs = List.filled_by(1 + rng.below(3), _ => id - 1 - rng.below(5))
+      _ = parking.park(Item { value: id, provides, needs, source: 0 })
+      stale = parking.drop_counts(needs, :arrival) + provides
+    }
+
+    kept.retain((missing, _) => not stale.has(missing))
+    for missing in -5..24 {
+      if parking.is_taken(missing) or kept.has(missing) or rng.below(2) == 0 { continue }
+      kept[missing] = parking.count_blocked(missing, limit)
+    }
+
+    for missing, count in kept { expect count == min(blocked_count(parking, missing), limit) }
+  }
+}
