@@ -5,10 +5,11 @@ import random
 import waitroom { Item, Options, Room }
 
 type IntItem = Item<Int, Int, Int>
-type Layer = apart | chain | ladder | one_hub | two_hubs
+type Layer = apart | chain | ladder | one_hub | two_hubs | two_packs
 type Arrival = bottom_first | top_first | shuffled
 
 const width = 30_000
+const pack_size = 100_000
 
 // The slowest shape takes under a tenth of this, and one that takes quadratic time goes over.
 const time_limit = 15s
@@ -25,6 +26,9 @@ fn build(layer: Layer, below: [Int], first: Int) -> List<IntItem> {
     :ladder => row(below, first, [1, 2])
     :one_hub => [item([first], copy below)]
     :two_hubs => List.filled_by(2, i => item([first + i], copy below))
+    :two_packs => List.filled_by(2, i => {
+      item(List.filled_by(pack_size, at => first + i * pack_size + at), copy below)
+    })
   }
 }
 
@@ -71,7 +75,7 @@ fn sync(items: [IntItem], files: [IntItem], deadline: MonotonicTime) -> Bool {
 fn is_fast(lower: Layer, upper: Layer, arrival: Arrival) -> Bool {
   file_ids = List.filled_by(width, i => i)
   var items = build(lower, file_ids, width), rng = random.new(1)
-  items.append(build(upper, items.flat_map(one => one.provides), 2 * width))
+  items.append(build(upper, items.flat_map(one => one.provides), width + 2 * pack_size))
   match arrival {
     :bottom_first => {}
     :top_first => items.reverse()
