@@ -440,9 +440,7 @@ fn Room.reject_loop(edit self, ids: [Id]) -> List<Id> {
 fn Room.reconsider(edit self, item: Item<Id, Source, Value>) {
   claim @rejections.is_within(old @rejections)
 
-  for id in item.provides {
-    if not @rejections.applies_to(id, item.provides, item.needs) { @rejections.lift(id) }
-  }
+  for id in @rejections.outdated_by(item.provides, item.needs) { @rejections.lift(id) }
 
   // A source that has joined since an id was given up may have it.
   for id in item.needs {

@@ -14,12 +14,12 @@ pub fn Parking.count_blocked(edit self, id: Id, limit: Int) -> Int {
   // Along an unbranched line, each item blocks one more than the next. Keeping those counts makes
   // each step back through a history take constant time.
   var line = List<Ticket>(), waiting = Set<Ticket>(), count = 0
-  @add_waiters([id], edit waiting, limit)
+  add_up_to(limit, edit waiting, @waiters.by_id.get(id))
   while waiting.size == 1 and @items[waiting.key_at(0)].weight is none {
     ticket = waiting.key_at(0)
     line.push(ticket)
     waiting.clear()
-    @add_waiters(@items[ticket].item.provides, edit waiting, limit)
+    add_up_to(limit, edit waiting, @dependents(ticket))
   }
 
   if waiting.size == 1 and @items[waiting.key_at(0)].weight is some(weight) {
@@ -64,21 +64,18 @@ pub fn Parking.drop_counts(edit self, needs: [Id], change: Change) -> List<Id> {
   stale
 }
 
-// Adds the items that need these ids, until there are as many as the limit.
-fn Parking.add_waiters(self, ids: [Id], edit found: Set<Ticket>, limit: Int) {
-  for id in ids {
-    tickets = @waiters.by_id.get(id) else continue
-    for ticket in tickets {
-      if found.size == limit { return }
-      found.add(ticket)
-    }
+fn add_up_to(limit: Int, edit found: Set<Ticket>, more: read Set<Ticket>?) {
+  tickets = more else return
+  for ticket in tickets {
+    if found.size == limit { return }
+    found.add(ticket)
   }
 }
 
 fn Parking.count_with_dependents(edit self, take tickets: Set<Ticket>, limit: Int) -> Int {
   var found = tickets, visited = 0
   while visited < found.size < limit {
-    @add_waiters(@items[found.key_at(visited)].item.provides, edit found, limit)
+    add_up_to(limit, edit found, @dependents(found.key_at(visited)))
     visited += 1
   }
 

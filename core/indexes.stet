@@ -49,6 +49,49 @@ fn Waiters.remove(edit self, needs: [Id], ticket: Ticket) {
   }
 }
 
+// For each parked item that provides several ids, the items that need any of them. A search can
+// then pass through it without looking up each id, of which there may be thousands.
+type Pools { by_provider: Map<Ticket, Set<Ticket>> = Map() }
+
+fn Pools.add<Id: Key + Copy + Owned>(
+  edit self,
+  ticket: Ticket,
+  provides: [Id],
+  needs: [Id],
+  providers: Map<Id, Ticket>,
+  waiters: Waiters<Id>,
+) {
+  for id in needs {
+    if providers.get(id) is some(provider) and edit @by_provider.get(provider) is some(pool) {
+      pool.add(ticket)
+    }
+  }
+
+  if provides.size > 1 {
+    @by_provider[ticket] = Set.of(provides.flat_map(id => waiters.by_id.get(id)?.keys() else []))
+  }
+}
+
+fn Pools.remove<Id: Key + Copy + Owned>(
+  edit self,
+  ticket: Ticket,
+  needs: [Id],
+  providers: Map<Id, Ticket>,
+) {
+  @by_provider.swap_remove(ticket)
+  for id in needs {
+    if providers.get(id) is some(provider) and edit @by_provider.get(provider) is some(pool) {
+      pool.swap_remove(ticket)
+    }
+  }
+}
+
+// The items that need one of this parked item's ids, if there are any.
+fn Parking.dependents(self, ticket: Ticket) -> read Set<Ticket>? {
+  [id] = @items[ticket].item.provides else return @pools.by_provider.get(ticket)
+  @waiters.by_id.get(id)
+}
+
 fn add_provider<Id: Key + Copy + Owned>(
   edit providers: Map<Id, Ticket>,
   ids: [Id],

@@ -122,18 +122,16 @@ fn is_out_of_order(front: Front, other: Front) -> Bool {
 }
 
 fn Parking.link_count(self, ticket: Ticket, direction: Direction) -> Int {
-  item = @items[ticket].item
   match direction {
-    :toward_needs => item.needs.size
-    :toward_dependents => item.provides.sum(id => 1 + (@waiters.by_id.get(id)?.size else 0))
+    :toward_needs => @items[ticket].item.needs.size
+    :toward_dependents => 1 + (@dependents(ticket)?.size else 0)
   }
 }
 
 fn Parking.neighbors(self, ticket: Ticket, direction: Direction) -> List<Ticket> {
-  item = @items[ticket].item
   match direction {
-    :toward_needs => item.needs.filter_map(id => @provider(id))
-    :toward_dependents => item.provides.flat_map(id => @waiters.by_id.get(id)?.keys() else [])
+    :toward_needs => @items[ticket].item.needs.filter_map(id => @provider(id))
+    :toward_dependents => @dependents(ticket)?.keys() else []
   }
 }
 

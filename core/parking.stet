@@ -38,6 +38,7 @@ pub type Parking<Id: Key + Copy + Owned, Source: Key + Copy + Owned, Value: Owne
   providers: Map<Id, Ticket> = Map(),
 
   waiters: Waiters<Id> = Waiters {},
+  pools: Pools = Pools {},
 
   present: Present<Id> = Map(),
 
@@ -186,6 +187,7 @@ pub fn Parking.park(edit self, take item: Item<Id, Source, Value>) -> Ticket {
   @tickets_issued += 1
   add_provider(edit @providers, item.provides, ticket)
   @waiters.add(item.needs, ticket)
+  @pools.add(ticket, item.provides, item.needs, @providers, @waiters)
 
   var parked = Parked { item, place: @line.add_last(), met: 0 }
   if parked.check_needs(@present) { _ = @ready.put(ticket, ()) }
@@ -262,6 +264,7 @@ pub fn Parking.remove(edit self, ticket: Ticket) -> Item<Id, Source, Value> {
   parked = @items.swap_remove(ticket) else panic("only a parked item is removed")
   _ = @ready.remove(ticket)
   @line.remove(parked.place)
+  @pools.remove(ticket, parked.item.needs, @providers)
   remove_provider(edit @providers, parked.item.provides)
   @waiters.remove(parked.item.needs, ticket)
   take parked.item

@@ -67,10 +67,17 @@ pub fn Rejections.refusal(self, id: Id) -> Cause<Id, Source>? {
   if rejection.blamed is none and cause is :refused(_, _) { cause } else { none }
 }
 
-// Whether the reason for an id's rejection is also true of a new item that provides it.
-pub fn Rejections.applies_to(self, id: Id, provides: [Id], needs: [Id]) -> Bool {
-  culprit = @blamed(id) else return @refusal(id) is not none
-  needs.has(culprit) or (@refusal(culprit) is not none and provides.has(culprit))
+// The ids that a new item provides, and that were rejected for a reason that isn't true of it.
+pub fn Rejections.outdated_by(self, provides: [Id], needs: [Id]) -> List<Id> {
+  rejected = provides.filter(id => @has(id))
+  if rejected.is_empty() { return [] }
+
+  var culprits = Set.of(needs)
+  culprits.extend(rejected.filter(id => @refusal(id) is not none))
+  rejected.filter(id => {
+    culprit = @blamed(id) else return @refusal(id) is none
+    not culprits.has(culprit)
+  })
 }
 
 // The unobtainable id that this one's rejection goes back to, if its cause doesn't list all of
