@@ -244,6 +244,7 @@ pub fn Room.remove_source(edit self, source: Source) {
 pub fn Room.reject(edit self, id: Id, reason: Str) {
   claim @scheduler.keeps_requests(old @scheduler, [id])
   claim @rejections.is_refused(id)
+  claim @parking.only_withdraws(id, old @parking)
 
   @note_refusal(id, reason)
   if @rejections.refusal(id) is none { @reject_dependents(@refuse(id, reason)) }
@@ -268,6 +269,8 @@ pub fn Room.mark_present(edit self, id: Id) fails InUse {
 // The ids that were released with it, or rejected because of it, go too. An item that provides a
 // forgotten id counts as new. It fails if a parked item provides or needs one of those ids.
 pub fn Room.forget(edit self, id: Id) fails InUse {
+  claim @parking.only_withdraws(id, old @parking)
+
   if @parking.provider(id) is not none { fail InUse {} }
   if @parking.group_of(id).any(member => @parking.is_needed(member)) { fail InUse {} }
 
@@ -378,7 +381,7 @@ fn Room.refuse(edit self, id: Id, reason: Str) -> List<Id> {
   claim @scheduler.keeps_requests(old @scheduler, [id])
   claim @parking.is_within(old @parking) and @only_queued_rejections(old self)
   claim @rejections.is_refused(id) and @rejects_only(result, old self)
-  claim @lets_no_more_in(old self)
+  claim @lets_no_more_in(old self) and @parking.only_withdraws(id, old @parking)
 
   chain = chains.start<Id, Source>(:refused(id, reason))
   @rejections.lift(id)

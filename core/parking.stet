@@ -244,6 +244,7 @@ pub fn Parking.withdraw(edit self, id: Id) -> List<Id> {
   claim result.has(id) and every member in result { member == id or (old self).groups(id, member) }
   claim identical(@providers, old @providers) and @only_adds([], old self)
   claim every member in result { not @is_present(member) }
+  claim @only_withdraws(id, old self)
 
   ids = @group_of(id)
   for member in ids { @make_absent(member) }
@@ -373,5 +374,14 @@ pub spec fn Parking.only_adds(self, ids: [Id], before: Parking<Id, Source, Value
 pub spec fn Parking.keeps_present(self, before: Parking<Id, Source, Value>) -> Bool {
   every id: Id {
     if before.is_present(id) { @is_present(id) }
+  }
+}
+
+// The same, apart from this id and those that were released with it.
+pub spec fn Parking.only_withdraws(self, id: Id, before: Parking<Id, Source, Value>) -> Bool {
+  every other: Id {
+    if before.is_present(other) {
+      @is_present(other) or other == id or before.groups(id, other)
+    }
   }
 }
