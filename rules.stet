@@ -73,6 +73,11 @@ spec fn Room.rejects_only(self, ids: [Id], before: Room<Id, Source, Value>) -> B
   }
 }
 
+// Whether this id has been rejected since then, though it wasn't parked or present.
+spec fn Room.has_given_up(self, id: Id, before: Room<Id, Source, Value>) -> Bool {
+  @rejections.has(id) and not before.rejections.has(id) and not before.parking.is_taken(id)
+}
+
 // Whether each outcome that has been queued since then is a rejection, of an item whose ids are now
 // all rejected.
 spec fn Room.only_queued_rejections(self, before: Room<Id, Source, Value>) -> Bool {

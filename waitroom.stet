@@ -191,6 +191,14 @@ pub fn Room.poll(edit self, now: MonotonicTime) -> List<Request<Id, Source>> {
   claim every request in result { @scheduler.request(request.id) == request }
   claim @scheduler.keeps_live(old @scheduler, now)
 
+  // A missing id is only rejected once every source has had its tries, and the last has run out.
+  claim every id: Id {
+    if @has_given_up(id, old self) {
+      (old @scheduler).is_spent(id)
+        and not ((old @scheduler).request(id) is some(last) and last.deadline > now)
+    }
+  }
+
   @scheduler.expire(now)
   @reject_unobtainable(@scheduler.give_up())
   spec before = @parking
@@ -398,6 +406,9 @@ fn Room.refuse(edit self, id: Id, reason: Str) -> List<Id> {
 
 fn Room.reject_unobtainable(edit self, ids: [Id]) {
   claim @only_rejected(old self) and @strands_no_more(old self)
+  claim every id: Id {
+    if @has_given_up(id, old self) { ids.has(id) }
+  }
 
   for id in ids {
     invariant @only_rejected(old self) and @rejects_only(ids, old self)
@@ -484,11 +495,12 @@ fn Room.turn_away(
 fn Room.reject_dependents(edit self, ids: [Id]) {
   claim @only_rejected(old self) and @strands_no_more(old self)
   claim every id in ids { @parking.is_unneeded(id) }
+  claim every id: Id { not @has_given_up(id, old self) }
 
   var rejected = copy ids, done = 0
   while done < rejected.size {
     invariant @only_rejected(old self) and 0 <= done <= rejected.size and ids.is_prefix_of(rejected)
-    invariant @rejects_only(rejected, old self)
+    invariant @rejects_only(rejected, old self) and every id: Id { not @has_given_up(id, old self) }
     invariant every i in 0..done { @parking.is_unneeded(rejected[i]) }
 
     rejected.append(@reject_waiters(copy rejected[done]))
@@ -500,6 +512,7 @@ fn Room.reject_dependents(edit self, ids: [Id]) {
 fn Room.reject_waiters(edit self, id: Id) -> List<Id> {
   claim @only_rejected(old self)
   claim @parking.is_unneeded(id) and @rejects_only(result, old self)
+  claim every other: Id { not @has_given_up(other, old self) }
 
   chain = @rejections.chain(id) else panic("only rejected ids are queued")
   tickets = @parking.waiters_of(id)
@@ -507,6 +520,8 @@ fn Room.reject_waiters(edit self, id: Id) -> List<Id> {
   for at, ticket in tickets {
     invariant @only_rejected(old self)
     invariant every i in 0..at { @parking.item(tickets[i]) is none }
+    invariant @rejects_only(rejected, old self)
+    invariant every other in rejected { (old @parking).is_taken(other) }
 
     rejected.append(@reject_parked(ticket, chain, id))
   }
@@ -522,7 +537,7 @@ fn Room.reject_parked(edit self, ticket: Ticket, chain: Chain<Id, Source>, blame
 
   claim @only_rejected(old self) and @parking.item(ticket) is none
   claim (old @parking).item(ticket) is some(item) and result == item.provides
-  claim every id in result { not @parking.is_taken(id) }
+  claim every id in result { (old @parking).is_taken(id) and not @parking.is_taken(id) }
   claim every id: Id {
     @rejections.has(id) == ((old @rejections).has(id) or result.has(id))
   }

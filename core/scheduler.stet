@@ -57,6 +57,13 @@ pub spec fn Scheduler.is_tracking(self, id: Id) -> Bool { @is_wanted(id) or @is_
 
 pub spec fn Scheduler.request(self, id: Id) -> Request<Id, Source>? { @requests.get(id) }
 
+// Whether there's a source, and none has a try left for this missing id.
+pub spec fn Scheduler.is_spent(self, id: Id) -> Bool {
+  not @sources.is_empty()
+    and @wanted.get(id) is some(wanted)
+    and every source in @sources { wanted.turns.left(source) == 0 }
+}
+
 // Whether the open requests are as they were before, except perhaps for these ids.
 pub spec fn Scheduler.keeps_requests(self, before: Scheduler<Id, Source>, but_for: [Id]) -> Bool {
   every id: Id { but_for.has(id) or @request(id) == before.request(id) }
@@ -160,13 +167,7 @@ pub fn Scheduler.expire(edit self, now: MonotonicTime) {
 
 // Stops wanting the ids that no source is left to ask for, and returns them.
 pub fn Scheduler.give_up(edit self) -> List<Id> {
-  // There's a source, none has a try left, and none is still at work on it.
-  claim every id in result {
-    not @sources.is_empty()
-      and not @is_requested(id)
-      and (old @wanted).get(id) is some(wanted)
-      and every source in @sources { wanted.turns.left(source) == 0 }
-  }
+  claim every id in result { (old self).is_spent(id) and not @is_requested(id) }
 
   // With no sources at all, as when the network is down, nothing is known to be unobtainable.
   if @sources.is_empty() { return [] }
