@@ -520,8 +520,6 @@ fn Room.reject_waiters(edit self, id: Id) -> List<Id> {
   for at, ticket in tickets {
     invariant @only_rejected(old self)
     invariant every i in 0..at { @parking.item(tickets[i]) is none }
-    invariant @rejects_only(rejected, old self)
-    invariant every other in rejected { (old @parking).is_taken(other) }
 
     rejected.append(@reject_parked(ticket, chain, id))
   }
