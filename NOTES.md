@@ -11,7 +11,14 @@
 - **Who rejects an item?** The package does, for a loop or an unobtainable need, and so may the user,
   even just after the item's release, since that's often when it's first checked.
 - **Has a source had its turn if `remove_source` cut its request short?** It's taken to have used a try,
-  so one that keeps dropping out and coming back can use up its tries without ever answering.
+  so one that keeps dropping out and coming back can use up its tries without ever answering. With one
+  source and `tries_per_source: 1`, a single reconnection makes the id unobtainable before any timeout.
+  The try could be given back instead, but then such a source could keep an id from the others forever.
+- **Should `count_limit` have a default?** It has none, since the spec asks for the ids that block the
+  most. Some ordinary graphs then take quadratic time (README.md has figures). A default of 100 would
+  avoid that, and would treat all ids that block 100 items or more as equal.
+- **Should a conflict's dependents be rejected with it?** They aren't, since another item may provide
+  its other ids. If none does, they come back later as `unobtainable`, though a source did answer.
 
 ## Rules that must always hold
 1. No item is released twice, even if several sources send it.

@@ -56,16 +56,24 @@ and its `cause()` is `refused`, `unobtainable` or `loop`.
 | `count_limit` | none | Ids that block at least this many items count as equal. See below. |
 
 ## Size and trust
-- A million items in chains or fans took 1 to 2 seconds and under 1 GB.
+- A million items in plain chains or fans took 1 to 2 seconds and under 1 GB.
 - Items that arrive in random order cost more, since each has to be checked for a loop, which
   `count_limit` doesn't help. A million took about 12 seconds, both in a chain and where item k needs
   k-1 and k-5. 100,000 took about 1.
-- **Set `count_limit` for a large graph whose branches keep merging.** When more ids are missing than
-  can be requested, exact counts take quadratic time there. 100,000 such items took 69 seconds, and
-  about 10 with a limit of 1,000.
-- **Set it low if such a graph also arrives in random order while you poll.** Thousands of ids are then
-  missing at once, and a poll may count each of them again, up to the limit. 40,000 items took 45 to
-  70 seconds with a limit of 1,000, 10 with a limit of 100, and 1 with a limit of 10.
+- **Set `count_limit` if thousands of ids may be missing at once, or a large graph's branches keep
+  merging.** When more ids are missing than can be requested, exact counts can take quadratic time.
+  The lower the limit, the less that counting costs:
+
+  | Shape, with a poll after each item | Items | No limit | 1,000 | 100 |
+  |-|-|-|-|-|
+  | A wide history with merges, fetched from its tips | 100,000 | 50 s | 7 s | 1 s |
+  | A chain, oldest first, whose items each need a missing file | 100,000 | 3 s for just 10,000 | 10 s | 1 s |
+  | Item k needs k-1 and k-5, in random order | 40,000 | 14 s for just 10,000 | 7 s | 1 s |
+
+- **A limit doesn't bound what a rejection costs.** The next poll may count again every missing id that
+  the rejected item was waiting for, directly or not. With one item that needs 10,000 missing ids,
+  rejecting its 10,000 dependents with a poll after each took 6 seconds. Reject in batches if you can.
+- `remove_source` looks at every missing id, and choosing a source may look at every source.
 - The room remembers each present or rejected id until you `forget` it, and parks whatever it's given.
   It also believes what an item says it provides. With sources that you don't trust, check that before
   you submit, and watch `size()`.
@@ -77,7 +85,8 @@ values, and the demo's. They don't rule out a panic, or say how long a call take
 **Releasing**
 - An item is released only when every id that it needs is present, and none that it provides is.
 - An id only becomes present by its item's release or by `mark_present`. It stays so until you call
-  `reject` or `forget`, so it can't be released again before that.
+  `reject` or `forget` on it, or on an id that was released with it, so it can't be released again
+  before that.
 - Nothing is held back: `next` returns none only when no rejection, duplicate or conflict is waiting,
   and every parked item needs an id that isn't present. The order of releases is only tested.
 
@@ -92,9 +101,10 @@ values, and the demo's. They don't rule out a panic, or say how long a call take
 - An id has at most one open request. It isn't requested again before that one's deadline, unless the
   source declines or is removed, or you submit, reject or mark the id. That a missing id does get
   requested, and that a request does time out, are only tested.
-- The choice of a source picks one with the most tries left. An id is only given up when there's a
-  source, none has a try left, and no request for it is open. Keeping count of the tries, and the list
-  of sources in the cause, are only tested.
+- The choice of a source picks one with the most tries left. `poll` only gives up on an id when
+  there's a source, none has a try left, and no request for it has time left. Keeping count of the
+  tries, the list of sources in the cause, and that a source which joins later is asked before another
+  item is rejected for that id, are only tested.
 
 **Rejecting**
 - When an item that's in the room is rejected, so are all of its ids, and no item that needs a rejected
@@ -114,5 +124,5 @@ between ids and between sources, and what `status` and `next_deadline` say.
 Besides the examples, random runs are checked step by step against a plain referee. It works out for
 itself what has to be released, which ids are requested and from whom, and which are rejected, why
 and until when. If an item can be rejected for several reasons, it accepts any one that holds. The
-search for loops is compared with a plain one on deeper graphs, and test/scale.stet fails if a large
-case is far too slow.
+search for loops and the counts of blocked items are compared with plain ones, and the scripts in
+test/ fail if a large case is far too slow.

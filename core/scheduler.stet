@@ -18,7 +18,7 @@ pub data Options {
   tries_per_source: Positive = 2,
 
   // Ids that block at least this many items count as equal. Exact counts can take quadratic time on
-  // a large graph whose branches keep merging, and a limit prevents that. README.md has figures.
+  // a large graph, and a limit bounds what each arrival costs. README.md has figures.
   count_limit: Positive? = none,
 }
 

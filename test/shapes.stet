@@ -1,5 +1,5 @@
-// Checks that no shape of graph takes quadratic time when there's a count limit. It stacks each
-// kind of layer on each other kind, over a layer of files, and sends the items in each order.
+// Checks that no shape of graph takes quadratic time to sync when there's a count limit. It stacks
+// each kind of layer on each other kind, over a layer of files, and sends the items in each order.
 
 import random
 import waitroom { Item, Options, Room }
