@@ -24,6 +24,32 @@ test "a long run keeps the rules" (seed: u64, max_open: Few, tries_per_source: F
   referee.finish()
 }
 
+// Nothing arrives here, so the same ids stay missing through many reconnections and timeouts.
+test "sources that keep dropping out keep the rules" (
+  seed: u64,
+  max_open: Few,
+  tries_per_source: Few,
+) {
+  set_time_limit(120s)
+  var rng = random.new(seed), referee = Referee.new(Options { max_open, tries_per_source })
+  for _ in 0..100 {
+    id = Id(rng.below(4))
+    source = Source.all[rng.below(3)]
+    steps: List<Step> = match rng.below(20) {
+      0 => [:decline(id, source)]
+      1 => [:remove_source(source)]
+      2 => [:reject(id + 4), :forget(id + 4)]
+      3..=5 => [:forget(id), :submit([id + 4], [id], source)]
+      6..=11 => [:remove_source(source), :add_source(source)]
+      else => [:poll(u8(rng.below(15)))]
+    }
+
+    for step in steps { referee.play(step) }
+  }
+
+  referee.finish()
+}
+
 fn random_step(edit rng: random.Rng, id_count: Int) -> Step {
   id = Id(rng.below(id_count))
   source = Source.all[rng.below(3)]

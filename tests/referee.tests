@@ -37,7 +37,11 @@ pub type Referee {
   // In the order that they became known.
   sources: List<Source> = [],
   open: List<Request<Id, Source>> = [],
-  tries: Map<(Id, Source), Int> = Map(),
+
+  // What has happened between each missing id and each source, since the id went missing.
+  asks: Map<(Id, Source), Int> = Map(),
+  timeouts: Map<(Id, Source), Int> = Map(),
+  declines: Set<(Id, Source)> = Set(),
 
   // The missing ids, starting with the one that has been missing longest.
   missing: List<Id> = [],
@@ -57,7 +61,7 @@ pub fn Referee.play(edit self, step: Step) {
     :decline(id, source) => {
       @room.decline(id, source)
       @open.retain(request => request.id != id or request.source != source)
-      if @is_missing(id) { @tries[(id, source)] = @options.tries_per_source }
+      if @is_missing(id) { @declines.add((id, source)) }
     }
     :mark_present(id) => @mark_present(id)
     :forget(id) => @forget(id)
@@ -100,7 +104,12 @@ fn Referee.is_missing(self, id: Id) -> Bool {
   @is_needed(id) and not @is_parked(id) and not @is_present(id)
 }
 
-fn Referee.tries_of(self, id: Id, source: Source) -> Int { @tries.get((id, source)) else 0 }
+fn Referee.times_asked(self, id: Id, source: Source) -> Int { @asks.get((id, source)) else 0 }
+
+// Whether a source has declined the id, or has let all of its tries time out.
+fn Referee.has_failed(self, id: Id, source: Source) -> Bool {
+  @declines.has((id, source)) or @timeouts.get((id, source)) == @options.tries_per_source
+}
 
 // The held items that need one of these ids, directly or not.
 fn Referee.blocked_by(self, ids: [Id]) -> Set<Int> {
@@ -196,13 +205,16 @@ fn Referee.forget(edit self, id: Id) {
 fn Referee.poll(edit self, elapsed: Duration) {
   @now += elapsed
   requests = @room.poll(@now)
+  for request in @open {
+    if request.deadline <= @now { @timeouts.increment((request.id, request.source)) }
+  }
+
   @open.retain(request => request.deadline > @now)
   for id in 0..40 {
-    is_spent = @sources.all(source => @tries_of(id, source) >= @options.tries_per_source)
-    if @is_missing(id) and not @is_requested(id) and not @sources.is_empty() and is_spent {
-      expect @room.status(id) == :rejected
-      @verdicts.add(id, [], :unobtainable(id, @sources), none)
-    }
+    if not @is_missing(id) { continue }
+    is_spent = not @sources.is_empty() and @sources.all(source => @has_failed(id, source))
+    expect (@room.status(id) == :rejected) == is_spent
+    if is_spent { @verdicts.add(id, [], :unobtainable(id, @sources), none) }
   }
 
   @take_rejections()
@@ -212,10 +224,13 @@ fn Referee.poll(edit self, elapsed: Duration) {
     expect @is_missing(request.id) and not @is_requested(request.id)
     expect @sources.has(request.source) and request.deadline == @now + @options.timeout
 
-    tries = @tries_of(request.id, request.source)
-    expect tries < @options.tries_per_source
-    expect @sources.all(source => @tries_of(request.id, source) >= tries)
-    @tries[(request.id, request.source)] = tries + 1
+    times = @times_asked(request.id, request.source)
+    expect not @has_failed(request.id, request.source)
+    expect @sources.all(source => {
+      @has_failed(request.id, source) or @times_asked(request.id, source) >= times
+    })
+
+    @asks.increment((request.id, request.source))
     @open.push(request)
   }
 
@@ -235,7 +250,8 @@ fn Referee.due(self) -> List<Id> {
   copy waiting.sorted_by(id => -@urgency(id)).first_items(@options.max_open - @open.size)
 }
 
-// The first source with the fewest tries. Those that sent what needs the id come before the rest.
+// Of the sources with a try left, the first that has been asked least often. Those that sent what
+// needs the id come before the rest.
 fn Referee.whose_turn(self, id: Id) -> Source {
   var line = List<Source>()
   for item in @held.filter(item => item.needs.has(id)) {
@@ -246,7 +262,8 @@ fn Referee.whose_turn(self, id: Id) -> Source {
   }
 
   line = line.filter(source => @sources.has(source)) + @sources
-  line.sorted_by(source => @tries_of(id, source))[0]
+  line.retain(source => not @has_failed(id, source))
+  line.sorted_by(source => @times_asked(id, source))[0]
 }
 
 // Takes what the room has rejected, and leaves its releases for a later step.
@@ -339,7 +356,9 @@ fn Referee.check_state(edit self) {
     if @is_missing(id) { @missing.push_unique(id) }
   }
 
-  // An id that nothing needs starts afresh, except that its open request counts as a try.
-  @tries = @tries.filter(((id, _), _) => @is_missing(id))
-  for request in @open { _ = @tries.get_or_insert((request.id, request.source), 1) }
+  // An id that nothing needs starts afresh, except that its open request still counts.
+  @asks = @asks.filter(((id, _), _) => @is_missing(id))
+  @timeouts = @timeouts.filter(((id, _), _) => @is_missing(id))
+  @declines = @declines.filter(((id, _)) => @is_missing(id))
+  for request in @open { _ = @asks.get_or_insert((request.id, request.source), 1) }
 }
