@@ -10,10 +10,6 @@
   a loop of one.
 - **Who rejects an item?** The package does, for a loop or an unobtainable need, and so may the user,
   even just after the item's release, since that's often when it's first checked.
-- **Has a source had its turn if `remove_source` cut its request short?** It's taken to have used a try,
-  so one that keeps dropping out and coming back can use up its tries without ever answering. With one
-  source and `tries_per_source: 1`, a single reconnection makes the id unobtainable before any timeout.
-  The try could be given back instead, but then such a source could keep an id from the others forever.
 - **Should `count_limit` have a default?** It has none, since the spec asks for the ids that block the
   most. Some ordinary graphs then take quadratic time (README.md has figures). A default of 100 would
   avoid that, and would treat all ids that block 100 items or more as equal.
@@ -26,19 +22,23 @@
 3. No item is lost: each one that I submit is still parked, or has come back to me once.
 4. A missing id has at most one open request, and an id that's parked is never requested.
 5. When an item is rejected, every item that needs it comes back with a true chain that says why.
-6. Nothing is called unobtainable until every source has had its turn.
+6. An id is only called unobtainable when each of the room's sources has declined it, or has let all of
+   its tries time out.
 7. When not everything can be requested at once, the ids that block the most go first.
+8. No source is asked for an id while another that has a try left has been asked for it less often.
 
 ## Other rules
 - Of the items that can be released, the one submitted first goes first. Rejections, duplicates and
   conflicts come back before any release.
 - Between ids that block equally many items, the one missing longest is requested first. Ids that went
   missing together go in the order of the item's needs. The order within one poll's list means nothing.
-- The source with the most tries left is asked. Among equals, those that sent an item which needs the
-  id (or a copy of one) come first, starting with the oldest item's, and then the rest in the order
-  they became known.
-- A request times out at its deadline exactly. It stays open, and keeps its place in `max_open`, even
-  if nothing needs its id any more.
+- Among sources that have been asked equally often, those that sent an item which needs the id (or a
+  copy of one) come first, starting with the oldest item's, and then the rest in the order they became
+  known. A source that's removed and comes back is the newest.
+- A request times out in the first poll at or after its deadline. Until that poll it's still open, so
+  `remove_source` closes it without using a try.
+- A request stays open, and keeps its place in `max_open`, even if nothing needs its id any more. An id
+  that goes missing again starts afresh, with any request that's still open as its first.
 - A source that declines an id isn't asked for it again while the id stays missing.
 - While there are no sources at all, nothing is requested or given up. A removed source comes back if
   it sends another item.

@@ -52,8 +52,20 @@ and its `cause()` is `refused`, `unobtainable` or `loop`.
 |-|-|-|
 | `timeout` | 10s | How long a source has to answer before another is asked. |
 | `max_open` | 16 | How many requests may be open at once. If more ids are missing, those that block the most items are picked. |
-| `tries_per_source` | 2 | How often each source is asked before an id is unobtainable. |
+| `tries_per_source` | 2 | How many of a source's requests for an id may time out before it's no longer asked for that id. |
 | `count_limit` | none | Ids that block at least this many items count as equal. See below. |
+
+## Sources that reconnect
+An id is unobtainable once each of the room's sources has declined it, or has let all of its tries time
+out. A request that `remove_source` closes doesn't use up a try, however near its deadline. Reconnecting
+undoes nothing else: tries that timed out stay used, and a decline stands.
+
+Of the sources with a try left, the room asks the one that it has asked least often while the id has
+been missing. A request that was cut short does count for that, so a source that keeps dropping out
+can't keep an id from the others.
+
+**An id may wait without end on a source that keeps reconnecting.** Leaving that source removed lets
+the others settle it.
 
 ## Size and trust
 - A million items in plain chains or fans took 1 to 2 seconds and under 1 GB.

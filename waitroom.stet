@@ -194,7 +194,11 @@ pub fn Room.poll(edit self, now: MonotonicTime) -> List<Request<Id, Source>> {
   // A missing id is only rejected once every source has had its tries, and the last has run out.
   claim every id: Id {
     if @has_given_up(id, old self) {
-      (old @scheduler).is_spent(id)
+      (old @scheduler).is_wanted(id)
+        and not (old @scheduler).sources.is_empty()
+        and (every source in (old @scheduler).sources {
+          (old @scheduler).tries_left_at(id, source, now) == 0
+        })
         and not ((old @scheduler).request(id) is some(last) and last.deadline > now)
     }
   }
@@ -240,7 +244,8 @@ pub fn Room.decline(edit self, id: Id, source: Source) {
 // Adds a source to ask. One that sends an item is added without this.
 pub fn Room.add_source(edit self, source: Source) { @scheduler.add_source(source) }
 
-// Stops asking a source, and closes its requests. The items that it sent stay parked.
+// Stops asking a source, and closes its requests, which costs it no tries. The items that it sent
+// stay parked. If it comes back, its declines and the tries that timed out still count.
 pub fn Room.remove_source(edit self, source: Source) {
   claim @scheduler.keeps_others(old @scheduler, source)
 

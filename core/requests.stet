@@ -14,11 +14,13 @@ pub type Requests<Id: Key + Copy + Owned, Source: Key + Copy + Owned> {
   timers: SortedMap<Timer, Id> = SortedMap.new(),
   opened: Int = 0,
 }
-  // Each timer belongs to an open request.
+  // Each timer belongs to an open request, and each open request has its timer.
   claim @timers.is_valid()
   claim every timer: Timer {
     if @timers.get(timer) is some(id) { @by_id.get(id) is some(open) and open.timer == timer }
   }
+
+  claim every id, open in @by_id { @timers.get(open.timer) == id and open.timer.1 < @opened }
 
 pub fn Requests.new() -> Requests<Id, Source> { Requests {} }
 
@@ -44,6 +46,11 @@ pub fn Requests.next_deadline(self) -> MonotonicTime? { (try @timers.first()).ke
 // The id whose request timed out first, if any has.
 pub fn Requests.first_overdue(self, now: MonotonicTime) -> Id? {
   claim if result is some(id) { @get(id) is some(request) and request.deadline <= now }
+  claim if result is none {
+    every id: Id {
+      if @get(id) is some(request) { request.deadline > now }
+    }
+  }
 
   first = try @timers.first()
   if first.key.0 <= now { first.value } else { none }

@@ -14,7 +14,7 @@ pub data Options {
   // How many requests may be open at once, to all sources together.
   max_open: Positive = 16,
 
-  // How many times each source is asked for an id before that id is called unobtainable.
+  // How many of a source's requests for an id may time out before it's no longer asked for that id.
   tries_per_source: Positive = 2,
 
   // Ids that block at least this many items count as equal. Exact counts can take quadratic time on
@@ -57,11 +57,19 @@ pub spec fn Scheduler.is_tracking(self, id: Id) -> Bool { @is_wanted(id) or @is_
 
 pub spec fn Scheduler.request(self, id: Id) -> Request<Id, Source>? { @requests.get(id) }
 
-// Whether there's a source, and none has a try left for this missing id.
-pub spec fn Scheduler.is_spent(self, id: Id) -> Bool {
-  not @sources.is_empty()
-    and @wanted.get(id) is some(wanted)
-    and every source in @sources { wanted.turns.left(source) == 0 }
+pub spec fn Scheduler.tries_left(self, id: Id, source: Source) -> Int {
+  if @wanted.get(id) is some(wanted) {
+    wanted.turns.left(source)
+  } else {
+    @options.tries_per_source
+  }
+}
+
+// The same, less one if the source's open request has timed out by now.
+pub spec fn Scheduler.tries_left_at(self, id: Id, source: Source, now: MonotonicTime) -> Int {
+  is_overdue =
+    @request(id) is some(request) and request.source == source and request.deadline <= now
+  @tries_left(id, source) - Int(is_overdue)
 }
 
 // Whether the open requests are as they were before, except perhaps for these ids.
@@ -108,7 +116,7 @@ pub fn Scheduler.decline(edit self, id: Id, source: Source) {
 
   if @requests.source(id) == source { @close_unanswered(id) }
   if edit @wanted.get(id) is some(wanted) {
-    wanted.turns.use_all(source)
+    wanted.turns.note_decline(source)
     @in_doubt.add(id)
   }
 }
@@ -124,7 +132,7 @@ pub fn Scheduler.want(edit self, id: Id) {
 
   @serials_issued += 1
   if @requests.source(id) is some(source) {
-    wanted.turns.use_one(source)
+    wanted.turns.note_request(source)
   } else {
     @backlog.add(wanted.serial, id)
   }
@@ -155,19 +163,41 @@ pub fn Scheduler.settle(edit self, id: Id) {
   @requests.close(id)
 }
 
+// Closes the requests that have timed out. Each costs its source a try.
 pub fn Scheduler.expire(edit self, now: MonotonicTime) {
   claim @keeps_live(old self, now)
+  claim every id: Id {
+    @is_wanted(id) == (old self).is_wanted(id) and every source: Source {
+      if @is_wanted(id) {
+        @tries_left(id, source) == (old self).tries_left_at(id, source, now)
+      }
+    }
+  }
 
   while @requests.first_overdue(now) is some(id) {
     invariant @keeps_live(old self, now)
+    invariant every id: Id {
+      @is_wanted(id) == (old self).is_wanted(id) and every source: Source {
+        if @is_wanted(id) {
+          @tries_left_at(id, source, now) == (old self).tries_left_at(id, source, now)
+        }
+      }
+    }
 
+    source = @requests.source(id) else panic("an overdue request is open")
+    if edit @wanted.get(id) is some(wanted) { wanted.turns.note_timeout(source) }
     @close_unanswered(id)
   }
 }
 
 // Stops wanting the ids that no source is left to ask for, and returns them.
 pub fn Scheduler.give_up(edit self) -> List<Id> {
-  claim every id in result { (old self).is_spent(id) and not @is_requested(id) }
+  claim every id in result {
+    (old self).is_wanted(id)
+      and not @is_requested(id)
+      and not @sources.is_empty()
+      and every source in @sources { (old self).tries_left(id, source) == 0 }
+  }
 
   // With no sources at all, as when the network is down, nothing is known to be unobtainable.
   if @sources.is_empty() { return [] }
@@ -202,7 +232,7 @@ pub fn Scheduler.ask(
 
   edit wanted = @wanted[id]
   source = wanted.turns.next(@sources, senders) else panic("a chosen id has a source left")
-  wanted.turns.use_one(source)
+  wanted.turns.note_request(source)
   @backlog.remove(wanted.serial)
   request = Request<Id, Source> { id, source, deadline: now + @options.timeout }
   @requests.open(request)

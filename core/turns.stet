@@ -1,54 +1,75 @@
 // Whose turn it is to be asked for one id.
 
-// Each source starts with the full number of turns, so only those that have used one are listed.
-pub type Turns<Source: Key + Copy + Owned> { full: Size, remaining: Map<Source, Size> = Map() }
-  claim every _, count in @remaining { count <= @full }
+// A request that's cut short uses no try, so neither of these follows from the other.
+type Tally { asked: Size, left: Size }
+
+// Each source starts with the full number of tries, so only those that have been asked or have
+// declined are listed.
+pub type Turns<Source: Key + Copy + Owned> { full: Size, tallies: Map<Source, Tally> = Map() }
 
 pub fn Turns.new(full: Size) -> Turns<Source> { Turns { full } }
 
-pub fn Turns.left(self, source: Source) -> Size { @remaining.get(source) else @full }
-
-pub fn Turns.is_untouched(self) -> Bool { @remaining.is_empty() }
-
-pub fn Turns.use_one(edit self, source: Source) {
-  require @left(source) > 0
-
-  @remaining[source] = @left(source) - 1
+fn Turns.tally(self, source: Source) -> Tally {
+  @tallies.get(source) else Tally { asked: 0, left: @full }
 }
 
-pub fn Turns.use_all(edit self, source: Source) { @remaining[source] = 0 }
+// How many requests a source has been sent, however they ended.
+pub fn Turns.asked(self, source: Source) -> Size { @tally(source).asked }
 
-// The source with the most turns left, or none if they're all used up. Among equals, one that sent
-// an item which needs the id is likeliest to have it, and after that the one that has been known
-// longest goes first.
+// How many more of a source's requests may time out.
+pub fn Turns.left(self, source: Source) -> Size { @tally(source).left }
+
+pub fn Turns.is_untouched(self) -> Bool { @tallies.is_empty() }
+
+pub fn Turns.note_request(edit self, source: Source) {
+  @tallies[source] = Tally { asked: @asked(source) + 1, left: @left(source) }
+}
+
+pub fn Turns.note_timeout(edit self, source: Source) {
+  require @left(source) > 0
+
+  @tallies[source] = Tally { asked: @asked(source), left: @left(source) - 1 }
+}
+
+pub fn Turns.note_decline(edit self, source: Source) {
+  @tallies[source] = Tally { asked: @asked(source), left: 0 }
+}
+
+// Of the sources with a try left, the one that has been asked least often. Among equals, one that
+// sent an item which needs the id is likeliest to have it, and after that the one that has been
+// known longest goes first.
 pub fn Turns.next(self, sources: Set<Source>, senders: [Source]) -> Source? {
-  // An id is only given up when every source has had all of its turns.
+  // An id is only given up when every source has had all of its tries.
   claim (result is none) == every source in sources { @left(source) == 0 }
 
-  // No source is asked again while another has had fewer turns.
+  // No source is asked while another that has a try left has been asked less often.
   claim if result is some(chosen) {
     sources.has(chosen)
       and @left(chosen) > 0
-      and every source in sources { @left(source) <= @left(chosen) }
+      and every source in sources { @left(source) == 0 or @asked(chosen) <= @asked(source) }
   }
 
-  var best: Source? = none, most = 0
+  var best: Source? = none, fewest = Int.max_value()
   for source in senders {
-    if sources.has(source) and @left(source) > most { (best, most) = (source, @left(source)) }
+    Tally { asked, left } = @tally(source)
+    if left > 0 and asked < fewest and sources.has(source) { (best, fewest) = (source, asked) }
   }
 
   for source in sources {
     invariant if best is some(chosen) {
-      sources.has(chosen) and @left(chosen) == most > 0
+      sources.has(chosen) and @left(chosen) > 0 and @asked(chosen) == fewest
     } else {
-      most == 0
+      fewest == Int.max_value()
     }
 
-    invariant every other in sources { _rest.has(other) or @left(other) <= most }
+    invariant every other in sources {
+      _rest.has(other) or @left(other) == 0 or fewest <= @asked(other)
+    }
 
     // Nothing beats a source that hasn't been asked, and there may be thousands more.
-    if most == @full { break }
-    if @left(source) > most { (best, most) = (source, @left(source)) }
+    if fewest == 0 { break }
+    Tally { asked, left } = @tally(source)
+    if left > 0 and asked < fewest { (best, fewest) = (source, asked) }
   }
 
   best
