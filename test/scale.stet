@@ -79,6 +79,19 @@ fn chain_with_files(order: [Int], options: Options) -> Tally {
   tally
 }
 
+// Sends a chain of this many even ids that ends at 0, and one of odd ids that ends at -1. That one
+// is an item longer, so -1 has to be requested first, though 0 has been missing for longer.
+fn rival_chains(length: Int) -> Tally {
+  var room = IntRoom.new(Options { max_open: 1 }), tally = Tally {}
+  for id in reverse 1..=2 * length + 1 { send(edit room, id, [id - 2]) }
+  asked = room.poll(MonotonicTime.distant_past()).map(request => request.id)
+  if asked != [-1] { panic("the id that blocks the most goes first") }
+
+  for id in [-1, 0] { send(edit room, id, []) }
+  drain(edit room, edit tally)
+  tally
+}
+
 fn measure(name: Str, expected: Tally, run: fn() -> Tally) {
   start = Clock.monotonic()
   tally = run()
@@ -136,6 +149,11 @@ fn main() {
     "a chain whose items each need a file, with a low count limit",
     Tally { released: 2 * n },
     () => chain_with_files(ids, Options { count_limit: 10 }),
+  )
+  measure(
+    "two chains that differ by one item",
+    Tally { released: 2 * n + 3 },
+    () => rival_chains(n),
   )
   measure("100 chains, from their tips", all, () => sync(tips, id => before(id, [100])))
   measure("orphans with a parent each", all, () => sync(ids[n / 2..], id => before(id, [n / 2])))

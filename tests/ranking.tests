@@ -64,3 +64,15 @@ test "ids that reach the count limit tie, and still outrank the rest" {
   for id in ["x", "y", "z"] { send(edit room, id, "three") }
   expect List.filled_by(3, _ => supply_next(edit room)) == ["two", "three", "one"]
 }
+
+test "with no count limit, 5,001 blocked items outrank 5,000" {
+  is_chain = each(false, true)
+  var room = one_at_a_time()
+  for (id, count) in [("x", 5_000), ("y", 5_001)] {
+    for i in 0..count {
+      send(edit room, "{id}{i}", if is_chain and i > 0 { "{id}{i - 1}" } else { id })
+    }
+  }
+
+  expect poll(edit room) == ["y from ann"]
+}
