@@ -77,3 +77,13 @@ test "a removed source's requests go to another, or wait until there is one" {
   room.add_source("bo")
   expect poll(edit room) == ["a from bo"]
 }
+
+// The defaults are those in README.md.
+expect Options {} == Options { timeout: 10s, max_open: 16, tries_per_source: 2, count_limit: none }
+
+test "by default, the first 16 of 17 missing ids are requested" {
+  var room = TextRoom.new()
+  needs = List.filled_by(17, i => "n{i}")
+  send(edit room, "z", needs.join(" "))
+  expect poll(edit room).sorted() == needs[..16].map(id => "{id} from ann").sorted()
+}
