@@ -1,20 +1,7 @@
 # Notes
 
 ## Open questions about the spec
-- **What makes two items the same?** An item is known by the ids that it provides, and the first item
-  to provide an id keeps it. An item that provides nothing can't be recognized, so each submission of
-  one counts as a new item.
-- **Does "block the most" count indirect dependents?** It's taken to: each parked item that waits for
-  the id, directly or through other parked items, counts once.
-- **May an item need an id that it provides itself?** It can't come after itself, so it's rejected as
-  a loop of one.
-- **Who rejects an item?** The package does, for a loop or an unobtainable need, and so may the user,
-  even just after the item's release, since that's often when it's first checked.
-- **Should `count_limit` have a default?** It has none, since the spec asks for the ids that block the
-  most. Some ordinary graphs then take quadratic time (README.md has figures). A default of 100 would
-  avoid that, and would treat all ids that block 100 items or more as equal.
-- **Should a conflict's dependents be rejected with it?** They aren't, since another item may provide
-  its other ids. If none does, they come back later as `unobtainable`, though a source did answer.
+None.
 
 ## Rules that must always hold
 1. No item is released twice, even if several sources send it.
@@ -28,8 +15,14 @@
 8. No source is asked for an id while another that has a try left has been asked for it less often.
 
 ## Other rules
+- An item is known by the ids that it provides, and the first item to provide an id keeps it. Each
+  submission of an item that provides nothing counts as a new item.
+- An item that needs an id which it provides itself is rejected, as a loop of one.
 - Of the items that can be released, the one submitted first goes first. Rejections, duplicates and
   conflicts come back before any release.
+- An id blocks each parked item that waits for it, directly or through other parked items. Each of
+  those counts once.
+- `count_limit` has no default. Without it, the ids that block the most go first, however many they block.
 - Between ids that block equally many items, the one missing longest is requested first. Ids that went
   missing together go in the order of the item's needs. The order within one poll's list means nothing.
 - Among sources that have been asked equally often, those that sent an item which needs the id (or a
@@ -42,7 +35,10 @@
 - A source that declines an id isn't asked for it again while the id stays missing.
 - While there are no sources at all, nothing is requested or given up. A removed source comes back if
   it sends another item.
-- A duplicate or a conflict provides nothing and rejects nothing. A conflict's other ids stay missing.
+- A duplicate or a conflict provides nothing and rejects nothing. A conflict's other ids stay missing,
+  and its dependents keep waiting. If no other item provides those ids, they come back as `unobtainable`.
+- The package rejects an item for a loop or an unobtainable need. The user may reject one too, even just
+  after its release.
 - An id that the user rejected stays rejected, for its first reason, until `forget` or `mark_present`.
   Items that were released before that stay present, even if they needed it.
 - Any other rejected id may be submitted again, and is judged afresh. Its rejection lasts, with its
