@@ -95,6 +95,7 @@ spec fn Room.only_rejected(self, before: Room<Id, Source, Value>) -> Bool {
   @size() == before.size()
     and @keeps_items(before)
     and @scheduler.keeps_requests(before.scheduler, [])
+    and @scheduler.wants_no_more(before.scheduler)
     and @parking.is_within(before.parking)
     and @parking.takes_no_more(before.parking)
     and @rejections.keeps_refusals(before.rejections)

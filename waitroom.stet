@@ -79,6 +79,9 @@ pub type Room<Id: Key + Copy + Owned, Source: Key + Copy + Owned, Value: Owned> 
     @scheduler.keeps_requests(old @scheduler, [])
   }
 
+  // Only these change a missing id's tries, or how often a source has been asked for it.
+  claim every pub method except [poll, decline] { @scheduler.keeps_tallies(old @scheduler) }
+
   // No item is left parked once an id that it needs has been rejected.
   claim every pub method {
     if (old self).strands_nothing() { @strands_nothing() }
@@ -238,6 +241,19 @@ pub fn Room.decline(edit self, id: Id, source: Source) {
   claim @scheduler.keeps_others(old @scheduler, source)
   claim @scheduler.keeps_requests(old @scheduler, [id])
 
+  // It takes away this source's tries for this id, and no others.
+  claim if @scheduler.is_wanted(id) {
+    @scheduler.tries_left(id, source) == 0
+      and @scheduler.times_asked(id, source) == (old @scheduler).times_asked(id, source)
+  }
+
+  claim every other_id: Id {
+    every other: Source {
+      (other_id == id and other == source)
+        or @scheduler.keeps_tally(old @scheduler, other_id, other)
+    }
+  }
+
   @scheduler.decline(id, source)
 }
 
@@ -308,6 +324,7 @@ fn Room.admit(edit self, take item: Item<Id, Source, Value>) {
   proved require @history.has(item.provides, item.needs)
   claim @size() == (old self).size() + 1 and @has_gained(old item, old self)
   claim @scheduler.keeps_requests(old @scheduler, (old item).provides)
+  claim @scheduler.keeps_tallies(old @scheduler)
   claim @strands_no_more(old self) and @lets_no_more_in(old self)
   claim @only_queued_rejections(old self)
 
@@ -337,6 +354,7 @@ fn Room.park(edit self, take item: Item<Id, Source, Value>) -> Ticket {
   proved require @history.has(item.provides, item.needs)
   claim @size() == (old self).size() + 1 and @has_gained(old item, old self)
   claim @scheduler.keeps_requests(old @scheduler, (old item).provides)
+  claim @scheduler.keeps_tallies(old @scheduler)
   claim if every id in (old item).needs { not @rejections.has(id) } { @strands_no_more(old self) }
   claim if every id in (old item).provides { not @rejections.is_refused(id) } {
     @lets_no_more_in(old self)
@@ -345,6 +363,10 @@ fn Room.park(edit self, take item: Item<Id, Source, Value>) -> Ticket {
   for at, id in item.provides {
     // These ids are about to be parked, so they mustn't be requested.
     invariant every i in 0..at { not @scheduler.is_tracking(item.provides[i]) }
+    invariant @scheduler.keeps_tallies(old @scheduler)
+    invariant every other: Id {
+      item.provides.has(other) or @scheduler.is_wanted(other) == (old @scheduler).is_wanted(other)
+    }
 
     @scheduler.settle(id)
   }
@@ -352,6 +374,13 @@ fn Room.park(edit self, take item: Item<Id, Source, Value>) -> Ticket {
   needs = copy item.needs
   ticket = @parking.park(item)
   for id in needs {
+    invariant @scheduler.keeps_tallies(old @scheduler)
+    invariant every other: Id {
+      if (old @scheduler).is_wanted(other) {
+        @parking.is_taken(other) or @scheduler.is_wanted(other)
+      }
+    }
+
     invariant every other: Id {
       not (@parking.is_taken(other) and @scheduler.is_tracking(other))
     }
@@ -365,7 +394,7 @@ fn Room.park(edit self, take item: Item<Id, Source, Value>) -> Ticket {
 
 fn Room.unpark(edit self, ticket: Ticket) -> Item<Id, Source, Value> {
   claim @size() == (old self).size() - 1 and (old self).has_gained(result, self)
-  claim @scheduler.keeps_requests(old @scheduler, [])
+  claim @scheduler.keeps_requests(old @scheduler, []) and @scheduler.wants_no_more(old @scheduler)
   claim every id in result.provides { not @scheduler.is_tracking(id) and not @parking.is_taken(id) }
   claim @parking.takes_no_more(old @parking)
   claim @parking.is_within(old @parking) and @parking.item(ticket) is none
@@ -382,7 +411,7 @@ fn Room.unpark(edit self, ticket: Ticket) -> Item<Id, Source, Value> {
 
 fn Room.recount(edit self, needs: [Id], change: Change) {
   claim @keeps_items(old self) and @scheduler.keeps_requests(old @scheduler, [])
-  claim @parking.is_within(old @parking)
+  claim @parking.is_within(old @parking) and @scheduler.wants_no_more(old @scheduler)
 
   for id in @parking.drop_counts(needs, change) { @scheduler.recount(id) }
 }
@@ -391,7 +420,7 @@ fn Room.recount(edit self, needs: [Id], change: Change) {
 fn Room.refuse(edit self, id: Id, reason: Str) -> List<Id> {
   proved require @history.refusals.has((id, reason))
   claim @size() == (old self).size() and @keeps_items(old self)
-  claim @scheduler.keeps_requests(old @scheduler, [id])
+  claim @scheduler.keeps_requests(old @scheduler, [id]) and @scheduler.wants_no_more(old @scheduler)
   claim @parking.is_within(old @parking) and @only_queued_rejections(old self)
   claim @rejections.is_refused(id) and @rejects_only(result, old self)
   claim @lets_no_more_in(old self) and @parking.only_withdraws(id, old @parking)
@@ -479,7 +508,7 @@ fn Room.turn_away(
   claim @size() == (old self).size() + 1 and @has_gained(old item, old self)
   claim @scheduler.keeps_requests(old @scheduler, (old item).provides)
   claim every id in (old item).provides { not @scheduler.is_tracking(id) }
-  claim @rejections.keeps_refusals(old @rejections)
+  claim @rejections.keeps_refusals(old @rejections) and @scheduler.wants_no_more(old @scheduler)
   claim result == (old item).provides and @only_queued_rejections(old self)
   claim every id: Id {
     @rejections.has(id) == ((old @rejections).has(id) or result.has(id))

@@ -72,6 +72,42 @@ pub spec fn Scheduler.tries_left_at(self, id: Id, source: Source, now: Monotonic
   @tries_left(id, source) - Int(is_overdue)
 }
 
+// How often a source has been asked since the id went missing, counting a request that was open
+// then.
+pub spec fn Scheduler.times_asked(self, id: Id, source: Source) -> Int {
+  if @wanted.get(id) is some(wanted) {
+    wanted.turns.asked(source)
+  } else {
+    Int(@requests.source(id) == source)
+  }
+}
+
+// Whether a source's tries and requests for an id count as they did before, if that's missing.
+pub spec fn Scheduler.keeps_tally(
+  self,
+  before: Scheduler<Id, Source>,
+  id: Id,
+  source: Source,
+) -> Bool {
+  if @is_wanted(id) {
+    @tries_left(id, source) == before.tries_left(id, source)
+      and @times_asked(id, source) == before.times_asked(id, source)
+  }
+}
+
+pub spec fn Scheduler.keeps_tallies(self, before: Scheduler<Id, Source>) -> Bool {
+  every id: Id {
+    every source: Source { @keeps_tally(before, id, source) }
+  }
+}
+
+// Whether each id that's missing was so before, with the same turns.
+pub spec fn Scheduler.wants_no_more(self, before: Scheduler<Id, Source>) -> Bool {
+  every id: Id {
+    if @is_wanted(id) { identical(@wanted.get(id), before.wanted.get(id)) }
+  }
+}
+
 // Whether the open requests are as they were before, except perhaps for these ids.
 pub spec fn Scheduler.keeps_requests(self, before: Scheduler<Id, Source>, but_for: [Id]) -> Bool {
   every id: Id { but_for.has(id) or @request(id) == before.request(id) }
