@@ -113,10 +113,15 @@ values, and the demo's. They don't rule out a panic, or say how long a call take
 - An id has at most one open request. It isn't requested again before that one's deadline, unless the
   source declines or is removed, or you submit, reject or mark the id. That a missing id does get
   requested, and that a request does time out, are only tested.
-- The choice of a source picks one with the most tries left. `poll` only gives up on an id when
-  there's a source, none has a try left, and no request for it has time left. Keeping count of the
-  tries, the list of sources in the cause, and that a source which joins later is asked before another
-  item is rejected for that id, are only tested.
+- While an id is missing, a source loses one try when its request times out, and all of them when it
+  declines. Nothing else takes a try or gives one back, so reconnecting doesn't.
+- `poll` only gives up on an id when there's a source, none has a try left, and no request for it has
+  time left.
+- `poll` only asks a source that has a try left, and never while another that has one has been asked for
+  that id less often. Each request counts, however it ended.
+- Those three take the room's word for which ids are missing, which sources it has and what a request's
+  deadline is. Those are only tested. So are the list of sources in the cause, and that a source which
+  joins later is asked before another item is rejected for that id.
 
 **Rejecting**
 - When an item that's in the room is rejected, so are all of its ids, and no item that needs a rejected

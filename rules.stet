@@ -78,6 +78,26 @@ spec fn Room.has_given_up(self, id: Id, before: Room<Id, Source, Value>) -> Bool
   @rejections.has(id) and not before.rejections.has(id) and not before.parking.is_taken(id)
 }
 
+// Whether, for each missing id, a source has lost a try just if its request timed out by now, and
+// counts as asked once more just if it was sent one of these requests.
+spec fn Room.has_counted(
+  self,
+  sent: [Request<Id, Source>],
+  now: MonotonicTime,
+  before: Room<Id, Source, Value>,
+) -> Bool {
+  every id: Id {
+    every source: Source {
+      if @scheduler.is_wanted(id) {
+        @scheduler.tries_left(id, source) == before.scheduler.tries_left_at(id, source, now)
+          and @scheduler.times_asked(id, source)
+            == before.scheduler.times_asked(id, source)
+              + sent.count(request => request.id == id and request.source == source)
+      }
+    }
+  }
+}
+
 // Whether each outcome that has been queued since then is a rejection, of an item whose ids are now
 // all rejected.
 spec fn Room.only_queued_rejections(self, before: Room<Id, Source, Value>) -> Bool {

@@ -206,31 +206,15 @@ pub fn Room.poll(edit self, now: MonotonicTime) -> List<Request<Id, Source>> {
     }
   }
 
+  // No source is asked while another that has a try left has been asked less often.
+  claim every request in result { (old @scheduler).may_ask(request.id, request.source, now) }
+  claim @has_counted(result, now, old self)
+
   @scheduler.expire(now)
+  prove @has_counted([], now, old self)
   @reject_unobtainable(@scheduler.give_up())
-  spec before = @parking
-  @scheduler.rank((id, limit) => {
-    invariant @parking.keeps_items(before)
-
-    @parking.count_blocked(id, limit)
-  })
-
-  var opened = List<Request<Id, Source>>()
-  while @scheduler.next_due() is some(id) {
-    invariant @scheduler.keeps_live(old @scheduler, now)
-    invariant every request in opened {
-      @scheduler.request(request.id) == request
-        and not ((old @scheduler).request(request.id) is some(earlier) and earlier.deadline > now)
-    }
-
-    invariant every j in 0..opened.size {
-      every i in 0..j { opened[i].id != opened[j].id }
-    }
-
-    opened.push(@scheduler.ask(id, @parking.senders(id), now))
-  }
-
-  opened
+  prove @has_counted([], now, old self)
+  @request_due(now)
 }
 
 // When the next request will time out, or none if no request is open.
@@ -250,7 +234,7 @@ pub fn Room.decline(edit self, id: Id, source: Source) {
   claim every other_id: Id {
     every other: Source {
       (other_id == id and other == source)
-        or @scheduler.keeps_tally(old @scheduler, other_id, other)
+        or @scheduler.has_same_tally(old @scheduler, other_id, other)
     }
   }
 
@@ -318,6 +302,32 @@ pub fn Room.status(self, id: Id) -> Status {
 // The number of items that have been submitted, and that `next` hasn't handed back.
 pub fn Room.size(self) -> Int { @parking.size() + @returns.size }
 
+// Opens as many requests as there's room for, starting with the ids that block the most.
+fn Room.request_due(edit self, now: MonotonicTime) -> List<Request<Id, Source>> {
+  claim @parking.keeps_items(old @parking) and @scheduler.only_opened(result, old @scheduler)
+
+  spec before = @parking
+  @scheduler.rank((id, limit) => {
+    invariant @parking.keeps_items(before)
+
+    @parking.count_blocked(id, limit)
+  })
+
+  var opened = List<Request<Id, Source>>()
+  while @scheduler.next_due() is some(id) {
+    invariant @scheduler.only_opened(opened, old @scheduler)
+
+    prove every request in opened { request.id != id }
+    prove every source: Source {
+      opened.count(request => request.id == id and request.source == source) == 0
+    }
+
+    opened.push(@scheduler.ask(id, @parking.senders(id), now))
+  }
+
+  opened
+}
+
 // Parks or rejects an item whose ids aren't taken.
 fn Room.admit(edit self, take item: Item<Id, Source, Value>) {
   proved require every id in item.provides { not @parking.is_taken(id) }
@@ -363,9 +373,8 @@ fn Room.park(edit self, take item: Item<Id, Source, Value>) -> Ticket {
   for at, id in item.provides {
     // These ids are about to be parked, so they mustn't be requested.
     invariant every i in 0..at { not @scheduler.is_tracking(item.provides[i]) }
-    invariant @scheduler.keeps_tallies(old @scheduler)
     invariant every other: Id {
-      item.provides.has(other) or @scheduler.is_wanted(other) == (old @scheduler).is_wanted(other)
+      item.provides.has(other) or @scheduler.has_same_tallies(old @scheduler, other)
     }
 
     @scheduler.settle(id)
@@ -374,11 +383,9 @@ fn Room.park(edit self, take item: Item<Id, Source, Value>) -> Ticket {
   needs = copy item.needs
   ticket = @parking.park(item)
   for id in needs {
-    invariant @scheduler.keeps_tallies(old @scheduler)
+    invariant @scheduler.keeps_requests(old @scheduler, (old item).provides)
     invariant every other: Id {
-      if (old @scheduler).is_wanted(other) {
-        @parking.is_taken(other) or @scheduler.is_wanted(other)
-      }
+      @parking.is_taken(other) or @scheduler.has_same_tallies(old @scheduler, other)
     }
 
     invariant every other: Id {

@@ -82,22 +82,26 @@ pub spec fn Scheduler.times_asked(self, id: Id, source: Source) -> Int {
   }
 }
 
-// Whether a source's tries and requests for an id count as they did before, if that's missing.
-pub spec fn Scheduler.keeps_tally(
+// Whether a source's tries and requests for an id count as they did before.
+pub spec fn Scheduler.has_same_tally(
   self,
   before: Scheduler<Id, Source>,
   id: Id,
   source: Source,
 ) -> Bool {
-  if @is_wanted(id) {
-    @tries_left(id, source) == before.tries_left(id, source)
-      and @times_asked(id, source) == before.times_asked(id, source)
-  }
+  @tries_left(id, source) == before.tries_left(id, source)
+    and @times_asked(id, source) == before.times_asked(id, source)
 }
 
+// Whether that's so for every source.
+pub spec fn Scheduler.has_same_tallies(self, before: Scheduler<Id, Source>, id: Id) -> Bool {
+  every source: Source { @has_same_tally(before, id, source) }
+}
+
+// And for every id that's missing.
 pub spec fn Scheduler.keeps_tallies(self, before: Scheduler<Id, Source>) -> Bool {
   every id: Id {
-    every source: Source { @keeps_tally(before, id, source) }
+    if @is_wanted(id) { @has_same_tallies(before, id) }
   }
 }
 
@@ -105,6 +109,67 @@ pub spec fn Scheduler.keeps_tallies(self, before: Scheduler<Id, Source>) -> Bool
 pub spec fn Scheduler.wants_no_more(self, before: Scheduler<Id, Source>) -> Bool {
   every id: Id {
     if @is_wanted(id) { identical(@wanted.get(id), before.wanted.get(id)) }
+  }
+}
+
+// Whether the same ids are missing as before, and their counts differ only by timeouts up to now.
+pub spec fn Scheduler.only_timed_out(
+  self,
+  before: Scheduler<Id, Source>,
+  now: MonotonicTime,
+) -> Bool {
+  every id: Id {
+    @is_wanted(id) == before.is_wanted(id) and every source: Source {
+      if @is_wanted(id) {
+        @tries_left_at(id, source, now) == before.tries_left_at(id, source, now)
+          and @times_asked(id, source) == before.times_asked(id, source)
+      }
+    }
+  }
+}
+
+// Whether a source has a try left by now, and no other that has one has been asked less often.
+pub spec fn Scheduler.may_ask(self, id: Id, source: Source, now: MonotonicTime) -> Bool {
+  @sources.has(source) and @tries_left_at(id, source, now) > 0 and every other in @sources {
+    @tries_left_at(id, other, now) == 0 or @times_asked(id, source) <= @times_asked(id, other)
+  }
+}
+
+// Whether all that has happened since then is that these requests were opened and counted, each for
+// a missing id that had none, and to a source whose turn it was.
+pub spec fn Scheduler.only_opened(
+  self,
+  sent: [Request<Id, Source>],
+  before: Scheduler<Id, Source>,
+) -> Bool {
+  (every request in sent {
+    @request(request.id) == request
+      and @is_wanted(request.id)
+      and not before.is_requested(request.id)
+      and before.is_turn_of(request.source, request.id)
+  })
+    and (every j in 0..sent.size {
+      every i in 0..j { sent[i].id != sent[j].id }
+    })
+    and (every id: Id {
+      @is_wanted(id) == before.is_wanted(id)
+        and @is_tracking(id) == before.is_tracking(id)
+        and if before.is_requested(id) { @request(id) == before.request(id) }
+    })
+    and every id: Id {
+      every source: Source {
+        @tries_left(id, source) == before.tries_left(id, source)
+          and @times_asked(id, source)
+            == before.times_asked(id, source)
+              + sent.count(request => request.id == id and request.source == source)
+      }
+    }
+}
+
+// Whether a source has a try left, and no other that has one has been asked less often.
+pub spec fn Scheduler.is_turn_of(self, source: Source, id: Id) -> Bool {
+  @sources.has(source) and @tries_left(id, source) > 0 and every other in @sources {
+    @tries_left(id, other) == 0 or @times_asked(id, source) <= @times_asked(id, other)
   }
 }
 
@@ -159,6 +224,11 @@ pub fn Scheduler.decline(edit self, id: Id, source: Source) {
 
 // Notes that a parked item needs this id, and that nothing provides it.
 pub fn Scheduler.want(edit self, id: Id) {
+  claim @keeps_requests(old self, []) and every other: Id { @has_same_tallies(old self, other) }
+  claim every other: Id {
+    @is_tracking(other) == (other == id or (old self).is_tracking(other))
+  }
+
   if @wanted.has(id) { return }
 
   var wanted = Wanted<Source> {
@@ -194,6 +264,7 @@ pub fn Scheduler.settle(edit self, id: Id) {
   }
 
   claim @keeps_requests(old self, [id])
+  claim every other: Id { other == id or @has_same_tallies(old self, other) }
 
   @unwant(id)
   @requests.close(id)
@@ -201,24 +272,13 @@ pub fn Scheduler.settle(edit self, id: Id) {
 
 // Closes the requests that have timed out. Each costs its source a try.
 pub fn Scheduler.expire(edit self, now: MonotonicTime) {
-  claim @keeps_live(old self, now)
+  claim @keeps_live(old self, now) and @only_timed_out(old self, now)
   claim every id: Id {
-    @is_wanted(id) == (old self).is_wanted(id) and every source: Source {
-      if @is_wanted(id) {
-        @tries_left(id, source) == (old self).tries_left_at(id, source, now)
-      }
-    }
+    if @request(id) is some(request) { request.deadline > now and (old self).is_requested(id) }
   }
 
   while @requests.first_overdue(now) is some(id) {
-    invariant @keeps_live(old self, now)
-    invariant every id: Id {
-      @is_wanted(id) == (old self).is_wanted(id) and every source: Source {
-        if @is_wanted(id) {
-          @tries_left_at(id, source, now) == (old self).tries_left_at(id, source, now)
-        }
-      }
-    }
+    invariant @keeps_live(old self, now) and @only_timed_out(old self, now)
 
     source = @requests.source(id) else panic("an overdue request is open")
     if edit @wanted.get(id) is some(wanted) { wanted.turns.note_timeout(source) }
@@ -228,6 +288,7 @@ pub fn Scheduler.expire(edit self, now: MonotonicTime) {
 
 // Stops wanting the ids that no source is left to ask for, and returns them.
 pub fn Scheduler.give_up(edit self) -> List<Id> {
+  claim @wants_no_more(old self) and @keeps_requests(old self, [])
   claim every id in result {
     (old self).is_wanted(id)
       and not @is_requested(id)
@@ -265,6 +326,16 @@ pub fn Scheduler.ask(
 ) -> Request<Id, Source> {
   proved require not @is_requested(id)
   claim result.id == id and @request(id) == result and @keeps_requests(old self, [id])
+  claim (old self).is_turn_of(result.source, id)
+
+  // The request is counted, and uses up no try.
+  claim every other: Id {
+    @is_wanted(other) == (old self).is_wanted(other) and every source: Source {
+      @tries_left(other, source) == (old self).tries_left(other, source)
+        and @times_asked(other, source)
+          == (old self).times_asked(other, source) + Int(other == id and source == result.source)
+    }
+  }
 
   edit wanted = @wanted[id]
   source = wanted.turns.next(@sources, senders) else panic("a chosen id has a source left")
