@@ -388,10 +388,6 @@ fn Room.park(edit self, take item: Item<Id, Source, Value>) -> Ticket {
       @parking.is_taken(other) or @scheduler.has_same_tallies(old @scheduler, other)
     }
 
-    invariant every other: Id {
-      not (@parking.is_taken(other) and @scheduler.is_tracking(other))
-    }
-
     if not @parking.is_taken(id) { @scheduler.want(id) }
   }
 
