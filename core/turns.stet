@@ -6,6 +6,7 @@ type Tally { asked: Size, left: Size }
 // Each source starts with the full number of tries, so only those that have been asked or have
 // declined are listed.
 pub type Turns<Source: Key + Copy + Owned> { full: Size, tallies: Map<Source, Tally> = Map() }
+  claim every _, tally in @tallies { tally.left <= @full }
 
 pub fn Turns.new(full: Size) -> Turns<Source> { Turns { full } }
 
