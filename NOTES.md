@@ -11,8 +11,14 @@ None.
 5. When an item is rejected, every item that needs it comes back with a true chain that says why.
 6. An id is only called unobtainable when each of the room's sources has declined it, or has let all of
    its tries time out.
-7. When not everything can be requested at once, the ids that block the most go first.
-8. No source is asked for an id while another that has a try left has been asked for it less often.
+7. When not everything can be requested at once, the ids that block the most go first, of those that a
+   source with a try left can take now.
+8. No source is asked for an id while another that has a try left, and can take a request now, has been
+   asked for it less often.
+9. With `rest` set, silence alone never uses a try, so it never makes an id unobtainable.
+10. No request goes to a source that's resting, is at its limit, or is on trial with a request open.
+11. After a poll, either `max_open` is reached, or no missing id is left unrequested while a source with
+    a try left could take it.
 
 ## Other rules
 - An item is known by the ids that it provides, and the first item to provide an id keeps it. Each
@@ -30,8 +36,21 @@ None.
   known. A source that's removed and comes back is the newest.
 - A request times out in the first poll at or after its deadline. Until that poll it's still open, so
   `remove_source` closes it without using a try.
-- A request stays open, and keeps its place in `max_open`, even if nothing needs its id any more. An id
-  that goes missing again starts afresh, with any request that's still open as its first.
+- A request stays open, and keeps its place in `max_open` and `max_open_per_source`, even if nothing
+  needs its id any more. If it times out silently, its source rests all the same. An id that goes
+  missing again starts afresh, with any request that's still open as its first.
+- Ids choose their sources in the order of rule 7, even when `max_open` has room for all. An id that no
+  source can take is passed over. It keeps its place, takes no slot, and holds up no other id.
+- A source is heard from when it sends any item, even a duplicate or a conflict, when it declines any
+  id, or by `heard_from`. That wakes it, and its next rest is `rest` again. So does being removed.
+- With `rest` set, a timeout is silent if the source hasn't been heard from since the poll that sent
+  the request. It counts as having been asked, and makes an awake source rest, from that poll.
+- A source is resting until the first poll at or after the rest's end, and is then on trial. A probe is
+  a request that's sent during the trial, and only its silent timeout starts another rest, twice as
+  long. One that's closed because its id arrived, was marked or was rejected leaves the source on trial.
+- No rest is longer than `max_rest`, not even the first if `rest` is longer.
+- `next_deadline` includes the ends of rests while any id's status is `missing`, even if no resting
+  source has a try left for it.
 - A source that declines an id isn't asked for it again while the id stays missing.
 - While there are no sources at all, nothing is requested or given up. A removed source comes back if
   it sends another item.
