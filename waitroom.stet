@@ -177,7 +177,8 @@ pub fn Room.next(edit self) -> Outcome<Id, Source, Value>? {
 // you've changed the room, and at `next_deadline`. It rejects the ids that have run out of sources,
 // so call `next` afterward.
 //
-// If there isn't room to request every missing id, it picks those that block the most items.
+// The ids that block the most items get the first pick of the slots and the sources. One that no
+// source can take now is passed over, and keeps its place.
 pub fn Room.poll(edit self, now: MonotonicTime) -> List<Request<Id, Source>> {
   claim every request in result { not @parking.is_taken(request.id) }
 
@@ -307,11 +308,13 @@ fn Room.request_due(edit self, now: MonotonicTime) -> List<Request<Id, Source>> 
   claim @parking.keeps_items(old @parking) and @scheduler.only_opened(result, old @scheduler)
 
   spec before = @parking
-  @scheduler.rank((id, limit) => {
-    invariant @parking.keeps_items(before)
+  if @scheduler.has_choice(id => @parking.senders(id)) {
+    @scheduler.rank((id, limit) => {
+      invariant @parking.keeps_items(before)
 
-    @parking.count_blocked(id, limit)
-  })
+      @parking.count_blocked(id, limit)
+    })
+  }
 
   var opened = List<Request<Id, Source>>()
   while @scheduler.next_due() is some(id) {

@@ -2,27 +2,33 @@
 // serial number, and the smaller one wins a tie.
 
 import sorted { SortedMap }
+import ./passed { Passed, Rank }
 
-// An id's count of blocked items, negated so that the largest comes first, and its serial number.
-type Rank = (Int, Int)
+// Stands for the count in the rank of an id that hasn't been counted. It comes before any real one.
+const uncounted = Int.min_value()
 
-pub type Backlog<Id: Copy + Owned> {
+pub type Backlog<Id: Copy + Owned, Source: Key + Copy + Owned> {
   unranked: SortedMap<Int, Id> = SortedMap.new(),
   ranked: SortedMap<Rank, Id> = SortedMap.new(),
   ranks: Map<Int, Rank> = Map(),
+
+  // These aren't looked at, or counted again, until a source can take them.
+  passed: Passed<Id, Source> = Passed.new(),
 }
   claim @unranked.is_valid() and @ranked.is_valid()
   claim every rank: Rank { @ranked.has(rank) == (@ranks.get(rank.1) == rank) }
   claim every serial, rank in @ranks { rank.1 == serial }
 
-pub fn Backlog.new() -> Backlog<Id> { Backlog {} }
+pub fn Backlog.new() -> Backlog<Id, Source> { Backlog {} }
 
 pub spec fn Backlog.has(self, serial: Int, id: Id) -> Bool {
-  @unranked.get(serial) == id or (@ranks.get(serial) is some(rank) and @ranked.get(rank) == id)
+  @unranked.get(serial) == id
+    or (@ranks.get(serial) is some(rank) and @ranked.get(rank) == id)
+    or @passed.get(serial) == id
 }
 
 // Whether every entry was there before.
-pub spec fn Backlog.is_within(self, before: Backlog<Id>) -> Bool {
+pub spec fn Backlog.is_within(self, before: Backlog<Id, Source>) -> Bool {
   every serial: Int {
     every id: Id {
       if @has(serial, id) { before.has(serial, id) }
@@ -47,6 +53,7 @@ pub fn Backlog.remove(edit self, serial: Int) {
 
   if @ranks.swap_remove(serial) is some(rank) { _ = @ranked.remove(rank) }
   _ = @unranked.remove(serial)
+  @passed.remove(serial)
 }
 
 // Has an id counted again before the next choice, if it's in the backlog.
@@ -56,32 +63,63 @@ pub fn Backlog.unrank(edit self, serial: Int) {
   if @ranks.swap_remove(serial) is some(rank) and @ranked.remove(rank) is some(id) {
     @add(serial, id)
   }
+
+  @passed.move_to((uncounted, serial))
 }
 
-// Gets ready for this many ids to be taken from the top.
-pub fn Backlog.rank(edit self, limit: Int, count_blocked: fn(Id) -> Int) {
+// Sets an id aside, in its place, until a source that isn't one of these can take a request.
+pub fn Backlog.pass_over(edit self, rank: Rank, id: Id, take spent: Set<Source>) {
+  proved require @has(rank.1, id)
   claim @is_within(old self)
 
-  // Counting is the costly part, so it's only done when there's a choice to make.
-  if 0 < limit < @unranked.size + @ranked.size {
-    while @unranked.first() is some(entry) {
-      invariant @is_within(old self)
+  @remove(rank.1)
+  @passed.put(rank, id, spent)
+}
 
-      @set_rank(entry.key, entry.value, count_blocked(entry.value))
-    }
+// Whether there are more ids than this, or one that was passed over might now be taken.
+pub fn Backlog.may_exceed(
+  self,
+  limit: Int,
+  sources: Set<Source>,
+  can_take: fn(Source) -> Bool,
+) -> Bool {
+  @unranked.size + @ranked.size > limit or @passed.first(sources, can_take) is not none
+}
+
+// Whether this holds for any id that hasn't been passed over.
+pub fn Backlog.any(self, holds: fn(Id) -> Bool) -> Bool {
+  @ranked.iter().any((_, id) => holds(id)) or @unranked.iter().any((_, id) => holds(id))
+}
+
+// An id that has to be counted before the top one is known.
+pub fn Backlog.first_uncounted(
+  self,
+  sources: Set<Source>,
+  can_take: fn(Source) -> Bool,
+) -> (Rank, Id)? {
+  claim if result is some((rank, id)) { @has(rank.1, id) }
+
+  if @unranked.first() is some(oldest) { return ((uncounted, oldest.key), oldest.value) }
+  (rank, id) = try @passed.first(sources, can_take)
+  if rank.0 == uncounted { (rank, id) } else { none }
+}
+
+// The id that blocks the most, of those that have been ranked, or else the oldest. It leaves out
+// those that were passed over, unless one of these sources might now take them.
+pub fn Backlog.top(self, sources: Set<Source>, can_take: fn(Source) -> Bool) -> (Rank, Id)? {
+  claim if result is some((rank, id)) { @has(rank.1, id) }
+
+  passed = @passed.first(sources, can_take)
+  if @ranked.first() is some(entry) and not (passed is some((rank, _)) and rank < entry.key) {
+    return (entry.key, entry.value)
   }
-}
 
-// The id that blocks the most, of those that have been ranked, or else the oldest.
-pub fn Backlog.top(self) -> (Int, Id)? {
-  claim if result is some((serial, id)) { @has(serial, id) }
-
-  if @ranked.first() is some(entry) { return (entry.key.1, entry.value) }
+  if passed is not none { return passed }
   oldest = try @unranked.first()
-  (oldest.key, oldest.value)
+  ((uncounted, oldest.key), oldest.value)
 }
 
-fn Backlog.set_rank(edit self, serial: Int, id: Id, count: Int) {
+pub fn Backlog.set_rank(edit self, serial: Int, id: Id, count: Int) {
   proved require @has(serial, id)
   claim @is_within(old self)
 

@@ -24,6 +24,8 @@ pub type Passed<Id: Copy + Owned, Source: Key + Copy + Owned> {
 
 pub fn Passed.new() -> Passed<Id, Source> { Passed {} }
 
+pub spec fn Passed.get(self, serial: Int) -> Id? { (try @entries.get(serial)).id }
+
 pub fn Passed.is_empty(self) -> Bool { @entries.is_empty() }
 
 // Adds an id, or replaces the one with this serial number.

@@ -13,6 +13,9 @@ pub type Requests<Id: Key + Copy + Owned, Source: Key + Copy + Owned> {
   by_id: Map<Id, Open<Source>> = Map(),
   timers: SortedMap<Timer, Id> = SortedMap.new(),
   opened: Int = 0,
+
+  // How many are open, for each source that has any.
+  loads: Map<Source, Size> = Map(),
 }
   // Each timer belongs to an open request, and each open request has its timer.
   claim @timers.is_valid()
@@ -34,6 +37,8 @@ pub fn Requests.size(self) -> Size { @by_id.size }
 pub fn Requests.has(self, id: Id) -> Bool { @by_id.has(id) }
 
 pub fn Requests.source(self, id: Id) -> Source? { (try @by_id.get(id)).source }
+
+pub fn Requests.load(self, source: Source) -> Size { @loads.get(source) else 0 }
 
 pub fn Requests.asked_of(self, source: Source) -> List<Id> {
   claim every id in result { @source(id) == source }
@@ -67,6 +72,7 @@ pub fn Requests.open(edit self, request: Request<Id, Source>) {
   @opened += 1
   @by_id[request.id] = Open { source: request.source, timer }
   _ = @timers.put(timer, request.id)
+  @loads.get_or_insert(request.source, 0) += 1
 }
 
 pub fn Requests.close(edit self, id: Id) {
@@ -74,5 +80,9 @@ pub fn Requests.close(edit self, id: Id) {
     @get(other) == if other == id { none } else { (old self).get(other) }
   }
 
-  if @by_id.swap_remove(id) is some(open) { _ = @timers.remove(open.timer) }
+  open = @by_id.swap_remove(id) else return
+  _ = @timers.remove(open.timer)
+  edit load = @loads[open.source]
+  load -= 1
+  if load == 0 { @loads.swap_remove(open.source) }
 }

@@ -1,6 +1,7 @@
 // Decides which missing ids to ask for, from whom and when.
 
 import ./backlog { Backlog }
+import ./passed { Rank }
 import ./requests { Request, Requests }
 import ./turns { Turns }
 
@@ -20,6 +21,9 @@ pub data Options {
   // Ids that block at least this many items count as equal. Exact counts can take quadratic time on
   // a large graph, and a limit bounds what each arrival costs. README.md has figures.
   count_limit: Positive? = none,
+
+  // How many requests may be open at once to any one source.
+  max_open_per_source: Positive? = none,
 }
 
 // A smaller serial number means that the id has been missing for longer.
@@ -32,7 +36,7 @@ pub type Scheduler<Id: Key + Copy + Owned, Source: Key + Copy + Owned> {
   requests: Requests<Id, Source> = Requests.new(),
 
   // The wanted ids that have no open request.
-  backlog: Backlog<Id> = Backlog.new(),
+  backlog: Backlog<Id, Source> = Backlog.new(),
   serials_issued: Int = 0,
 
   // The ids that may have run out of sources since the last poll.
@@ -304,17 +308,43 @@ pub fn Scheduler.give_up(edit self) -> List<Id> {
   lost
 }
 
-// Brings the backlog's order up to date, if there isn't room to request all of it.
-pub fn Scheduler.rank(edit self, count_blocked: fn(Id, Int) -> Int) {
-  limit: Int = @options.count_limit else Int.max_value()
-  @backlog.rank(@free_slots(), id => count_blocked(id, limit))
+// Whether the order of the backlog could change who's asked for what. It can't if there's room for
+// each id at the source that it would pick first. Counting is costly, so this is worth finding out.
+pub fn Scheduler.has_choice(self, senders: fn(Id) -> List<Source>) -> Bool {
+  slots = @free_slots()
+  if slots <= 0 { return false }
+  if @backlog.may_exceed(slots, @sources, source => @can_take(source)) { return true }
+
+  var picks = Map<Source, Int>()
+  @is_pacing() and @backlog.any(id => {
+    source = @choose(id, senders(id)) else return true
+    picks.increment(source)
+    picks[source] > @room_at(source)
+  })
 }
 
-// The id to request next, if there's room for one.
-pub fn Scheduler.next_due(self) -> Id? {
+// Brings the backlog's order up to date, for the ids that a source can take.
+pub fn Scheduler.rank(edit self, count_blocked: fn(Id, Int) -> Int) {
+  limit: Int = @options.count_limit else Int.max_value()
+  while @backlog.first_uncounted(@sources, source => @can_take(source)) is some((rank, id)) {
+    if @has_to_wait(id) {
+      @pass_over(rank, id)
+    } else {
+      @backlog.set_rank(rank.1, id, count_blocked(id, limit))
+    }
+  }
+}
+
+// The id to request next, if there's room for one. It passes over those that no source can take.
+pub fn Scheduler.next_due(edit self) -> Id? {
   claim if result is some(id) { @is_wanted(id) and not @is_requested(id) }
 
-  if @free_slots() > 0 { (try @backlog.top()).1 } else { none }
+  if @free_slots() <= 0 { return none }
+  loop {
+    (rank, id) = try @backlog.top(@sources, source => @can_take(source))
+    if not @has_to_wait(id) { return id }
+    @pass_over(rank, id)
+  }
 }
 
 // Opens a request. The senders are the sources of the items that need the id.
@@ -337,8 +367,8 @@ pub fn Scheduler.ask(
     }
   }
 
+  source = @choose(id, senders) else panic("a source can take an id that's due")
   edit wanted = @wanted[id]
-  source = wanted.turns.next(@sources, senders) else panic("a chosen id has a source left")
   wanted.turns.note_request(source)
   @backlog.remove(wanted.serial)
   request = Request<Id, Source> { id, source, deadline: now + @options.timeout }
@@ -346,13 +376,37 @@ pub fn Scheduler.ask(
   request
 }
 
+// How many more requests a source can take now, leaving `max_open` aside.
+fn Scheduler.room_at(self, source: Source) -> Int {
+  limit = @options.max_open_per_source else return Int.max_value()
+  limit - @requests.load(source)
+}
+
+fn Scheduler.can_take(self, source: Source) -> Bool { @room_at(source) > 0 }
+
+// Whether any source's room is limited.
+fn Scheduler.is_pacing(self) -> Bool { @options.max_open_per_source is not none }
+
 fn Scheduler.free_slots(self) -> Int {
-  if @sources.is_empty() { 0 } else { @options.max_open - @requests.size() }
+  if @sources.any(source => @can_take(source)) { @options.max_open - @requests.size() } else { 0 }
+}
+
+fn Scheduler.choose(self, id: Id, senders: [Source]) -> Source? {
+  @wanted[id].turns.next(@sources, senders, source => @can_take(source))
+}
+
+// Whether no source can take an id now. Without pacing, `give_up` has left none like that.
+fn Scheduler.has_to_wait(self, id: Id) -> Bool { @is_pacing() and @choose(id, []) is none }
+
+fn Scheduler.pass_over(edit self, rank: Rank, id: Id) {
+  proved require @backlog.has(rank.1, id)
+
+  @backlog.pass_over(rank, id, @wanted[id].turns.spent())
 }
 
 fn Scheduler.is_exhausted(self, id: Id) -> Bool {
   wanted = @wanted.get(id) else return false
-  not @requests.has(id) and wanted.turns.next(@sources, []) is none
+  not @requests.has(id) and wanted.turns.next(@sources, [], _ => true) is none
 }
 
 fn Scheduler.close_unanswered(edit self, id: Id) {

@@ -22,6 +22,16 @@ pub fn Turns.left(self, source: Source) -> Size { @tally(source).left }
 
 pub fn Turns.is_untouched(self) -> Bool { @tallies.is_empty() }
 
+// The sources that have no try left.
+pub fn Turns.spent(self) -> Set<Source> {
+  var spent = Set<Source>()
+  for source, tally in @tallies {
+    if tally.left == 0 { spent.add(source) }
+  }
+
+  spent
+}
+
 pub fn Turns.note_request(edit self, source: Source) {
   @tallies[source] = Tally { asked: @asked(source) + 1, left: @left(source) }
 }
@@ -36,41 +46,48 @@ pub fn Turns.note_decline(edit self, source: Source) {
   @tallies[source] = Tally { asked: @asked(source), left: 0 }
 }
 
-// Of the sources with a try left, the one that has been asked least often. Among equals, one that
-// sent an item which needs the id is likeliest to have it, and after that the one that has been
-// known longest goes first.
-pub fn Turns.next(self, sources: Set<Source>, senders: [Source]) -> Source? {
-  // An id is only given up when every source has had all of its tries.
-  claim (result is none) == every source in sources { @left(source) == 0 }
+// Of the sources that have a try left and can take a request, the one that has been asked least
+// often. Among equals, one that sent an item which needs the id is likeliest to have it, and after
+// that the one that has been known longest goes first.
+pub fn Turns.next(
+  self,
+  sources: Set<Source>,
+  senders: [Source],
+  can_take: pure fn(Source) -> Bool,
+) -> Source? {
+  // An id is only given up or passed over when every such source has had all of its tries.
+  claim (result is none) == every source in sources { @left(source) == 0 or not can_take(source) }
 
-  // No source is asked while another that has a try left has been asked less often.
+  // No source is asked while another such source has been asked less often.
   claim if result is some(chosen) {
-    sources.has(chosen)
-      and @left(chosen) > 0
-      and every source in sources { @left(source) == 0 or @asked(chosen) <= @asked(source) }
+    sources.has(chosen) and @left(chosen) > 0 and can_take(chosen) and every source in sources {
+      @left(source) == 0 or not can_take(source) or @asked(chosen) <= @asked(source)
+    }
   }
 
   var best: Source? = none, fewest = Int.max_value()
   for source in senders {
     Tally { asked, left } = @tally(source)
-    if left > 0 and asked < fewest and sources.has(source) { (best, fewest) = (source, asked) }
+    if left > 0 and asked < fewest and sources.has(source) and can_take(source) {
+      (best, fewest) = (source, asked)
+    }
   }
 
   for source in sources {
     invariant if best is some(chosen) {
-      sources.has(chosen) and @left(chosen) > 0 and @asked(chosen) == fewest
+      sources.has(chosen) and @left(chosen) > 0 and can_take(chosen) and @asked(chosen) == fewest
     } else {
       fewest == Int.max_value()
     }
 
     invariant every other in sources {
-      _rest.has(other) or @left(other) == 0 or fewest <= @asked(other)
+      _rest.has(other) or @left(other) == 0 or not can_take(other) or fewest <= @asked(other)
     }
 
     // Nothing beats a source that hasn't been asked, and there may be thousands more.
     if fewest == 0 { break }
     Tally { asked, left } = @tally(source)
-    if left > 0 and asked < fewest { (best, fewest) = (source, asked) }
+    if left > 0 and asked < fewest and can_take(source) { (best, fewest) = (source, asked) }
   }
 
   best

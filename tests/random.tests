@@ -50,6 +50,29 @@ test "sources that keep dropping out keep the rules" (
   referee.finish()
 }
 
+// Many ids are missing at once here, and many are declined, so they often wait for one source.
+test "paced sources keep the rules" (seed: u64, tries_per_source: Few) {
+  set_time_limit(120s)
+  var rng = random.new(seed), options = Options { max_open: 1 + rng.below(10), tries_per_source }
+  if rng.below(3) > 0 { options.max_open_per_source = 1 + rng.below(3) }
+  if rng.below(4) == 0 { options.count_limit = 1 + rng.below(4) }
+
+  var referee = Referee.new(options)
+  id_count = 6 + rng.below(20)
+  for _ in 0..200 {
+    id = Id(rng.below(id_count))
+    source = Source.all[rng.below(3)]
+    referee.play(match rng.below(20) {
+      0..=2 => :submit([Id(id_count + rng.below(10))], [id, Id(rng.below(id_count))], source)
+      3..=8 => :decline(id, if rng.below(3) == 0 { source } else { :bo })
+      9..=12 => :poll(u8(rng.below(8)))
+      else => random_step(edit rng, id_count)
+    })
+  }
+
+  referee.finish()
+}
+
 fn random_step(edit rng: random.Rng, id_count: Int) -> Step {
   id = Id(rng.below(id_count))
   source = Source.all[rng.below(3)]

@@ -218,41 +218,50 @@ fn Referee.poll(edit self, elapsed: Duration) {
   }
 
   @take_rejections()
-  expect requests.map(request => request.id).sorted() == @due().sorted()
-  for request in requests {
-    expect request.source == @whose_turn(request.id)
-    expect @is_missing(request.id) and not @is_requested(request.id)
-    expect @sources.has(request.source) and request.deadline == @now + @options.timeout
 
-    times = @times_asked(request.id, request.source)
-    expect not @has_failed(request.id, request.source)
-    expect @sources.all(source => {
-      @has_failed(request.id, source) or @times_asked(request.id, source) >= times
-    })
+  // The sort is stable, so the id that has been missing longest wins a tie.
+  var expected = List<Request<Id, Source>>()
+  for id in @waiting().sorted_by(id => -@urgency(id)) {
+    if @open.size == @options.max_open { break }
+    source = @whose_turn(id) else continue
+    times = @times_asked(id, source)
+    expect @sources.has(source) and @could_ask(id, source)
+    expect @sources.all(other => not @could_ask(id, other) or @times_asked(id, other) >= times)
 
-    @asks.increment((request.id, request.source))
+    request = Request { id, source, deadline: @now + @options.timeout }
+    @asks.increment((id, source))
     @open.push(request)
+    expected.push(request)
   }
 
+  expect requests.sorted_by(request => request.id) == expected.sorted_by(request => request.id)
   expect @open.size <= @options.max_open
-  for id in 0..40 {
-    if @sources.is_empty() or not @is_missing(id) or @is_requested(id) { continue }
+  if @options.max_open_per_source is some(limit) {
+    expect @sources.all(source => @load(source) <= limit)
+  }
+
+  for id in @waiting() {
+    if not @sources.any(source => @could_ask(id, source)) { continue }
     expect @open.size == @options.max_open
     expect requests.all(request => @urgency(request.id) >= @urgency(id))
   }
 }
 
-// The ids to request now. The sort is stable, so the one that has been missing longest wins a tie.
-fn Referee.due(self) -> List<Id> {
-  if @sources.is_empty() { return [] }
-
-  waiting = @missing.filter(id => @is_missing(id) and not @is_requested(id))
-  copy waiting.sorted_by(id => -@urgency(id)).first_items(@options.max_open - @open.size)
+// The missing ids that have no open request, starting with the one that has been missing longest.
+fn Referee.waiting(self) -> List<Id> {
+  @missing.filter(id => @is_missing(id) and not @is_requested(id))
 }
 
-// Of the sources with a try left, the first that has been asked least often. Those that sent what
-// needs the id come before the rest.
-fn Referee.whose_turn(self, id: Id) -> Source {
+fn Referee.load(self, source: Source) -> Int { @open.count(request => request.source == source) }
+
+// Whether a source has a try left, and can take a request now.
+fn Referee.could_ask(self, id: Id, source: Source) -> Bool {
+  not @has_failed(id, source) and @load(source) != @options.max_open_per_source
+}
+
+// Of the sources that could be asked, the first that has been asked least often. Those that sent
+// what needs the id come before the rest.
+fn Referee.whose_turn(self, id: Id) -> Source? {
   var line = List<Source>()
   for item in @held.filter(item => item.needs.has(id)) {
     line.push(item.source)
@@ -262,8 +271,8 @@ fn Referee.whose_turn(self, id: Id) -> Source {
   }
 
   line = line.filter(source => @sources.has(source)) + @sources
-  line.retain(source => not @has_failed(id, source))
-  line.sorted_by(source => @times_asked(id, source))[0]
+  line.retain(source => @could_ask(id, source))
+  try line.sorted_by(source => @times_asked(id, source)).first()
 }
 
 // Takes what the room has rejected, and leaves its releases for a later step.

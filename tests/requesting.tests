@@ -79,7 +79,13 @@ test "a removed source's requests go to another, or wait until there is one" {
 }
 
 // The defaults are those in README.md.
-expect Options {} == Options { timeout: 10s, max_open: 16, tries_per_source: 2, count_limit: none }
+expect Options {} == Options {
+  timeout: 10s,
+  max_open: 16,
+  tries_per_source: 2,
+  count_limit: none,
+  max_open_per_source: none,
+}
 
 test "by default, the first 16 of 17 missing ids are requested" {
   var room = TextRoom.new()
