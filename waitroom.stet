@@ -11,12 +11,14 @@ import ./core/item as items
 import ./core/parking { Change, Parking, Ticket, still_leads }
 import ./core/rejections { Rejections }
 import ./core/requests
+import ./core/rests
 import ./core/scheduler { Scheduler }
 
 pub type Item<Id: Owned, Source: Owned, Value: Owned> = items.Item<Id, Source, Value>
 pub type Chain<Id: Owned, Source: Owned> = chains.Chain<Id, Source>
 pub type Cause<Id: Owned, Source: Owned> = chains.Cause<Id, Source>
 pub type Request<Id: Owned, Source: Owned> = requests.Request<Id, Source>
+pub type SourceStatus = rests.SourceStatus
 pub type Options = scheduler.Options
 pub type Positive = scheduler.Positive
 pub type Timeout = scheduler.Timeout
@@ -129,6 +131,7 @@ pub fn Room.submit(edit self, take item: Item<Id, Source, Value>) {
   }
 
   @scheduler.add_source(item.source)
+  @scheduler.heard_from(item.source)
   taken = item.provides.filter(id => @parking.is_taken(id))
   if taken.is_empty() {
     @note_arrival(item)
@@ -245,8 +248,13 @@ pub fn Room.decline(edit self, id: Id, source: Source) {
 // Adds a source to ask. One that sends an item is added without this.
 pub fn Room.add_source(edit self, source: Source) { @scheduler.add_source(source) }
 
+// Says that a source is still there, as for a keep-alive, which wakes it. Its items and declines
+// say that too. It doesn't add a source.
+pub fn Room.heard_from(edit self, source: Source) { @scheduler.heard_from(source) }
+
 // Stops asking a source, and closes its requests, which costs it no tries. The items that it sent
-// stay parked. If it comes back, its declines and the tries that timed out still count.
+// stay parked. If it comes back, it's awake, but its declines and the tries that it used still
+// count.
 pub fn Room.remove_source(edit self, source: Source) {
   claim @scheduler.keeps_others(old @scheduler, source)
 
@@ -299,6 +307,8 @@ pub fn Room.status(self, id: Id) -> Status {
   if @scheduler.is_requested(id) { return :requested }
   if @scheduler.is_wanted(id) { :missing } else { :unknown }
 }
+
+pub fn Room.source_status(self, source: Source) -> SourceStatus { @scheduler.source_status(source) }
 
 // The number of items that have been submitted, and that `next` hasn't handed back.
 pub fn Room.size(self) -> Int { @parking.size() + @returns.size }

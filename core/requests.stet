@@ -9,13 +9,17 @@ pub data Request<Id: Owned, Source: Owned> { id: Id, source: Source, deadline: M
 type Timer = (MonotonicTime, Int)
 type Open<Source: Owned> { source: Source, timer: Timer }
 
+// How many requests a source has open. It has been heard from since each one whose serial number is
+// below `heard_before`.
+type Load { size: Size = 0, heard_before: Int = 0 }
+
 pub type Requests<Id: Key + Copy + Owned, Source: Key + Copy + Owned> {
   by_id: Map<Id, Open<Source>> = Map(),
   timers: SortedMap<Timer, Id> = SortedMap.new(),
   opened: Int = 0,
 
-  // How many are open, for each source that has any.
-  loads: Map<Source, Size> = Map(),
+  // Only for the sources that have a request open.
+  loads: Map<Source, Load> = Map(),
 }
   // Each timer belongs to an open request, and each open request has its timer.
   claim @timers.is_valid()
@@ -38,7 +42,18 @@ pub fn Requests.has(self, id: Id) -> Bool { @by_id.has(id) }
 
 pub fn Requests.source(self, id: Id) -> Source? { (try @by_id.get(id)).source }
 
-pub fn Requests.load(self, source: Source) -> Size { @loads.get(source) else 0 }
+pub fn Requests.load(self, source: Source) -> Size { @loads.get(source)?.size else 0 }
+
+// Whether an id has an open request, whose source hasn't been heard from since it was sent.
+pub fn Requests.is_silent(self, id: Id) -> Bool {
+  @by_id.get(id) is some(open)
+    and @loads.get(open.source) is some(load)
+    and open.timer.1 >= load.heard_before
+}
+
+pub fn Requests.note_heard(edit self, source: Source) {
+  if edit @loads.get(source) is some(load) { load.heard_before = @opened }
+}
 
 pub fn Requests.asked_of(self, source: Source) -> List<Id> {
   claim every id in result { @source(id) == source }
@@ -72,7 +87,7 @@ pub fn Requests.open(edit self, request: Request<Id, Source>) {
   @opened += 1
   @by_id[request.id] = Open { source: request.source, timer }
   _ = @timers.put(timer, request.id)
-  @loads.get_or_insert(request.source, 0) += 1
+  @loads.get_or_insert(request.source, Load {}).size += 1
 }
 
 pub fn Requests.close(edit self, id: Id) {
@@ -83,6 +98,6 @@ pub fn Requests.close(edit self, id: Id) {
   open = @by_id.swap_remove(id) else return
   _ = @timers.remove(open.timer)
   edit load = @loads[open.source]
-  load -= 1
-  if load == 0 { @loads.swap_remove(open.source) }
+  load.size -= 1
+  if load.size == 0 { @loads.swap_remove(open.source) }
 }

@@ -3,6 +3,7 @@
 import ./backlog { Backlog }
 import ./passed { Rank }
 import ./requests { Request, Requests }
+import ./rests { Rests, SourceStatus }
 import ./turns { Turns }
 
 pub type Positive = Size where it >= 1
@@ -22,6 +23,13 @@ pub data Options {
   // a large graph, and a limit bounds what each arrival costs. README.md has figures.
   count_limit: Positive? = none,
 
+  // How long a source is left alone after a request times out, if it hasn't been heard from since
+  // that was sent. Such a timeout then uses no try.
+  rest: Timeout? = none,
+
+  // A rest doubles each time that the source stays silent, up to this.
+  max_rest: Timeout = 5m,
+
   // How many requests may be open at once to any one source.
   max_open_per_source: Positive? = none,
 }
@@ -34,6 +42,7 @@ pub type Scheduler<Id: Key + Copy + Owned, Source: Key + Copy + Owned> {
   pub readonly sources: Set<Source> = Set(),
   wanted: Map<Id, Wanted<Source>> = Map(),
   requests: Requests<Id, Source> = Requests.new(),
+  rests: Rests<Source> = Rests.new(),
 
   // The wanted ids that have no open request.
   backlog: Backlog<Id, Source> = Backlog.new(),
@@ -69,11 +78,12 @@ pub spec fn Scheduler.tries_left(self, id: Id, source: Source) -> Int {
   }
 }
 
-// The same, less one if the source's open request has timed out by now.
+// The same, less one if the source's open request has timed out by now, unless that's excused.
 pub spec fn Scheduler.tries_left_at(self, id: Id, source: Source, now: MonotonicTime) -> Int {
   is_overdue =
     @request(id) is some(request) and request.source == source and request.deadline <= now
-  @tries_left(id, source) - Int(is_overdue)
+  is_excused = @options.rest is not none and @requests.is_silent(id)
+  @tries_left(id, source) - Int(is_overdue and not is_excused)
 }
 
 // How often a source has been asked since the id went missing, counting a request that was open
@@ -198,12 +208,22 @@ pub spec fn Scheduler.keeps_others(self, before: Scheduler<Id, Source>, source: 
 
 pub fn Scheduler.next_deadline(self) -> MonotonicTime? { @requests.next_deadline() }
 
+pub fn Scheduler.source_status(self, source: Source) -> SourceStatus {
+  if @sources.has(source) { @rests.status(source) } else { :unknown }
+}
+
 pub fn Scheduler.add_source(edit self, source: Source) { @sources.add(source) }
+
+pub fn Scheduler.heard_from(edit self, source: Source) {
+  @requests.note_heard(source)
+  @rests.wake(source)
+}
 
 pub fn Scheduler.remove_source(edit self, source: Source) {
   claim @keeps_others(old self, source)
 
   @sources.retain(other => other != source)
+  @rests.wake(source)
   for id in @requests.asked_of(source) {
     invariant @keeps_others(old self, source)
 
@@ -219,6 +239,7 @@ pub fn Scheduler.remove_source(edit self, source: Source) {
 pub fn Scheduler.decline(edit self, id: Id, source: Source) {
   claim @keeps_others(old self, source) and @keeps_requests(old self, [id])
 
+  @heard_from(source)
   if @requests.source(id) == source { @close_unanswered(id) }
   if edit @wanted.get(id) is some(wanted) {
     wanted.turns.note_decline(source)
@@ -274,18 +295,25 @@ pub fn Scheduler.settle(edit self, id: Id) {
   @requests.close(id)
 }
 
-// Closes the requests that have timed out. Each costs its source a try.
+// Ends the rests that are over, and closes the requests that have timed out. Each costs its source
+// a try, unless it's silent and sources may rest.
 pub fn Scheduler.expire(edit self, now: MonotonicTime) {
   claim @keeps_live(old self, now) and @only_timed_out(old self, now)
   claim every id: Id {
     if @request(id) is some(request) { request.deadline > now and (old self).is_requested(id) }
   }
 
+  @rests.start_trials(now)
   while @requests.first_overdue(now) is some(id) {
     invariant @keeps_live(old self, now) and @only_timed_out(old self, now)
 
     source = @requests.source(id) else panic("an overdue request is open")
-    if edit @wanted.get(id) is some(wanted) { wanted.turns.note_timeout(source) }
+    if @options.rest is some(rest) and @requests.is_silent(id) {
+      @rests.note_silence(source, now, rest, @options.max_rest)
+    } else if edit @wanted.get(id) is some(wanted) {
+      wanted.turns.note_timeout(source)
+    }
+
     @close_unanswered(id)
   }
 }
@@ -373,19 +401,27 @@ pub fn Scheduler.ask(
   @backlog.remove(wanted.serial)
   request = Request<Id, Source> { id, source, deadline: now + @options.timeout }
   @requests.open(request)
+  @rests.note_request(source)
   request
 }
 
 // How many more requests a source can take now, leaving `max_open` aside.
 fn Scheduler.room_at(self, source: Source) -> Int {
-  limit = @options.max_open_per_source else return Int.max_value()
+  limit: Int = match @rests.status(source) {
+    :awake => @options.max_open_per_source else return Int.max_value()
+    :on_trial => 1
+    :resting(_) | :unknown => 0
+  }
+
   limit - @requests.load(source)
 }
 
 fn Scheduler.can_take(self, source: Source) -> Bool { @room_at(source) > 0 }
 
 // Whether any source's room is limited.
-fn Scheduler.is_pacing(self) -> Bool { @options.max_open_per_source is not none }
+fn Scheduler.is_pacing(self) -> Bool {
+  @options.max_open_per_source is not none or not @rests.is_all_awake()
+}
 
 fn Scheduler.free_slots(self) -> Int {
   if @sources.any(source => @can_take(source)) { @options.max_open - @requests.size() } else { 0 }

@@ -1,5 +1,5 @@
 import random
-import waitroom { Options }
+import waitroom { Options, Timeout }
 import ./referee { Id, Referee, Source, Step }
 
 type Few = Int where 1 <= it <= 3
@@ -55,17 +55,25 @@ test "paced sources keep the rules" (seed: u64, tries_per_source: Few) {
   set_time_limit(120s)
   var rng = random.new(seed), options = Options { max_open: 1 + rng.below(10), tries_per_source }
   if rng.below(3) > 0 { options.max_open_per_source = 1 + rng.below(3) }
+  if rng.below(3) > 0 { options.rest = Timeout(1s * (1 + rng.below(20))) }
+  if rng.below(2) == 0 { options.max_rest = Timeout(1s * (1 + rng.below(50))) }
   if rng.below(4) == 0 { options.count_limit = 1 + rng.below(4) }
 
   var referee = Referee.new(options)
   id_count = 6 + rng.below(20)
   for _ in 0..200 {
+    // Now and then the network goes down, and all that happens is polls.
+    if rng.below(25) == 0 {
+      for _ in 0..rng.below(12) { referee.play(:poll(u8(rng.below(15)))) }
+    }
+
     id = Id(rng.below(id_count))
     source = Source.all[rng.below(3)]
     referee.play(match rng.below(20) {
       0..=2 => :submit([Id(id_count + rng.below(10))], [id, Id(rng.below(id_count))], source)
       3..=8 => :decline(id, if rng.below(3) == 0 { source } else { :bo })
       9..=12 => :poll(u8(rng.below(8)))
+      13 => :heard_from(source)
       else => random_step(edit rng, id_count)
     })
   }

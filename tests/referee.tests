@@ -1,7 +1,7 @@
 // Plays steps on a room, and checks each answer against the rules, in the plainest way. It keeps
 // its own account of what was submitted and returned, and shares no code with the package.
 
-import waitroom { Cause, Chain, Item, Options, Outcome, Request, Room }
+import waitroom { Cause, Chain, Item, Options, Outcome, Request, Room, SourceStatus }
 import ./verdicts { Verdicts }
 
 pub type Id = Int where 0 <= it < 40
@@ -17,6 +17,7 @@ pub type Step =
   | forget(Id)
   | add_source(Source)
   | remove_source(Source)
+  | heard_from(Source)
 
 // An item's value is the number of its submission.
 type Entry = Item<Id, Source, Int>
@@ -37,6 +38,13 @@ pub type Referee {
   // In the order that they became known.
   sources: List<Source> = [],
   open: List<Request<Id, Source>> = [],
+
+  // The ids of the requests whose source has been heard from since they were sent, and of probes.
+  heard: Set<Id> = Set(),
+  probes: Set<Id> = Set(),
+
+  // The sources that aren't awake, and how long each last rested.
+  naps: Map<Source, (SourceStatus, Duration)> = Map(),
 
   // What has happened between each missing id and each source, since the id went missing.
   asks: Map<(Id, Source), Int> = Map(),
@@ -60,6 +68,7 @@ pub fn Referee.play(edit self, step: Step) {
     :reject(id) => @reject(id)
     :decline(id, source) => {
       @room.decline(id, source)
+      @hear(source)
       @open.retain(request => request.id != id or request.source != source)
       if @is_missing(id) { @declines.add((id, source)) }
     }
@@ -73,6 +82,11 @@ pub fn Referee.play(edit self, step: Step) {
       @room.remove_source(source)
       @sources.retain(other => other != source)
       @open.retain(request => request.source != source)
+      @naps.swap_remove(source)
+    }
+    :heard_from(source) => {
+      @room.heard_from(source)
+      @hear(source)
     }
   }
 
@@ -80,13 +94,16 @@ pub fn Referee.play(edit self, step: Step) {
   @check_state()
 }
 
-// With one source that never answers, every item has to come back in the end.
+// With sources that are there but never answer, every item has to come back in the end.
 pub fn Referee.finish(edit self) {
   @play(:add_source(:ann))
   for _ in 0..1_000 {
     if @held.is_empty() { break }
     @play(:next)
     @play(:poll(255))
+    if @options.rest is not none {
+      for source in Source.all { @play(:heard_from(source)) }
+    }
   }
 
   expect @held.is_empty()
@@ -131,8 +148,35 @@ fn Referee.urgency(self, id: Id) -> Int {
 
 fn Referee.settle(edit self, id: Id) { @open.retain(request => request.id != id) }
 
+fn Referee.source_status(self, source: Source) -> SourceStatus {
+  if @sources.has(source) { @naps.get(source)?.0 else :awake } else { :unknown }
+}
+
+fn Referee.hear(edit self, source: Source) {
+  @naps.swap_remove(source)
+  for request in @open {
+    if request.source == source { @heard.add(request.id) }
+  }
+}
+
+fn Referee.time_out(edit self, request: Request<Id, Source>) {
+  Request { id, source, .. } = request
+  if @options.rest is some(rest) and not @heard.has(id) {
+    if @source_status(source) == :awake { @start_rest(source, rest) }
+    if @probes.has(id) { @start_rest(source, @naps[source].1 * 2) }
+  } else {
+    @timeouts.increment((id, source))
+  }
+}
+
+fn Referee.start_rest(edit self, source: Source, wanted: Duration) {
+  length = if wanted > @options.max_rest { @options.max_rest } else { wanted }
+  @naps[source] = (:resting(@now + length), length)
+}
+
 fn Referee.submit(edit self, item: Entry) {
   @room.submit(item)
+  @hear(item.source)
   @submitted += 1
   @sources.push_unique(item.source)
   taken = item.provides.filter(id => @is_parked(id) or @is_present(id))
@@ -205,8 +249,9 @@ fn Referee.forget(edit self, id: Id) {
 fn Referee.poll(edit self, elapsed: Duration) {
   @now += elapsed
   requests = @room.poll(@now)
-  for request in @open {
-    if request.deadline <= @now { @timeouts.increment((request.id, request.source)) }
+  for request in @open.filter(request => request.deadline <= @now) { @time_out(request) }
+  for source in Source.all {
+    if @source_status(source) is :resting(end) and end <= @now { @naps[source].0 = :on_trial }
   }
 
   @open.retain(request => request.deadline > @now)
@@ -231,6 +276,8 @@ fn Referee.poll(edit self, elapsed: Duration) {
     request = Request { id, source, deadline: @now + @options.timeout }
     @asks.increment((id, source))
     @open.push(request)
+    @heard.swap_remove(id)
+    if @source_status(source) == :on_trial { @probes.add(id) } else { @probes.swap_remove(id) }
     expected.push(request)
   }
 
@@ -256,7 +303,10 @@ fn Referee.load(self, source: Source) -> Int { @open.count(request => request.so
 
 // Whether a source has a try left, and can take a request now.
 fn Referee.could_ask(self, id: Id, source: Source) -> Bool {
-  not @has_failed(id, source) and @load(source) != @options.max_open_per_source
+  status = @source_status(source)
+  not @has_failed(id, source)
+    and @load(source) != @options.max_open_per_source
+    and (status == :awake or (status == :on_trial and @load(source) == 0))
 }
 
 // Of the sources that could be asked, the first that has been asked least often. Those that sent
@@ -347,6 +397,7 @@ fn Referee.check_chain(self, item: Entry, chain: Chain<Id, Source>) {
 fn Referee.check_state(edit self) {
   expect @room.size() == @held.size
   expect @room.next_deadline() == @open.map(request => request.deadline).min()
+  for source in Source.all { expect @room.source_status(source) == @source_status(source) }
   for item in @held {
     expect not @blocked_by(item.provides).has(item.value)
     expect (item.provides + item.needs).all(id => @room.status(id) != :rejected)

@@ -84,6 +84,8 @@ expect Options {} == Options {
   max_open: 16,
   tries_per_source: 2,
   count_limit: none,
+  rest: none,
+  max_rest: 5m,
   max_open_per_source: none,
 }
 

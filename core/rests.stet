@@ -1,0 +1,59 @@
+// The sources that have gone silent, and when each may be tried again.
+
+pub type SourceStatus =
+  // It isn't one of the room's sources.
+  | unknown
+  | awake
+  // It's sent nothing before the first poll at or after this time.
+  | resting(MonotonicTime)
+  // It's only sent a request while it has none open.
+  | on_trial
+
+// A probe waits for the source's older requests to close, so once one has been sent, any request
+// that's open is a probe.
+type Stage = resting(MonotonicTime) | on_trial | probed
+
+type Rest { length: Duration, stage: Stage }
+
+// A source that isn't listed is awake.
+pub type Rests<Source: Key + Copy + Owned> { by_source: Map<Source, Rest> = Map() }
+
+pub fn Rests.new() -> Rests<Source> { Rests {} }
+
+pub fn Rests.is_all_awake(self) -> Bool { @by_source.is_empty() }
+
+pub fn Rests.status(self, source: Source) -> SourceStatus {
+  rest = @by_source.get(source) else return :awake
+  if rest.stage is :resting(end) { :resting(end) } else { :on_trial }
+}
+
+pub fn Rests.wake(edit self, source: Source) { @by_source.swap_remove(source) }
+
+// Puts each source whose rest has ended on trial.
+pub fn Rests.start_trials(edit self, now: MonotonicTime) {
+  for _, edit rest in @by_source {
+    if rest.stage is :resting(end) and end <= now { rest.stage = :on_trial }
+  }
+}
+
+pub fn Rests.note_request(edit self, source: Source) {
+  if edit @by_source.get(source) is some(rest) and rest.stage == :on_trial { rest.stage = :probed }
+}
+
+// Notes a silent timeout, which starts a rest if the source was awake or the request was a probe.
+pub fn Rests.note_silence(
+  edit self,
+  source: Source,
+  now: MonotonicTime,
+  first: Duration,
+  longest: Duration,
+) {
+  var length = first
+  if @by_source.get(source) is some(last) {
+    if last.stage != :probed { return }
+    length = last.length * 2
+  }
+
+  length = min(length, longest)
+  @by_source[source] = Rest { length, stage: :resting(now + length) }
+}
