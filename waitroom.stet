@@ -221,7 +221,8 @@ pub fn Room.poll(edit self, now: MonotonicTime) -> List<Request<Id, Source>> {
   @request_due(now)
 }
 
-// When the next request will time out, or none if no request is open.
+// When the next request will time out, or none if no request is open. While an id is waiting to be
+// requested, the end of a source's rest counts too.
 pub fn Room.next_deadline(self) -> MonotonicTime? { @scheduler.next_deadline() }
 
 // Says that a source has answered that it doesn't have an id, so that the next poll moves on.

@@ -36,6 +36,10 @@ pub spec fn Backlog.is_within(self, before: Backlog<Id, Source>) -> Bool {
   }
 }
 
+pub fn Backlog.is_empty(self) -> Bool {
+  @unranked.is_empty() and @ranked.is_empty() and @passed.is_empty()
+}
+
 pub fn Backlog.add(edit self, serial: Int, id: Id) {
   claim every key: Int {
     every other: Id {

@@ -27,6 +27,12 @@ pub fn Rests.status(self, source: Source) -> SourceStatus {
   if rest.stage is :resting(end) { :resting(end) } else { :on_trial }
 }
 
+pub fn Rests.first_end(self) -> MonotonicTime? {
+  @by_source
+    .filter_map((_, rest) => if rest.stage is :resting(end) { some(end) } else { none })
+    .min()
+}
+
 pub fn Rests.wake(edit self, source: Source) { @by_source.swap_remove(source) }
 
 // Puts each source whose rest has ended on trial.

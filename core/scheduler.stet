@@ -206,7 +206,12 @@ pub spec fn Scheduler.keeps_others(self, before: Scheduler<Id, Source>, source: 
   }
 }
 
-pub fn Scheduler.next_deadline(self) -> MonotonicTime? { @requests.next_deadline() }
+pub fn Scheduler.next_deadline(self) -> MonotonicTime? {
+  timeout = @requests.next_deadline()
+  if @backlog.is_empty() { return timeout }
+  end = @rests.first_end() else return timeout
+  min(end, timeout else end)
+}
 
 pub fn Scheduler.source_status(self, source: Source) -> SourceStatus {
   if @sources.has(source) { @rests.status(source) } else { :unknown }

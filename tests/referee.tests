@@ -396,7 +396,6 @@ fn Referee.check_chain(self, item: Entry, chain: Chain<Id, Source>) {
 
 fn Referee.check_state(edit self) {
   expect @room.size() == @held.size
-  expect @room.next_deadline() == @open.map(request => request.deadline).min()
   for source in Source.all { expect @room.source_status(source) == @source_status(source) }
   for item in @held {
     expect not @blocked_by(item.provides).has(item.value)
@@ -415,6 +414,13 @@ fn Referee.check_state(edit self) {
   for id in @held.flat_map(item => item.needs) {
     if @is_missing(id) { @missing.push_unique(id) }
   }
+
+  var deadlines = @open.map(request => request.deadline)
+  for source in @sources {
+    if @source_status(source) is :resting(end) and @waiting().size > 0 { deadlines.push(end) }
+  }
+
+  expect @room.next_deadline() == deadlines.min()
 
   // An id that nothing needs starts afresh, except that its open request still counts.
   @asks = @asks.filter(((id, _), _) => @is_missing(id))

@@ -18,6 +18,7 @@ fn ann_rests_until(room: TextRoom, end: Duration) -> Bool {
 test "a silent source rests twice as long each time, up to max_rest, and loses no try" {
   var room = room_that_asked_ann(Options { rest: 30s, max_rest: 100s })
   expect poll(edit room, 10s) == [] and ann_rests_until(room, 40s)
+  expect room.next_deadline() == at(40s)
   expect poll(edit room, 40s - 1us) == [] and ann_rests_until(room, 40s)
   expect poll(edit room, 40s) == ["a from ann"] and room.source_status("ann") == :on_trial
   expect poll(edit room, 50s) == [] and ann_rests_until(room, 110s)
@@ -91,7 +92,7 @@ test "an id that waits for a resting source takes no slot" {
   room.decline("x", "bo")
   expect poll(edit room, 11s) == ["y from bo"]
   send(edit room, "y", "", "bo")
-  expect poll(edit room, 12s) == []
+  expect poll(edit room, 12s) == [] and room.next_deadline() == at(40s)
   expect poll(edit room, 40s) == ["x from ann"]
 }
 
@@ -131,6 +132,18 @@ test "a request from before the rest holds up the probe, but its timeout starts 
   expect poll(edit room, 11s) == [] and room.source_status("ann") == :on_trial
   expect poll(edit room, 15s) == ["a from ann"] and room.source_status("ann") == :on_trial
   expect poll(edit room, 25s) == [] and ann_rests_until(room, 27s)
+}
+
+test "the end of a rest is only a deadline while an id is missing" {
+  var room = room_that_asked_ann(Options { rest: 5s })
+  room.add_source("bo")
+  expect poll(edit room, 10s) == ["a from bo"] and room.next_deadline() == at(20s)
+
+  send(edit room, "d", "c", "bo")
+  expect room.next_deadline() == at(15s)
+
+  for id in ["a", "c"] { send(edit room, id, "", "bo") }
+  expect room.next_deadline() is none and ann_rests_until(room, 15s)
 }
 
 test "the first rest is no longer than max_rest either" {
