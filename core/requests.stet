@@ -18,7 +18,9 @@ pub type Requests<Id: Key + Copy + Owned, Source: Key + Copy + Owned> {
   timers: SortedMap<Timer, Id> = SortedMap.new(),
   opened: Int = 0,
 
-  // Only for the sources that have a request open.
+  // Only for the sources that have a request open, and only if they're paced, since this takes
+  // time.
+  pub readonly keeps_loads: Bool,
   loads: Map<Source, Load> = Map(),
 }
   // Each timer belongs to an open request, and each open request has its timer.
@@ -29,7 +31,7 @@ pub type Requests<Id: Key + Copy + Owned, Source: Key + Copy + Owned> {
 
   claim every id, open in @by_id { @timers.get(open.timer) == id and open.timer.1 < @opened }
 
-pub fn Requests.new() -> Requests<Id, Source> { Requests {} }
+pub fn Requests.new(keeps_loads: Bool) -> Requests<Id, Source> { Requests { keeps_loads } }
 
 pub spec fn Requests.get(self, id: Id) -> Request<Id, Source>? {
   open = try @by_id.get(id)
@@ -42,13 +44,17 @@ pub fn Requests.has(self, id: Id) -> Bool { @by_id.has(id) }
 
 pub fn Requests.source(self, id: Id) -> Source? { (try @by_id.get(id)).source }
 
-pub fn Requests.load(self, source: Source) -> Size { @loads.get(source)?.size else 0 }
+pub fn Requests.load(self, source: Source) -> Size {
+  proved require @keeps_loads
 
-// Whether an id has an open request, whose source hasn't been heard from since it was sent.
-pub fn Requests.is_silent(self, id: Id) -> Bool {
+  @loads.get(source)?.size else 0
+}
+
+// Whether an id has an open request, whose source has been heard from since it was sent.
+pub fn Requests.is_heard(self, id: Id) -> Bool {
   @by_id.get(id) is some(open)
     and @loads.get(open.source) is some(load)
-    and open.timer.1 >= load.heard_before
+    and open.timer.1 < load.heard_before
 }
 
 pub fn Requests.note_heard(edit self, source: Source) {
@@ -87,7 +93,7 @@ pub fn Requests.open(edit self, request: Request<Id, Source>) {
   @opened += 1
   @by_id[request.id] = Open { source: request.source, timer }
   _ = @timers.put(timer, request.id)
-  @loads.get_or_insert(request.source, Load {}).size += 1
+  if @keeps_loads { @loads.get_or_insert(request.source, Load {}).size += 1 }
 }
 
 pub fn Requests.close(edit self, id: Id) {
@@ -97,7 +103,9 @@ pub fn Requests.close(edit self, id: Id) {
 
   open = @by_id.swap_remove(id) else return
   _ = @timers.remove(open.timer)
-  edit load = @loads[open.source]
-  load.size -= 1
-  if load.size == 0 { @loads.swap_remove(open.source) }
+  if @keeps_loads {
+    edit load = @loads[open.source]
+    load.size -= 1
+    if load.size == 0 { @loads.swap_remove(open.source) }
+  }
 }

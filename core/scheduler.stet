@@ -41,7 +41,7 @@ pub type Scheduler<Id: Key + Copy + Owned, Source: Key + Copy + Owned> {
   options: Options,
   pub readonly sources: Set<Source> = Set(),
   wanted: Map<Id, Wanted<Source>> = Map(),
-  requests: Requests<Id, Source> = Requests.new(),
+  requests: Requests<Id, Source>,
   rests: Rests<Source> = Rests.new(),
 
   // The wanted ids that have no open request.
@@ -60,7 +60,10 @@ pub type Scheduler<Id: Key + Copy + Owned, Source: Key + Copy + Owned> {
     }
   }
 
-pub fn Scheduler.new(options: Options) -> Scheduler<Id, Source> { Scheduler { options } }
+pub fn Scheduler.new(options: Options) -> Scheduler<Id, Source> {
+  is_paced = options.rest is not none or options.max_open_per_source is not none
+  Scheduler { options, requests: Requests.new(is_paced) }
+}
 
 pub fn Scheduler.is_wanted(self, id: Id) -> Bool { @wanted.has(id) }
 
@@ -82,7 +85,7 @@ pub spec fn Scheduler.tries_left(self, id: Id, source: Source) -> Int {
 pub spec fn Scheduler.tries_left_at(self, id: Id, source: Source, now: MonotonicTime) -> Int {
   is_overdue =
     @request(id) is some(request) and request.source == source and request.deadline <= now
-  is_excused = @options.rest is not none and @requests.is_silent(id)
+  is_excused = @options.rest is not none and not @requests.is_heard(id)
   @tries_left(id, source) - Int(is_overdue and not is_excused)
 }
 
@@ -313,7 +316,7 @@ pub fn Scheduler.expire(edit self, now: MonotonicTime) {
     invariant @keeps_live(old self, now) and @only_timed_out(old self, now)
 
     source = @requests.source(id) else panic("an overdue request is open")
-    if @options.rest is some(rest) and @requests.is_silent(id) {
+    if @options.rest is some(rest) and not @requests.is_heard(id) {
       @rests.note_silence(source, now, rest, @options.max_rest)
     } else if edit @wanted.get(id) is some(wanted) {
       wanted.turns.note_timeout(source)
@@ -347,9 +350,10 @@ pub fn Scheduler.has_choice(self, senders: fn(Id) -> List<Source>) -> Bool {
   slots = @free_slots()
   if slots <= 0 { return false }
   if @backlog.may_exceed(slots, @sources, source => @can_take(source)) { return true }
+  if not @is_pacing() { return false }
 
   var picks = Map<Source, Int>()
-  @is_pacing() and @backlog.any(id => {
+  @backlog.any(id => {
     source = @choose(id, senders(id)) else return true
     picks.increment(source)
     picks[source] > @room_at(source)
@@ -421,7 +425,7 @@ fn Scheduler.room_at(self, source: Source) -> Int {
   limit - @requests.load(source)
 }
 
-fn Scheduler.can_take(self, source: Source) -> Bool { @room_at(source) > 0 }
+fn Scheduler.can_take(self, source: Source) -> Bool { not @is_pacing() or @room_at(source) > 0 }
 
 // Whether any source's room is limited.
 fn Scheduler.is_pacing(self) -> Bool {
