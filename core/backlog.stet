@@ -85,7 +85,7 @@ pub fn Backlog.may_exceed(
   self,
   limit: Int,
   sources: Set<Source>,
-  can_take: fn(Source) -> Bool,
+  can_take: pure fn(Source) -> Bool,
 ) -> Bool {
   @unranked.size + @ranked.size > limit or @passed.first(sources, can_take) is not none
 }
@@ -99,7 +99,7 @@ pub fn Backlog.any(self, holds: fn(Id) -> Bool) -> Bool {
 pub fn Backlog.first_uncounted(
   self,
   sources: Set<Source>,
-  can_take: fn(Source) -> Bool,
+  can_take: pure fn(Source) -> Bool,
 ) -> (Rank, Id)? {
   claim if result is some((rank, id)) { @has(rank.1, id) }
 
@@ -110,7 +110,7 @@ pub fn Backlog.first_uncounted(
 
 // The id that blocks the most, of those that have been ranked, or else the oldest. It leaves out
 // those that were passed over, unless one of these sources might now take them.
-pub fn Backlog.top(self, sources: Set<Source>, can_take: fn(Source) -> Bool) -> (Rank, Id)? {
+pub fn Backlog.top(self, sources: Set<Source>, can_take: pure fn(Source) -> Bool) -> (Rank, Id)? {
   claim if result is some((rank, id)) { @has(rank.1, id) }
 
   passed = @passed.first(sources, can_take)
