@@ -84,6 +84,11 @@ pub type Room<Id: Key + Copy + Owned, Source: Key + Copy + Owned, Value: Owned> 
   // Only these change a missing id's tries, or how often a source has been asked for it.
   claim every pub method except [poll, decline] { @scheduler.keeps_tallies(old @scheduler) }
 
+  // Only these count as hearing from a source, so a request stays silent through any other call.
+  claim every method except [submit, decline, heard_from] {
+    @scheduler.hears_only([], old @scheduler)
+  }
+
   // No item is left parked once an id that it needs has been rejected.
   claim every pub method {
     if (old self).strands_nothing() { @strands_nothing() }
@@ -120,6 +125,7 @@ pub fn Room.submit(edit self, take item: Item<Id, Source, Value>) {
   claim @size() == (old self).size() + 1
   claim @has_gained(old item, old self)
   claim @scheduler.keeps_requests(old @scheduler, (old item).provides)
+  claim @scheduler.hears_only([(old item).source], old @scheduler)
 
   // It's only a duplicate or a conflict if one of its ids is taken, and then no other item is
   // moved.
@@ -210,13 +216,42 @@ pub fn Room.poll(edit self, now: MonotonicTime) -> List<Request<Id, Source>> {
     }
   }
 
-  // No source is asked while another that has a try left has been asked less often.
-  claim every request in result { (old @scheduler).may_ask(request.id, request.source, now) }
+  // With `rest` set, a request starts out silent, and silence never makes an id unobtainable.
+  claim every request in result { not @scheduler.is_heard(request.id) }
+  claim every id: Id {
+    every source in (old @scheduler).sources {
+      if (old @scheduler).is_excused(id) and (old @scheduler).tries_left(id, source) > 0 {
+        not @has_given_up(id, old self)
+      }
+    }
+  }
+
+  // No source is asked while another that has a try left, and can take a request, has been asked
+  // less often. Those that could are the ones that still can, and the ones that took a later
+  // request.
+  claim every request in result {
+    every other: Source {
+      if @scheduler.is_free(other) { (old @scheduler).may_ask(request, other, now) }
+    }
+  }
+
+  claim every j in 0..result.size {
+    every i in 0..=j { (old @scheduler).may_ask(result[i], result[j].source, now) }
+  }
+
   claim @has_counted(result, now, old self)
+
+  // No request goes to a source that's resting, is at its limit, or is on trial with a request
+  // open.
+  claim every request in result { not @scheduler.is_overloaded(request.source) }
+
+  // And nothing is left unrequested that could have been.
+  claim @scheduler.is_saturated()
 
   @scheduler.expire(now)
   prove @has_counted([], now, old self)
   @reject_unobtainable(@scheduler.give_up())
+  prove @scheduler.hears_only([], old @scheduler)
   prove @has_counted([], now, old self)
   @request_due(now)
 }
@@ -229,6 +264,7 @@ pub fn Room.next_deadline(self) -> MonotonicTime? { @scheduler.next_deadline() }
 pub fn Room.decline(edit self, id: Id, source: Source) {
   claim @scheduler.keeps_others(old @scheduler, source)
   claim @scheduler.keeps_requests(old @scheduler, [id])
+  claim @scheduler.hears_only([source], old @scheduler)
 
   // It takes away this source's tries for this id, and no others.
   claim if @scheduler.is_wanted(id) {
@@ -251,7 +287,11 @@ pub fn Room.add_source(edit self, source: Source) { @scheduler.add_source(source
 
 // Says that a source is still there, as for a keep-alive, which wakes it. Its items and declines
 // say that too. It doesn't add a source.
-pub fn Room.heard_from(edit self, source: Source) { @scheduler.heard_from(source) }
+pub fn Room.heard_from(edit self, source: Source) {
+  claim @scheduler.hears_only([source], old @scheduler)
+
+  @scheduler.heard_from(source)
+}
 
 // Stops asking a source, and closes its requests, which costs it no tries. The items that it sent
 // stay parked. If it comes back, it's awake, but its declines and the tries that it used still
@@ -317,6 +357,7 @@ pub fn Room.size(self) -> Int { @parking.size() + @returns.size }
 // Opens as many requests as there's room for, starting with the ids that block the most.
 fn Room.request_due(edit self, now: MonotonicTime) -> List<Request<Id, Source>> {
   claim @parking.keeps_items(old @parking) and @scheduler.only_opened(result, old @scheduler)
+  claim @scheduler.chose_fairly(result, old @scheduler) and @scheduler.is_saturated()
 
   spec before = @parking
   if @scheduler.has_choice(id => @parking.senders(id)) {
@@ -330,6 +371,7 @@ fn Room.request_due(edit self, now: MonotonicTime) -> List<Request<Id, Source>> 
   var opened = List<Request<Id, Source>>()
   while @scheduler.next_due() is some(id) {
     invariant @scheduler.only_opened(opened, old @scheduler)
+    invariant @scheduler.chose_fairly(opened, old @scheduler)
 
     prove every request in opened { request.id != id }
     prove every source: Source {

@@ -19,19 +19,36 @@ pub type Backlog<Id: Copy + Owned, Source: Key + Copy + Owned> {
   claim every rank: Rank { @ranked.has(rank) == (@ranks.get(rank.1) == rank) }
   claim every serial, rank in @ranks { rank.1 == serial }
 
+  // An id is in just one of the three places.
+  claim every serial: Int {
+    Int(@unranked.has(serial)) + Int(@ranks.has(serial)) + Int(@passed.get(serial) is not none) <= 1
+  }
+
 pub fn Backlog.new() -> Backlog<Id, Source> { Backlog {} }
 
-pub spec fn Backlog.has(self, serial: Int, id: Id) -> Bool {
-  @unranked.get(serial) == id
-    or (@ranks.get(serial) is some(rank) and @ranked.get(rank) == id)
-    or @passed.get(serial) == id
+pub spec fn Backlog.get(self, serial: Int) -> Id? {
+  if @ranks.get(serial) is some(rank) { return try @ranked.get(rank) }
+  if @unranked.get(serial) is some(id) { id } else { @passed.get(serial) }
 }
 
-// Whether every entry was there before.
-pub spec fn Backlog.is_within(self, before: Backlog<Id, Source>) -> Bool {
+pub spec fn Backlog.has(self, serial: Int, id: Id) -> Bool { @get(serial) == id }
+
+// Whether this id has been passed over, and won't be offered to this source.
+pub spec fn Backlog.bars(self, serial: Int, id: Id, source: Source) -> Bool {
+  @passed.bars(serial, id, source)
+}
+
+// Whether it has the same entries as before.
+pub spec fn Backlog.keeps_ids(self, before: Backlog<Id, Source>) -> Bool {
+  every serial: Int { @get(serial) == before.get(serial) }
+}
+
+pub spec fn Backlog.bars_no_more(self, before: Backlog<Id, Source>) -> Bool {
   every serial: Int {
     every id: Id {
-      if @has(serial, id) { before.has(serial, id) }
+      every source: Source {
+        if @bars(serial, id, source) { before.bars(serial, id, source) }
+      }
     }
   }
 }
@@ -41,19 +58,18 @@ pub fn Backlog.is_empty(self) -> Bool {
 }
 
 pub fn Backlog.add(edit self, serial: Int, id: Id) {
-  claim every key: Int {
-    every other: Id {
-      if @has(key, other) {
-        (old self).has(key, other) or (key == serial and other == id)
-      }
-    }
+  proved require @get(serial) is none
+  claim @bars_no_more(old self) and every key: Int {
+    @get(key) == if key == serial { some(id) } else { (old self).get(key) }
   }
 
   _ = @unranked.put(serial, id)
 }
 
 pub fn Backlog.remove(edit self, serial: Int) {
-  claim @is_within(old self) and every id: Id { not @has(serial, id) }
+  claim @bars_no_more(old self) and every key: Int {
+    @get(key) == if key == serial { none } else { (old self).get(key) }
+  }
 
   if @ranks.swap_remove(serial) is some(rank) { _ = @ranked.remove(rank) }
   _ = @unranked.remove(serial)
@@ -62,7 +78,7 @@ pub fn Backlog.remove(edit self, serial: Int) {
 
 // Has an id counted again before the next choice, if it's in the backlog.
 pub fn Backlog.unrank(edit self, serial: Int) {
-  claim @is_within(old self)
+  claim @keeps_ids(old self) and @bars_no_more(old self)
 
   if @ranks.swap_remove(serial) is some(rank) and @ranked.remove(rank) is some(id) {
     @add(serial, id)
@@ -74,7 +90,15 @@ pub fn Backlog.unrank(edit self, serial: Int) {
 // Sets an id aside, in its place, until a source that isn't one of these can take a request.
 pub fn Backlog.pass_over(edit self, rank: Rank, id: Id, take spent: Set<Source>) {
   proved require @has(rank.1, id)
-  claim @is_within(old self)
+  claim @keeps_ids(old self) and every serial: Int {
+    every other: Id {
+      every source: Source {
+        if @bars(serial, other, source) {
+          (old self).bars(serial, other, source) or (other == id and (old spent).has(source))
+        }
+      }
+    }
+  }
 
   @remove(rank.1)
   @passed.put(rank, id, spent)
@@ -112,6 +136,15 @@ pub fn Backlog.first_uncounted(
 // those that were passed over, unless one of these sources might now take them.
 pub fn Backlog.top(self, sources: Set<Source>, can_take: pure fn(Source) -> Bool) -> (Rank, Id)? {
   claim if result is some((rank, id)) { @has(rank.1, id) }
+  claim if result is none {
+    every serial: Int {
+      every id: Id {
+        every source in sources {
+          if @has(serial, id) and can_take(source) { @bars(serial, id, source) }
+        }
+      }
+    }
+  }
 
   passed = @passed.first(sources, can_take)
   if @ranked.first() is some(entry) and not (passed is some((rank, _)) and rank < entry.key) {
@@ -125,7 +158,7 @@ pub fn Backlog.top(self, sources: Set<Source>, can_take: pure fn(Source) -> Bool
 
 pub fn Backlog.set_rank(edit self, serial: Int, id: Id, count: Int) {
   proved require @has(serial, id)
-  claim @is_within(old self)
+  claim @keeps_ids(old self) and @bars_no_more(old self)
 
   @remove(serial)
   @ranks[serial] = (-count, serial)

@@ -31,11 +31,21 @@ pub type Requests<Id: Key + Copy + Owned, Source: Key + Copy + Owned> {
 
   claim every id, open in @by_id { @timers.get(open.timer) == id and open.timer.1 < @opened }
 
+  claim if @keeps_loads {
+    every source: Source { (@loads.get(source)?.size else 0) == @count_to(source) }
+  }
+  claim @opened >= 0 and every _, load in @loads { load.heard_before <= @opened }
+
 pub fn Requests.new(keeps_loads: Bool) -> Requests<Id, Source> { Requests { keeps_loads } }
 
 pub spec fn Requests.get(self, id: Id) -> Request<Id, Source>? {
   open = try @by_id.get(id)
   Request { id, source: open.source, deadline: open.timer.0 }
+}
+
+// How many requests a source has open.
+pub spec fn Requests.count_to(self, source: Source) -> Int {
+  @by_id.entry_list().count(entry => entry.value.source == source)
 }
 
 pub fn Requests.size(self) -> Size { @by_id.size }
@@ -46,6 +56,7 @@ pub fn Requests.source(self, id: Id) -> Source? { (try @by_id.get(id)).source }
 
 pub fn Requests.load(self, source: Source) -> Size {
   proved require @keeps_loads
+  claim result == @count_to(source)
 
   @loads.get(source)?.size else 0
 }
@@ -89,6 +100,12 @@ pub fn Requests.open(edit self, request: Request<Id, Source>) {
     @get(id) == if id == request.id { some(request) } else { (old self).get(id) }
   }
 
+  claim @size() == (old self).size() + 1 and every source: Source {
+    @count_to(source) == (old self).count_to(source) + Int(source == request.source)
+  }
+
+  claim every id: Id { @is_heard(id) == (old self).is_heard(id) }
+
   timer = (request.deadline, @opened)
   @opened += 1
   @by_id[request.id] = Open { source: request.source, timer }
@@ -99,6 +116,10 @@ pub fn Requests.open(edit self, request: Request<Id, Source>) {
 pub fn Requests.close(edit self, id: Id) {
   claim every other: Id {
     @get(other) == if other == id { none } else { (old self).get(other) }
+  }
+
+  claim every other: Id {
+    @is_heard(other) == (other != id and (old self).is_heard(other))
   }
 
   open = @by_id.swap_remove(id) else return

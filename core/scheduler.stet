@@ -53,12 +53,28 @@ pub type Scheduler<Id: Key + Copy + Owned, Source: Key + Copy + Owned> {
 }
   // An id that has an open request isn't in line for another.
   claim every serial: Int {
-    every id: Id {
-      if @backlog.has(serial, id) {
-        not @requests.has(id) and @wanted.get(id) is some(wanted) and wanted.serial == serial
-      }
+    if @backlog.get(serial) is some(id) {
+      not @requests.has(id) and @wanted.get(id) is some(wanted) and wanted.serial == serial
     }
   }
+
+  // Every other missing id is in line, and is only kept from the sources that have no try left.
+  claim every id, wanted in @wanted { @requests.has(id) or @backlog.has(wanted.serial, id) }
+  claim every id, wanted in @wanted {
+    every source: Source {
+      if @backlog.bars(wanted.serial, id, source) { wanted.turns.left(source) == 0 }
+    }
+  }
+
+  claim every id, wanted in @wanted {
+    wanted.serial < @serials_issued
+      and every other_id, other in @wanted { id == other_id or wanted.serial != other.serial }
+  }
+
+  claim @requests.keeps_loads
+    == (@options.rest is not none or @options.max_open_per_source is not none)
+  claim @options.rest is not none or @rests.is_all_awake()
+  claim every method except [decline, heard_from] { @hears_only([], old self) }
 
 pub fn Scheduler.new(options: Options) -> Scheduler<Id, Source> {
   is_paced = options.rest is not none or options.max_open_per_source is not none
@@ -73,6 +89,23 @@ pub spec fn Scheduler.is_tracking(self, id: Id) -> Bool { @is_wanted(id) or @is_
 
 pub spec fn Scheduler.request(self, id: Id) -> Request<Id, Source>? { @requests.get(id) }
 
+// Whether an id has an open request, whose source has been heard from since it was sent.
+pub spec fn Scheduler.is_heard(self, id: Id) -> Bool { @requests.is_heard(id) }
+
+// Whether sources may rest, and the room has heard nothing since it sent any request for this id.
+pub spec fn Scheduler.is_excused(self, id: Id) -> Bool {
+  @options.rest is not none and not @is_heard(id)
+}
+
+// Whether each request whose source has been heard from was so before, or went to one of these.
+pub spec fn Scheduler.hears_only(self, sources: [Source], before: Scheduler<Id, Source>) -> Bool {
+  every id: Id {
+    if @is_heard(id) {
+      before.is_heard(id) or (before.request(id) is some(request) and sources.has(request.source))
+    }
+  }
+}
+
 pub spec fn Scheduler.tries_left(self, id: Id, source: Source) -> Int {
   if @wanted.get(id) is some(wanted) {
     wanted.turns.left(source)
@@ -85,8 +118,7 @@ pub spec fn Scheduler.tries_left(self, id: Id, source: Source) -> Int {
 pub spec fn Scheduler.tries_left_at(self, id: Id, source: Source, now: MonotonicTime) -> Int {
   is_overdue =
     @request(id) is some(request) and request.source == source and request.deadline <= now
-  is_excused = @options.rest is not none and not @requests.is_heard(id)
-  @tries_left(id, source) - Int(is_overdue and not is_excused)
+  @tries_left(id, source) - Int(is_overdue and not @is_excused(id))
 }
 
 // How often a source has been asked since the id went missing, counting a request that was open
@@ -145,15 +177,49 @@ pub spec fn Scheduler.only_timed_out(
   }
 }
 
-// Whether a source has a try left by now, and no other that has one has been asked less often.
-pub spec fn Scheduler.may_ask(self, id: Id, source: Source, now: MonotonicTime) -> Bool {
-  @sources.has(source) and @tries_left_at(id, source, now) > 0 and every other in @sources {
-    @tries_left_at(id, other, now) == 0 or @times_asked(id, source) <= @times_asked(id, other)
+// Whether a source can take a request now.
+pub spec fn Scheduler.is_free(self, source: Source) -> Bool {
+  open = @requests.count_to(source)
+  status = @source_status(source)
+  (status == :awake or (status == :on_trial and open == 0))
+    and not (@options.max_open_per_source is some(limit) and open >= limit)
+}
+
+// Whether a source is resting, or has more requests open than its limit or its trial allows.
+pub spec fn Scheduler.is_overloaded(self, source: Source) -> Bool {
+  open = @requests.count_to(source)
+  status = @source_status(source)
+  status is :resting(_)
+    or (status == :on_trial and open > 1)
+    or (@options.max_open_per_source is some(limit) and open > limit)
+}
+
+// Whether `max_open` is reached, or no source can take any of the ids that haven't been requested.
+pub spec fn Scheduler.is_saturated(self) -> Bool {
+  @requests.size() >= @options.max_open or every id: Id {
+    every source in @sources {
+      if @is_wanted(id) and not @is_requested(id) {
+        @tries_left(id, source) == 0 or not @is_free(source)
+      }
+    }
   }
 }
 
+// Whether a source has a try left by now, and the other has none or has been asked as often.
+pub spec fn Scheduler.may_ask(
+  self,
+  request: Request<Id, Source>,
+  other: Source,
+  now: MonotonicTime,
+) -> Bool {
+  Request { id, source, .. } = request
+  @sources.has(source)
+    and @tries_left_at(id, source, now) > 0
+    and (@tries_left_at(id, other, now) == 0 or @times_asked(id, source) <= @times_asked(id, other))
+}
+
 // Whether all that has happened since then is that these requests were opened and counted, each for
-// a missing id that had none, and to a source whose turn it was.
+// a missing id that had none.
 pub spec fn Scheduler.only_opened(
   self,
   sent: [Request<Id, Source>],
@@ -163,7 +229,6 @@ pub spec fn Scheduler.only_opened(
     @request(request.id) == request
       and @is_wanted(request.id)
       and not before.is_requested(request.id)
-      and before.is_turn_of(request.source, request.id)
   })
     and (every j in 0..sent.size {
       every i in 0..j { sent[i].id != sent[j].id }
@@ -171,6 +236,7 @@ pub spec fn Scheduler.only_opened(
     and (every id: Id {
       @is_wanted(id) == before.is_wanted(id)
         and @is_tracking(id) == before.is_tracking(id)
+        and @is_heard(id) == before.is_heard(id)
         and if before.is_requested(id) { @request(id) == before.request(id) }
     })
     and every id: Id {
@@ -183,11 +249,29 @@ pub spec fn Scheduler.only_opened(
     }
 }
 
-// Whether a source has a try left, and no other that has one has been asked less often.
-pub spec fn Scheduler.is_turn_of(self, source: Source, id: Id) -> Bool {
-  @sources.has(source) and @tries_left(id, source) > 0 and every other in @sources {
-    @tries_left(id, other) == 0 or @times_asked(id, source) <= @times_asked(id, other)
-  }
+// Whether a source has a try left, and the other has none or has been asked as often.
+pub spec fn Scheduler.goes_before(self, request: Request<Id, Source>, other: Source) -> Bool {
+  Request { id, source, .. } = request
+  @sources.has(source)
+    and @tries_left(id, source) > 0
+    and (@tries_left(id, other) == 0 or @times_asked(id, source) <= @times_asked(id, other))
+}
+
+// Whether each of these requests overloaded nobody, and went to a source whose turn it was. The
+// others that could have taken it are those that still can, and those that took a later one.
+pub spec fn Scheduler.chose_fairly(
+  self,
+  sent: [Request<Id, Source>],
+  before: Scheduler<Id, Source>,
+) -> Bool {
+  (every request in sent {
+    not @is_overloaded(request.source) and every other: Source {
+      if @is_free(other) { before.goes_before(request, other) }
+    }
+  })
+    and every j in 0..sent.size {
+      every i in 0..=j { before.goes_before(sent[i], sent[j].source) }
+    }
 }
 
 // Whether the open requests are as they were before, except perhaps for these ids.
@@ -246,6 +330,7 @@ pub fn Scheduler.remove_source(edit self, source: Source) {
 // Notes that a source doesn't have an id. A late answer doesn't close another source's request.
 pub fn Scheduler.decline(edit self, id: Id, source: Source) {
   claim @keeps_others(old self, source) and @keeps_requests(old self, [id])
+  claim @hears_only([source], old self)
 
   @heard_from(source)
   if @requests.source(id) == source { @close_unanswered(id) }
@@ -314,15 +399,9 @@ pub fn Scheduler.expire(edit self, now: MonotonicTime) {
   @rests.start_trials(now)
   while @requests.first_overdue(now) is some(id) {
     invariant @keeps_live(old self, now) and @only_timed_out(old self, now)
+    invariant @hears_only([], old self)
 
-    source = @requests.source(id) else panic("an overdue request is open")
-    if @options.rest is some(rest) and not @requests.is_heard(id) {
-      @rests.note_silence(source, now, rest, @options.max_rest)
-    } else if edit @wanted.get(id) is some(wanted) {
-      wanted.turns.note_timeout(source)
-    }
-
-    @close_unanswered(id)
+    @time_out(id, now)
   }
 }
 
@@ -374,7 +453,7 @@ pub fn Scheduler.rank(edit self, count_blocked: fn(Id, Int) -> Int) {
 
 // The id to request next, if there's room for one. It passes over those that no source can take.
 pub fn Scheduler.next_due(edit self) -> Id? {
-  claim if result is some(id) { @is_wanted(id) and not @is_requested(id) }
+  claim if result is some(id) { @is_wanted(id) and not @is_requested(id) } else { @is_saturated() }
 
   if @free_slots() <= 0 { return none }
   loop {
@@ -393,7 +472,16 @@ pub fn Scheduler.ask(
 ) -> Request<Id, Source> {
   proved require not @is_requested(id)
   claim result.id == id and @request(id) == result and @keeps_requests(old self, [id])
-  claim (old self).is_turn_of(result.source, id)
+  claim every other: Id { @is_heard(other) == (old self).is_heard(other) }
+  claim (old self).is_free(result.source) and not @is_overloaded(result.source)
+  claim every other: Source {
+    if (old self).is_free(other) { (old self).goes_before(result, other) }
+  }
+
+  claim every other: Source {
+    (if @is_free(other) { (old self).is_free(other) })
+      and (if @is_overloaded(other) { (old self).is_overloaded(other) })
+  }
 
   // The request is counted, and uses up no try.
   claim every other: Id {
@@ -416,6 +504,8 @@ pub fn Scheduler.ask(
 
 // How many more requests a source can take now, leaving `max_open` aside.
 fn Scheduler.room_at(self, source: Source) -> Int {
+  proved require @is_pacing()
+
   limit: Int = match @rests.status(source) {
     :awake => @options.max_open_per_source else return Int.max_value()
     :on_trial => 1
@@ -425,7 +515,11 @@ fn Scheduler.room_at(self, source: Source) -> Int {
   limit - @requests.load(source)
 }
 
-fn Scheduler.can_take(self, source: Source) -> Bool { not @is_pacing() or @room_at(source) > 0 }
+fn Scheduler.can_take(self, source: Source) -> Bool {
+  claim if @sources.has(source) { result == @is_free(source) }
+
+  not @is_pacing() or @room_at(source) > 0
+}
 
 // Whether any source's room is limited.
 fn Scheduler.is_pacing(self) -> Bool {
@@ -454,8 +548,26 @@ fn Scheduler.is_exhausted(self, id: Id) -> Bool {
   not @requests.has(id) and wanted.turns.next(@sources, [], _ => true) is none
 }
 
+fn Scheduler.time_out(edit self, id: Id, now: MonotonicTime) {
+  proved require @request(id) is some(request) and request.deadline <= now
+  claim @keeps_requests(old self, [id]) and not @is_requested(id) and @only_timed_out(old self, now)
+
+  source = @requests.source(id) else panic("an overdue request is open")
+  is_silent = not @requests.is_heard(id)
+  @close_unanswered(id)
+  if is_silent and @options.rest is some(rest) {
+    @rests.note_silence(source, now, rest, @options.max_rest)
+  } else if edit @wanted.get(id) is some(wanted) {
+    wanted.turns.note_timeout(source)
+  }
+}
+
 fn Scheduler.close_unanswered(edit self, id: Id) {
-  claim @keeps_requests(old self, [id])
+  require @is_requested(id)
+  claim @keeps_requests(old self, [id]) and not @is_requested(id)
+  claim every other: Id {
+    other == id or @is_heard(other) == (old self).is_heard(other)
+  }
 
   @requests.close(id)
   if @wanted.get(id) is some(wanted) {

@@ -24,6 +24,8 @@ pub fn Turns.is_untouched(self) -> Bool { @tallies.is_empty() }
 
 // The sources that have no try left.
 pub fn Turns.spent(self) -> Set<Source> {
+  claim every source in result { @left(source) == 0 }
+
   var spent = Set<Source>()
   for source, tally in @tallies {
     if tally.left == 0 { spent.add(source) }
