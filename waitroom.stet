@@ -89,6 +89,11 @@ pub type Room<Id: Key + Copy + Owned, Source: Key + Copy + Owned, Value: Owned> 
     @scheduler.hears_only([], old @scheduler)
   }
 
+  // Only these start or end a rest or a trial.
+  claim every method except [submit, decline, heard_from, remove_source, poll] {
+    @scheduler.keeps_rests(old @scheduler, [])
+  }
+
   // No item is left parked once an id that it needs has been rejected.
   claim every pub method {
     if (old self).strands_nothing() { @strands_nothing() }
@@ -126,6 +131,7 @@ pub fn Room.submit(edit self, take item: Item<Id, Source, Value>) {
   claim @has_gained(old item, old self)
   claim @scheduler.keeps_requests(old @scheduler, (old item).provides)
   claim @scheduler.hears_only([(old item).source], old @scheduler)
+  claim @scheduler.keeps_rests(old @scheduler, [(old item).source])
 
   // It's only a duplicate or a conflict if one of its ids is taken, and then no other item is
   // moved.
@@ -244,6 +250,7 @@ pub fn Room.poll(edit self, now: MonotonicTime) -> List<Request<Id, Source>> {
   // No request goes to a source that's resting, is at its limit, or is on trial with a request
   // open.
   claim every request in result { not @scheduler.is_overloaded(request.source) }
+  claim @scheduler.cuts_no_rest_short(old @scheduler, now)
 
   // And nothing is left unrequested that could have been.
   claim @scheduler.is_saturated()
@@ -252,6 +259,7 @@ pub fn Room.poll(edit self, now: MonotonicTime) -> List<Request<Id, Source>> {
   prove @has_counted([], now, old self)
   @reject_unobtainable(@scheduler.give_up())
   prove @scheduler.hears_only([], old @scheduler)
+  prove @scheduler.cuts_no_rest_short(old @scheduler, now)
   prove @has_counted([], now, old self)
   @request_due(now)
 }
@@ -265,6 +273,7 @@ pub fn Room.decline(edit self, id: Id, source: Source) {
   claim @scheduler.keeps_others(old @scheduler, source)
   claim @scheduler.keeps_requests(old @scheduler, [id])
   claim @scheduler.hears_only([source], old @scheduler)
+  claim @scheduler.keeps_rests(old @scheduler, [source])
 
   // It takes away this source's tries for this id, and no others.
   claim if @scheduler.is_wanted(id) {
@@ -289,6 +298,7 @@ pub fn Room.add_source(edit self, source: Source) { @scheduler.add_source(source
 // say that too. It doesn't add a source.
 pub fn Room.heard_from(edit self, source: Source) {
   claim @scheduler.hears_only([source], old @scheduler)
+  claim @scheduler.keeps_rests(old @scheduler, [source])
 
   @scheduler.heard_from(source)
 }
@@ -298,6 +308,7 @@ pub fn Room.heard_from(edit self, source: Source) {
 // count.
 pub fn Room.remove_source(edit self, source: Source) {
   claim @scheduler.keeps_others(old @scheduler, source)
+  claim @scheduler.keeps_rests(old @scheduler, [source])
 
   @scheduler.remove_source(source)
 }

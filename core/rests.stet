@@ -38,6 +38,10 @@ pub fn Rests.wake(edit self, source: Source) { @by_source.swap_remove(source) }
 // Puts each source whose rest has ended on trial.
 pub fn Rests.start_trials(edit self, now: MonotonicTime) {
   claim @is_all_awake() == (old self).is_all_awake()
+  claim every source: Source {
+    before = (old self).status(source)
+    @status(source) == if before is :resting(end) and end <= now { :on_trial } else { before }
+  }
 
   for _, edit rest in @by_source {
     if rest.stage is :resting(end) and end <= now { rest.stage = :on_trial }

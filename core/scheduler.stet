@@ -75,6 +75,9 @@ pub type Scheduler<Id: Key + Copy + Owned, Source: Key + Copy + Owned> {
     == (@options.rest is not none or @options.max_open_per_source is not none)
   claim @options.rest is not none or @rests.is_all_awake()
   claim every method except [decline, heard_from] { @hears_only([], old self) }
+  claim every method except [decline, heard_from, remove_source, expire, time_out] {
+    @keeps_rests(old self, [])
+  }
 
 pub fn Scheduler.new(options: Options) -> Scheduler<Id, Source> {
   is_paced = options.rest is not none or options.max_open_per_source is not none
@@ -192,6 +195,26 @@ pub spec fn Scheduler.is_overloaded(self, source: Source) -> Bool {
   status is :resting(_)
     or (status == :on_trial and open > 1)
     or (@options.max_open_per_source is some(limit) and open > limit)
+}
+
+// Whether each source is awake, resting or on trial as it was before, apart from these.
+pub spec fn Scheduler.keeps_rests(self, before: Scheduler<Id, Source>, but_for: [Source]) -> Bool {
+  every source: Source {
+    but_for.has(source) or @rests.status(source) == before.rests.status(source)
+  }
+}
+
+// Whether no source has woken since then, and each rest that isn't over by now is unchanged.
+pub spec fn Scheduler.cuts_no_rest_short(
+  self,
+  before: Scheduler<Id, Source>,
+  now: MonotonicTime,
+) -> Bool {
+  every source: Source {
+    status = before.rests.status(source)
+    (status == :awake or @rests.status(source) != :awake)
+      and if status is :resting(end) and end > now { @rests.status(source) == status }
+  }
 }
 
 // Whether `max_open` is reached, or no source can take any of the ids that haven't been requested.
@@ -312,7 +335,7 @@ pub fn Scheduler.heard_from(edit self, source: Source) {
 }
 
 pub fn Scheduler.remove_source(edit self, source: Source) {
-  claim @keeps_others(old self, source)
+  claim @keeps_others(old self, source) and @keeps_rests(old self, [source])
 
   @sources.retain(other => other != source)
   @rests.wake(source)
@@ -330,7 +353,7 @@ pub fn Scheduler.remove_source(edit self, source: Source) {
 // Notes that a source doesn't have an id. A late answer doesn't close another source's request.
 pub fn Scheduler.decline(edit self, id: Id, source: Source) {
   claim @keeps_others(old self, source) and @keeps_requests(old self, [id])
-  claim @hears_only([source], old self)
+  claim @hears_only([source], old self) and @keeps_rests(old self, [source])
 
   @heard_from(source)
   if @requests.source(id) == source { @close_unanswered(id) }
@@ -381,7 +404,7 @@ pub fn Scheduler.settle(edit self, id: Id) {
     @is_tracking(other) == (other != id and (old self).is_tracking(other))
   }
 
-  claim @keeps_requests(old self, [id])
+  claim @keeps_requests(old self, [id]) and @wants_no_more(old self)
   claim every other: Id { other == id or @has_same_tallies(old self, other) }
 
   @unwant(id)
@@ -392,6 +415,7 @@ pub fn Scheduler.settle(edit self, id: Id) {
 // a try, unless it's silent and sources may rest.
 pub fn Scheduler.expire(edit self, now: MonotonicTime) {
   claim @keeps_live(old self, now) and @only_timed_out(old self, now)
+  claim @cuts_no_rest_short(old self, now)
   claim every id: Id {
     if @request(id) is some(request) { request.deadline > now and (old self).is_requested(id) }
   }
@@ -400,6 +424,11 @@ pub fn Scheduler.expire(edit self, now: MonotonicTime) {
   while @requests.first_overdue(now) is some(id) {
     invariant @keeps_live(old self, now) and @only_timed_out(old self, now)
     invariant @hears_only([], old self)
+    invariant every other: Id {
+      if @is_requested(other) { (old self).is_requested(other) }
+    }
+
+    invariant @cuts_no_rest_short(old self, now)
 
     @time_out(id, now)
   }
@@ -551,6 +580,7 @@ fn Scheduler.is_exhausted(self, id: Id) -> Bool {
 fn Scheduler.time_out(edit self, id: Id, now: MonotonicTime) {
   proved require @request(id) is some(request) and request.deadline <= now
   claim @keeps_requests(old self, [id]) and not @is_requested(id) and @only_timed_out(old self, now)
+  claim @cuts_no_rest_short(old self, now)
 
   source = @requests.source(id) else panic("an overdue request is open")
   is_silent = not @requests.is_heard(id)
