@@ -37,12 +37,14 @@ none. [demo/main.stet](demo/main.stet) is a whole sync loop, with a timeout and 
 | `submit(item)` | Takes in an item, which will come back once, from `next`. |
 | `next()` | Hands back one item: `released`, `rejected` with its chain, a `duplicate` (all of its ids were parked or present already) or a `conflict` (only some were). |
 | `poll(now)` | Handles timeouts, gives up on ids that have no source left, and returns the requests to send. |
-| `next_deadline()` | Says when the next request will time out. |
+| `next_deadline()` | Says when the next request will time out or, while an id is `missing`, when a rest ends if that's sooner. |
 | `decline(id, source)` | Says that a source doesn't have an id, so there's no need to wait for it. |
 | `reject(id, reason)` | Rejects an item and all that needs it. If you call it on a released item before you call `next` again, none of its dependents gets out. |
 | `mark_present(id)` | Says that you have an id already, as from an earlier run. |
 | `forget(id)` | Drops a present or rejected id, to save memory or to try it again. |
 | `add_source(source)`, `remove_source(source)` | Change who is asked. A source that sends an item is added for you. |
+| `heard_from(source)` | Says that a source is still there, as for a keep-alive. It adds no source. |
+| `source_status(source)` | Says whether a source is `unknown`, `awake`, `resting` (with the rest's end) or `on_trial`. |
 | `status(id)`, `size()` | Say where an id stands, and how many items are in the room. |
 
 A chain prints as `it needs c, which needs b, and no source supplied b`. Its `ids()` are that path,
@@ -54,15 +56,46 @@ and its `cause()` is `refused`, `unobtainable` or `loop`.
 | `max_open` | 16 | How many requests may be open at once. If more ids are missing, those that block the most items are picked. |
 | `tries_per_source` | 2 | How many of a source's requests for an id may time out before it's no longer asked for that id. |
 | `count_limit` | none | Ids that block at least this many items count as equal. See below. |
+| `rest` | none | How long a source that has gone silent is left alone. If it's set, silence uses no tries. |
+| `max_rest` | 5m | The longest that a rest may be. |
+| `max_open_per_source` | none | How many requests may be open at once to any one source. |
+
+## Surviving an outage
+With the defaults, every timeout uses a try, so a minute without a network can reject all that's parked.
+The source that sent an item is also asked first for what it needs, however busy it is. For three mirrors:
+
+```stet
+var room = Room<Text, Text, Text>.new(Options {
+  rest: 30s,               // Wait for a silent source, and don't give up on what it may have.
+  max_open_per_source: 6,  // When one mirror has its share of max_open, ask another.
+  count_limit: 1_000,      // Choosing between mirrors means counting. See "Size and trust".
+})
+```
+
+Keep polling at `next_deadline()`, even when no request is open, and call `decline` when a source says
+that it doesn't have an id. [tests/outage.tests](tests/outage.tests) plays such a sync through an outage.
+
+- A source is *heard from* when you submit any item of its, when it declines any id, and when you call
+  `heard_from`. That wakes it at once, and its next rest is `rest` again.
+- A timeout is *silent* if the source hasn't been heard from since the poll that sent the request. It
+  uses no try, and an awake source then *rests*, and is sent nothing. Other timeouts do use a try, as may
+  those in flight when the network goes down, so keep `tries_per_source` at 2 or more.
+- From the first poll at or after the rest's end, the source is *on trial*, and is only sent a request
+  while it has none open. If that times out silently, it rests twice as long, up to `max_rest`.
+- Ids choose their sources in turn, starting with the one that blocks the most. One that no source with
+  a try left can take is passed over. It keeps its place, takes no slot and holds up no other id.
+
+**With `rest` set, an id may wait without end on a source that stays silent.** Removing that source
+settles it. So do keep-alives from a source that never declines, since its timeouts then use its tries.
 
 ## Sources that reconnect
 An id is unobtainable once each of the room's sources has declined it, or has let all of its tries time
 out. A request that `remove_source` closes doesn't use up a try, however near its deadline. Reconnecting
-undoes nothing else: tries that timed out stay used, and a decline stands.
+wakes a source, and undoes nothing else: used tries stay used, and a decline stands.
 
-Of the sources with a try left, the room asks the one that it has asked least often while the id has
-been missing. A request that was cut short does count for that, so a source that keeps dropping out
-can't keep an id from the others.
+Of the sources that have a try left and can take a request, the room asks the one that it has asked
+least often while the id has been missing. A request that was cut short or timed out silently does count
+for that, so a source that keeps dropping out can't keep an id from the others.
 
 **An id may wait without end on a source that keeps reconnecting.** Leaving that source removed lets
 the others settle it.
@@ -73,8 +106,8 @@ the others settle it.
   `count_limit` doesn't help. A million took about 12 seconds, both in a chain and where item k needs
   k-1 and k-5. 100,000 took about 1.
 - **Set `count_limit` if thousands of ids may be missing at once, or a large graph's branches keep
-  merging.** When more ids are missing than can be requested, exact counts can take quadratic time.
-  The lower the limit, the less that counting costs:
+  merging.** When more ids are missing than can be requested, or than the source they'd pick has room
+  for, exact counts can take quadratic time. The lower the limit, the less that counting costs:
 
   | Shape, with a poll after each item | Items | No limit | 1,000 | 100 |
   |-|-|-|-|-|
@@ -85,7 +118,10 @@ the others settle it.
 - **A limit doesn't bound what a rejection costs.** The next poll may count again every missing id that
   the rejected item was waiting for, directly or not. With one item that needs 10,000 missing ids,
   rejecting its 10,000 dependents with a poll after each took 6 seconds. Reject in batches if you can.
-- `remove_source` looks at every missing id, and choosing a source may look at every source.
+- Ids that wait for a source which is resting or full don't slow a poll. With 100,000 of them waiting,
+  100,000 other requests took under a second.
+- `remove_source` looks at every missing id. Choosing a source may look at every source, and so may
+  `poll` and `next_deadline` while a source isn't awake or there's a `max_open_per_source`.
 - The room remembers each present or rejected id until you `forget` it, and parks whatever it's given.
   It also believes what an item says it provides. With sources that you don't trust, check that before
   you submit, and watch `size()`.
@@ -111,15 +147,24 @@ values, and the demo's. They don't rule out a panic, or say how long a call take
 **Requesting**
 - An id that's parked or present is never requested, and has no open request.
 - An id has at most one open request. It isn't requested again before that one's deadline, unless the
-  source declines or is removed, or you submit, reject or mark the id. That a missing id does get
-  requested, and that a request does time out, are only tested.
-- While an id is missing, a source loses one try when its request times out, and all of them when it
-  declines. Nothing else takes a try or gives one back, so reconnecting doesn't.
+  source declines or is removed, or you submit, reject or mark the id. That a request does time out is
+  only tested.
+- While an id is missing, a source loses one try when its request times out, unless `rest` is set and
+  the timeout is silent. It loses all of them when it declines. Nothing else takes a try or gives one
+  back, so reconnecting doesn't.
+- With `rest` set, silence never makes an id unobtainable. A request is silent when it's sent, and stays
+  so until you call `submit`, `decline` or `heard_from` for its source. That those calls do end the
+  silence is only tested.
 - `poll` only gives up on an id when there's a source, none has a try left, and no request for it has
   time left.
-- `poll` only asks a source that has a try left, and never while another that has one has been asked for
-  that id less often. Each request counts, however it ended.
-- Those three take the room's word for which ids are missing, which sources it has and what a request's
+- `poll` only asks a source that has a try left, and never while another that has one, and can take a
+  request, has been asked for that id less often. Each request counts, however it ended.
+- No request goes to a source that's resting, is at its limit, or is on trial with a request open. Only
+  those three calls and `remove_source` wake a source or cut its rest short. That they do, when a rest
+  starts, how long it is and that `poll` ends it are only tested.
+- After a poll, either `max_open` is reached, or no missing id is left unrequested while a source with a
+  try left could take it.
+- These take the room's word for which ids are missing, which sources it has and what a request's
   deadline is. Those are only tested. So are the list of sources in the cause, and that a source which
   joins later is asked before another item is rejected for that id.
 
@@ -136,10 +181,10 @@ values, and the demo's. They don't rule out a panic, or say how long a call take
   is only tested, and so is the text that a chain prints as.
 
 Also only tested are that every loop is found, which ids are requested first, `max_open`, the ties
-between ids and between sources, and what `status` and `next_deadline` say.
+between ids and between sources, and what `status`, `source_status` and `next_deadline` say.
 
 Besides the examples, random runs are checked step by step against a plain referee. It works out for
 itself what has to be released, which ids are requested and from whom, and which are rejected, why
 and until when. If an item can be rejected for several reasons, it accepts any one that holds. The
-search for loops and the counts of blocked items are compared with plain ones, and the scripts in
-test/ fail if a large case is far too slow.
+search for loops, the search of the passed-over ids and the counts of blocked items are compared with
+plain ones, and the scripts in test/ fail if a large case is far too slow.
