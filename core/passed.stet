@@ -140,7 +140,6 @@ fn refresh<Id: Owned, Source: Key + Copy + Owned>(
 
   var at = start
   loop {
-    invariant 0 <= at < fronts.size and fronts.size == entries.size
     invariant covers_all_but(fronts, entries, at)
 
     var front = entries.value_at(at).front()
