@@ -160,8 +160,8 @@ values, and the demo's. They don't rule out a panic, or say how long a call take
 - `poll` only asks a source that has a try left, and never while another that has one, and can take a
   request, has been asked for that id less often. Each request counts, however it ended.
 - No request goes to a source that's resting, is at its limit, or is on trial with a request open. Only
-  those three calls and `remove_source` wake a source or cut its rest short. That they do, when a rest
-  starts, how long it is and that `poll` ends it are only tested.
+  `submit`, `decline`, `heard_from` and `remove_source` wake a source or cut its rest short. That they
+  do, when a rest starts, how long it is and that `poll` ends it are only tested.
 - After a poll, either `max_open` is reached, or no missing id is left unrequested while a source with a
   try left could take it.
 - These take the room's word for which ids are missing, which sources it has and what a request's
