@@ -1,7 +1,12 @@
 # Notes
 
 ## Open questions about the spec
-None.
+- **With `rest` set, should `failed` use a try even if the source hasn't been heard from?** The ticket
+  says that it costs a try "as a timeout does", but rule 9 says that silence alone never does. If it did,
+  an outage that refuses connections would reject all that's parked within a few polls. So rule 9 is
+  kept: such a failure uses no try, and the source rests, as after a silent timeout. The price is that a
+  stray failure can rest a healthy source until it's next heard from, and that an id may wait without
+  end on a source that always fails before it's heard from.
 
 ## Rules that must always hold
 1. No item is released twice, even if several sources send it.
@@ -9,8 +14,8 @@ None.
 3. No item is lost: each one that I submit is still parked, or has come back to me once.
 4. A missing id has at most one open request, and an id that's parked is never requested.
 5. When an item is rejected, every item that needs it comes back with a true chain that says why.
-6. An id is only called unobtainable when each of the room's sources has declined it, or has let all of
-   its tries time out.
+6. An id is only called unobtainable when each of the room's sources has declined it, or has used all of
+   its tries on requests that timed out or failed.
 7. When not everything can be requested at once, the ids that block the most go first, of those that a
    source with a try left can take now.
 8. No source is asked for an id while another that has a try left, and can take a request now, has been
@@ -19,6 +24,7 @@ None.
 10. No request goes to a source that's resting, is at its limit, or is on trial with a request open.
 11. After a poll, either `max_open` is reached, or no missing id is left unrequested while a source with
     a try left could take it.
+12. Once I've said that a request failed, nothing waits for that request's deadline.
 
 ## Other rules
 - An item is known by the ids that it provides, and the first item to provide an id keeps it. Each
@@ -35,19 +41,26 @@ None.
   copy of one) come first, starting with the oldest item's, and then the rest in the order they became
   known. A source that's removed and comes back is the newest.
 - A request times out in the first poll at or after its deadline. Until that poll it's still open, so
-  `remove_source` closes it without using a try.
+  `remove_source` closes it without using a try, and `failed` still applies to it.
+- `failed` does nothing unless that source has an open request for that id. If it has, that's the request
+  that ends, even if the user meant an earlier one.
+- A request that fails counts as having been asked, and its id keeps its place among the missing ids.
 - A request stays open, and keeps its place in `max_open` and `max_open_per_source`, even if nothing
-  needs its id any more. If it times out silently, its source rests all the same. An id that goes
-  missing again starts afresh, with any request that's still open as its first.
+  needs its id any more. If it times out or fails silently, its source rests all the same. An id that
+  goes missing again starts afresh, with any request that's still open as its first.
 - Ids choose their sources in the order of rule 7, even when `max_open` has room for all. An id that no
   source can take is passed over. It keeps its place, takes no slot, and holds up no other id.
 - A source is heard from when it sends any item, even a duplicate or a conflict, when it declines any
   id, or by `heard_from`. That wakes it, and its next rest is `rest` again. So does being removed.
 - With `rest` set, a timeout is silent if the source hasn't been heard from since the poll that sent
   the request. It counts as having been asked, and makes an awake source rest, from that poll.
+- A failure is silent in the same way, as of the call to `failed`. That call isn't given the time, so the
+  rest starts at the next poll, unless the source is heard from or removed first. Until then its status
+  is unchanged.
 - A source is resting until the first poll at or after the rest's end, and is then on trial. A probe is
-  a request that's sent during the trial, and only its silent timeout starts another rest, twice as
-  long. One that's closed because its id arrived, was marked or was rejected leaves the source on trial.
+  a request that's sent during the trial, and only its silent timeout or failure starts another rest,
+  twice as long. One that's closed because its id arrived, was marked or was rejected leaves the source
+  on trial.
 - No rest is longer than `max_rest`, not even the first if `rest` is longer.
 - `next_deadline` includes the ends of rests while any id's status is `missing`, even if no resting
   source has a try left for it.
