@@ -77,12 +77,18 @@ pub type Room<Id: Key + Copy + Owned, Source: Key + Copy + Owned, Value: Owned> 
   claim every pub method except [submit, next] { @keeps_items(old self) }
 
   // Only these open or close a request, and each says which.
-  claim every pub method except [submit, poll, decline, remove_source, reject, mark_present] {
-    @scheduler.keeps_requests(old @scheduler, [])
-  }
+  claim every pub method except [
+    submit,
+    poll,
+    decline,
+    failed,
+    remove_source,
+    reject,
+    mark_present,
+  ] { @scheduler.keeps_requests(old @scheduler, []) }
 
   // Only these change a missing id's tries, or how often a source has been asked for it.
-  claim every pub method except [poll, decline] { @scheduler.keeps_tallies(old @scheduler) }
+  claim every pub method except [poll, decline, failed] { @scheduler.keeps_tallies(old @scheduler) }
 
   // Only these count as hearing from a source, so a request stays silent through any other call.
   claim every method except [submit, decline, heard_from] {
@@ -290,6 +296,11 @@ pub fn Room.decline(edit self, id: Id, source: Source) {
 
   @scheduler.decline(id, source)
 }
+
+// Says that a request got nowhere, as when the connection is refused, so that the next poll can ask
+// again. It counts as a timeout would, and isn't hearing from the source. It does nothing unless
+// that source has an open request for that id.
+pub fn Room.failed(edit self, id: Id, source: Source) { @scheduler.failed(id, source) }
 
 // Adds a source to ask. One that sends an item is added without this.
 pub fn Room.add_source(edit self, source: Source) { @scheduler.add_source(source) }

@@ -16,7 +16,8 @@ pub data Options {
   // How many requests may be open at once, to all sources together.
   max_open: Positive = 16,
 
-  // How many of a source's requests for an id may time out before it's no longer asked for that id.
+  // How many of a source's requests for an id may time out or fail before it's no longer asked for
+  // that id.
   tries_per_source: Positive = 2,
 
   // Ids that block at least this many items count as equal. Exact counts can take quadratic time on
@@ -363,6 +364,17 @@ pub fn Scheduler.decline(edit self, id: Id, source: Source) {
   }
 }
 
+// Closes a request that got nowhere, if it's still open. Like a timeout, that costs its source a
+// try, unless it's silent and sources may rest.
+pub fn Scheduler.failed(edit self, id: Id, source: Source) {
+  if @requests.source(id) != source { return }
+
+  is_silent = not @requests.is_heard(id)
+  @close_unanswered(id)
+  if is_silent and @options.rest is not none { return }
+  if edit @wanted.get(id) is some(wanted) { wanted.turns.use_try(source) }
+}
+
 // Notes that a parked item needs this id, and that nothing provides it.
 pub fn Scheduler.want(edit self, id: Id) {
   claim @keeps_requests(old self, []) and every other: Id { @has_same_tallies(old self, other) }
@@ -588,7 +600,7 @@ fn Scheduler.time_out(edit self, id: Id, now: MonotonicTime) {
   if is_silent and @options.rest is some(rest) {
     @rests.note_silence(source, now, rest, @options.max_rest)
   } else if edit @wanted.get(id) is some(wanted) {
-    wanted.turns.note_timeout(source)
+    wanted.turns.use_try(source)
   }
 }
 

@@ -17,7 +17,7 @@ fn Turns.tally(self, source: Source) -> Tally {
 // How many requests a source has been sent, however they ended.
 pub fn Turns.asked(self, source: Source) -> Size { @tally(source).asked }
 
-// How many more of a source's requests may time out.
+// How many more of a source's requests may time out or fail.
 pub fn Turns.left(self, source: Source) -> Size { @tally(source).left }
 
 pub fn Turns.is_untouched(self) -> Bool { @tallies.is_empty() }
@@ -38,7 +38,7 @@ pub fn Turns.note_request(edit self, source: Source) {
   @tallies[source] = Tally { asked: @asked(source) + 1, left: @left(source) }
 }
 
-pub fn Turns.note_timeout(edit self, source: Source) {
+pub fn Turns.use_try(edit self, source: Source) {
   require @left(source) > 0
 
   @tallies[source] = Tally { asked: @asked(source), left: @left(source) - 1 }
