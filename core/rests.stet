@@ -15,8 +15,14 @@ type Stage = resting(MonotonicTime) | on_trial | probed
 
 type Rest { length: Duration, stage: Stage }
 
-// A source that isn't listed is awake.
-pub type Rests<Source: Key + Copy + Owned> { by_source: Map<Source, Rest> = Map() }
+pub type Rests<Source: Key + Copy + Owned> {
+  // A source that isn't listed is awake.
+  by_source: Map<Source, Rest> = Map(),
+
+  // The sources that have failed silently since the last poll. Their rests start at the next one,
+  // since only a poll is given the time.
+  failing: Set<Source> = Set(),
+}
 
 pub fn Rests.new() -> Rests<Source> { Rests {} }
 
@@ -33,7 +39,10 @@ pub fn Rests.first_end(self) -> MonotonicTime? {
     .min()
 }
 
-pub fn Rests.wake(edit self, source: Source) { @by_source.swap_remove(source) }
+pub fn Rests.wake(edit self, source: Source) {
+  @by_source.swap_remove(source)
+  @failing.swap_remove(source)
+}
 
 // Puts each source whose rest has ended on trial.
 pub fn Rests.start_trials(edit self, now: MonotonicTime) {
@@ -50,6 +59,13 @@ pub fn Rests.start_trials(edit self, now: MonotonicTime) {
 
 pub fn Rests.note_request(edit self, source: Source) {
   if edit @by_source.get(source) is some(rest) and rest.stage == :on_trial { rest.stage = :probed }
+}
+
+pub fn Rests.note_failure(edit self, source: Source) { @failing.add(source) }
+
+// Treats each silent failure since the last poll as a silent timeout at this one.
+pub fn Rests.rest_failing(edit self, now: MonotonicTime, first: Duration, longest: Duration) {
+  for source in replace(edit @failing, Set()) { @note_silence(source, now, first, longest) }
 }
 
 // Notes a silent timeout, which starts a rest if the source was awake or the request was a probe.

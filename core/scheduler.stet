@@ -24,8 +24,8 @@ pub data Options {
   // a large graph, and a limit bounds what each arrival costs. README.md has figures.
   count_limit: Positive? = none,
 
-  // How long a source is left alone after a request times out, if it hasn't been heard from since
-  // that was sent. Such a timeout then uses no try.
+  // How long a source is left alone after a request times out or fails, if it hasn't been heard
+  // from since that was sent. Such a request then uses no try.
   rest: Timeout? = none,
 
   // A rest doubles each time that the source stays silent, up to this.
@@ -371,8 +371,11 @@ pub fn Scheduler.failed(edit self, id: Id, source: Source) {
 
   is_silent = not @requests.is_heard(id)
   @close_unanswered(id)
-  if is_silent and @options.rest is not none { return }
-  if edit @wanted.get(id) is some(wanted) { wanted.turns.use_try(source) }
+  if is_silent and @options.rest is not none {
+    @rests.note_failure(source)
+  } else if edit @wanted.get(id) is some(wanted) {
+    wanted.turns.use_try(source)
+  }
 }
 
 // Notes that a parked item needs this id, and that nothing provides it.
@@ -423,8 +426,8 @@ pub fn Scheduler.settle(edit self, id: Id) {
   @requests.close(id)
 }
 
-// Ends the rests that are over, and closes the requests that have timed out. Each costs its source
-// a try, unless it's silent and sources may rest.
+// Ends the rests that are over, starts those that failures call for, and closes the requests that
+// have timed out. Each costs its source a try, unless it's silent and sources may rest.
 pub fn Scheduler.expire(edit self, now: MonotonicTime) {
   claim @keeps_live(old self, now) and @only_timed_out(old self, now)
   claim @cuts_no_rest_short(old self, now)
@@ -433,6 +436,7 @@ pub fn Scheduler.expire(edit self, now: MonotonicTime) {
   }
 
   @rests.start_trials(now)
+  if @options.rest is some(rest) { @rests.rest_failing(now, rest, @options.max_rest) }
   while @requests.first_overdue(now) is some(id) {
     invariant @keeps_live(old self, now) and @only_timed_out(old self, now)
     invariant @hears_only([], old self)

@@ -129,3 +129,59 @@ test "with rest set, a failure only uses a try if its source has been heard from
   expect poll(edit room, 2s) == [] and drain(edit room) == [b_is_rejected]
   expect room.source_status("ann") == :awake
 }
+
+test "with rest set, a source that always refuses rests longer each time, and loses no try" {
+  var room = room_that_asked_ann(Options { rest: 30s, max_rest: 100s, tries_per_source: 1 })
+  room.failed("a", "ann")
+  expect room.source_status("ann") == :awake and room.next_deadline() is none
+  expect poll(edit room, 1s) == [] and room.source_status("ann") == :resting(at(31s))
+  expect room.next_deadline() == at(31s)
+
+  ask_and_fail(edit room, 31s)
+  expect room.source_status("ann") == :on_trial
+  expect poll(edit room, 32s) == [] and room.source_status("ann") == :resting(at(92s))
+  ask_and_fail(edit room, 92s)
+  expect poll(edit room, 93s) == [] and room.source_status("ann") == :resting(at(193s))
+  expect poll(edit room, 193s) == ["a from ann"] and drain(edit room) == []
+
+  send(edit room, "a")
+  expect drain(edit room) == ["a", "b"]
+}
+
+test "failures that come together start one rest, and another source is asked at once" {
+  var room = TextRoom.new(Options { rest: 30s })
+  send(edit room, "b", "x y z")
+  room.add_source("bo")
+  expect poll(edit room) == ["x from ann", "y from ann", "z from ann"]
+
+  for id in ["x", "y"] { room.failed(id, "ann") }
+  expect poll(edit room, 1s) == ["x from bo", "y from bo"] and room.status("z") == :requested
+  expect room.source_status("ann") == :resting(at(31s))
+
+  room.failed("z", "ann")
+  expect poll(edit room, 2s) == ["z from bo"] and room.source_status("ann") == :resting(at(31s))
+}
+
+test "a request from before the rest holds up the probe only until it fails" {
+  var room = TextRoom.new(Options { rest: 2s })
+  send(edit room, "b", "x y")
+  expect poll(edit room) == ["x from ann", "y from ann"]
+  room.failed("x", "ann")
+  expect poll(edit room, 1s) == [] and poll(edit room, 3s) == []
+
+  room.failed("y", "ann")
+  expect poll(edit room, 4s) == ["x from ann"] and room.source_status("ann") == :on_trial
+}
+
+test "a source that's heard from, or reconnects, before the next poll doesn't rest" {
+  var room = room_that_asked_ann(Options { rest: 30s })
+  room.failed("a", "ann")
+  if each(true, false) {
+    send(edit room, "c")
+  } else {
+    room.remove_source("ann")
+    room.add_source("ann")
+  }
+
+  expect poll(edit room, 1s) == ["a from ann"] and room.source_status("ann") == :awake
+}
