@@ -20,7 +20,11 @@ test "a long run keeps the rules" (seed: u64, max_open: Few, tries_per_source: F
 
   var referee = Referee.new(options)
   id_count = 6 + rng.below(35)
-  for _ in 0..200 { referee.play(random_step(edit rng, id_count)) }
+  for _ in 0..200 {
+    referee.play(random_step(edit rng, id_count))
+    maybe_fail(edit referee, edit rng, seed)
+  }
+
   referee.finish()
 }
 
@@ -45,6 +49,7 @@ test "sources that keep dropping out keep the rules" (
     }
 
     for step in steps { referee.play(step) }
+    maybe_fail(edit referee, edit rng, seed)
   }
 
   referee.finish()
@@ -76,9 +81,21 @@ test "paced sources keep the rules" (seed: u64, tries_per_source: Few) {
       13 => :heard_from(source)
       else => random_step(edit rng, id_count)
     })
+
+    maybe_fail(edit referee, edit rng, seed)
   }
 
   referee.finish()
+}
+
+// No request fails in a third of the runs, so that those still have as many timeouts.
+fn maybe_fail(edit referee: Referee, edit rng: random.Rng, seed: u64) {
+  if seed % 3 == 0 { return }
+  match rng.below(10) {
+    0 => referee.play(:failed(Id(rng.below(6)), Source.all[rng.below(3)]))
+    1 | 2 => referee.play(:one_fails(u8(rng.below(256))))
+    else => {}
+  }
 }
 
 fn random_step(edit rng: random.Rng, id_count: Int) -> Step {

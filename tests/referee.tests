@@ -13,6 +13,9 @@ pub type Step =
   | poll(u8)
   | reject(Id)
   | decline(Id, Source)
+  | failed(Id, Source)
+  // Picks one of the open requests, which the step above seldom hits.
+  | one_fails(u8)
   | mark_present(Id)
   | forget(Id)
   | add_source(Source)
@@ -43,12 +46,15 @@ pub type Referee {
   heard: Set<Id> = Set(),
   probes: Set<Id> = Set(),
 
+  // The requests that have failed silently since the last poll, and whose source is still silent.
+  silent_failures: List<Request<Id, Source>> = [],
+
   // The sources that aren't awake, and how long each last rested.
   naps: Map<Source, (SourceStatus, Duration)> = Map(),
 
   // What has happened between each missing id and each source, since the id went missing.
   asks: Map<(Id, Source), Int> = Map(),
-  timeouts: Map<(Id, Source), Int> = Map(),
+  tries_used: Map<(Id, Source), Int> = Map(),
   declines: Set<(Id, Source)> = Set(),
 
   // The missing ids, starting with the one that has been missing longest.
@@ -72,6 +78,11 @@ pub fn Referee.play(edit self, step: Step) {
       @open.retain(request => request.id != id or request.source != source)
       if @is_missing(id) { @declines.add((id, source)) }
     }
+    :failed(id, source) => @failed(id, source)
+    :one_fails(pick) => if @open.size > 0 {
+      Request { id, source, .. } = @open[pick % @open.size]
+      @failed(id, source)
+    }
     :mark_present(id) => @mark_present(id)
     :forget(id) => @forget(id)
     :add_source(source) => {
@@ -82,7 +93,7 @@ pub fn Referee.play(edit self, step: Step) {
       @room.remove_source(source)
       @sources.retain(other => other != source)
       @open.retain(request => request.source != source)
-      @naps.swap_remove(source)
+      @wake(source)
     }
     :heard_from(source) => {
       @room.heard_from(source)
@@ -123,9 +134,9 @@ fn Referee.is_missing(self, id: Id) -> Bool {
 
 fn Referee.times_asked(self, id: Id, source: Source) -> Int { @asks.get((id, source)) else 0 }
 
-// Whether a source has declined the id, or has let all of its tries time out.
-fn Referee.has_failed(self, id: Id, source: Source) -> Bool {
-  @declines.has((id, source)) or @timeouts.get((id, source)) == @options.tries_per_source
+// Whether a source has declined the id, or has used all of its tries.
+fn Referee.is_spent(self, id: Id, source: Source) -> Bool {
+  @declines.has((id, source)) or @tries_used.get((id, source)) == @options.tries_per_source
 }
 
 // The held items that need one of these ids, directly or not.
@@ -152,8 +163,13 @@ fn Referee.source_status(self, source: Source) -> SourceStatus {
   if @sources.has(source) { @naps.get(source)?.0 else :awake } else { :unknown }
 }
 
-fn Referee.hear(edit self, source: Source) {
+fn Referee.wake(edit self, source: Source) {
   @naps.swap_remove(source)
+  @silent_failures.retain(request => request.source != source)
+}
+
+fn Referee.hear(edit self, source: Source) {
+  @wake(source)
   for request in @open {
     if request.source == source { @heard.add(request.id) }
   }
@@ -165,7 +181,18 @@ fn Referee.time_out(edit self, request: Request<Id, Source>) {
     if @source_status(source) == :awake { @start_rest(source, rest) }
     if @probes.has(id) { @start_rest(source, @naps[source].1 * 2) }
   } else {
-    @timeouts.increment((id, source))
+    @tries_used.increment((id, source))
+  }
+}
+
+fn Referee.failed(edit self, id: Id, source: Source) {
+  @room.failed(id, source)
+  position = @open.find_where(request => request.id == id and request.source == source) else return
+  request = @open.remove(position)
+  if @options.rest is not none and not @heard.has(id) {
+    @silent_failures.push(request)
+  } else {
+    @tries_used.increment((id, source))
   }
 }
 
@@ -249,6 +276,7 @@ fn Referee.forget(edit self, id: Id) {
 fn Referee.poll(edit self, elapsed: Duration) {
   @now += elapsed
   requests = @room.poll(@now)
+  for request in replace(edit @silent_failures, []) { @time_out(request) }
   for request in @open.filter(request => request.deadline <= @now) { @time_out(request) }
   for source in Source.all {
     if @source_status(source) is :resting(end) and end <= @now { @naps[source].0 = :on_trial }
@@ -257,7 +285,7 @@ fn Referee.poll(edit self, elapsed: Duration) {
   @open.retain(request => request.deadline > @now)
   for id in 0..40 {
     if not @is_missing(id) { continue }
-    is_spent = not @sources.is_empty() and @sources.all(source => @has_failed(id, source))
+    is_spent = not @sources.is_empty() and @sources.all(source => @is_spent(id, source))
     expect (@room.status(id) == :rejected) == is_spent
     if is_spent { @verdicts.add(id, [], :unobtainable(id, @sources), none) }
   }
@@ -304,7 +332,7 @@ fn Referee.load(self, source: Source) -> Int { @open.count(request => request.so
 // Whether a source has a try left, and can take a request now.
 fn Referee.could_ask(self, id: Id, source: Source) -> Bool {
   status = @source_status(source)
-  not @has_failed(id, source)
+  not @is_spent(id, source)
     and @load(source) != @options.max_open_per_source
     and (status == :awake or (status == :on_trial and @load(source) == 0))
 }
@@ -424,7 +452,7 @@ fn Referee.check_state(edit self) {
 
   // An id that nothing needs starts afresh, except that its open request still counts.
   @asks = @asks.filter(((id, _), _) => @is_missing(id))
-  @timeouts = @timeouts.filter(((id, _), _) => @is_missing(id))
+  @tries_used = @tries_used.filter(((id, _), _) => @is_missing(id))
   @declines = @declines.filter(((id, _)) => @is_missing(id))
   for request in @open { _ = @asks.get_or_insert((request.id, request.source), 1) }
 }
