@@ -70,6 +70,33 @@ fn while_ann_is_probed(n: Int) {
   }
 }
 
+// Each of her probes fails at once, and so does bo's first request for each new id.
+fn while_requests_fail(n: Int) {
+  var room = room_that_waits(n, Options { rest: 30s, max_rest: 30s }, 16, 10s)
+  for round in 1..=n {
+    (id, elapsed) = (-2 * round, 40s * round)
+    check(poll(edit room, elapsed) == [(1, ann)], "ann is probed")
+    room.failed(1, ann)
+    send(edit room, id + 1, [id], bo)
+    check(poll(edit room, elapsed) == [(id, bo)], "only the new id is requested")
+    room.heard_from(bo)
+    room.failed(id, bo)
+    check(poll(edit room, elapsed) == [(id, bo)], "it's requested again")
+    send(edit room, id, [], bo)
+  }
+}
+
+// The first id keeps its place, so each is asked for twice running, while all the others wait.
+fn while_each_fails_once(n: Int) {
+  var room = room_that_waits(n, Options { max_open: 1 }, 1, 0s)
+  for id in 1..n {
+    room.failed(id, ann)
+    check(poll(edit room, 0s) == [(id, ann)], "ann is asked again")
+    send(edit room, id, [], ann)
+    check(poll(edit room, 0s) == [(id + 1, ann)], "ann is asked for the next")
+  }
+}
+
 // Each of them takes one of the waiting ids, and is then full.
 fn while_sources_join(n: Int) {
   var room = room_that_waits(n, Options { max_open: n, max_open_per_source: 1 }, 1, 0s)
@@ -127,6 +154,8 @@ fn main() {
   measure("ann rests, and the counts keep changing", n, () => while_ann_rests(n, [hub]))
   measure("ann takes one at a time", n, () => while_ann_takes_one_at_a_time(n))
   measure("ann is probed", n, () => while_ann_is_probed(n))
+  measure("ann's probes fail", n, () => while_requests_fail(n))
+  measure("each id's first request fails", n, () => while_each_fails_once(n))
   measure("sources join", n, () => while_sources_join(n))
   measure("ids wait for different sources", n, () => while_ids_wait_for_different_sources(n))
   measure("a source is on trial, with no choice to make", n, () => with_no_choice_to_make(n))
