@@ -41,7 +41,7 @@ pub fn Rests.first_end(self) -> MonotonicTime? {
 
 pub fn Rests.wake(edit self, source: Source) {
   @by_source.swap_remove(source)
-  @failing.swap_remove(source)
+  if not @failing.is_empty() { @failing.swap_remove(source) }
 }
 
 // Puts each source whose rest has ended on trial.
@@ -65,6 +65,7 @@ pub fn Rests.note_failure(edit self, source: Source) { @failing.add(source) }
 
 // Treats each silent failure since the last poll as a silent timeout at this one.
 pub fn Rests.rest_failing(edit self, now: MonotonicTime, first: Duration, longest: Duration) {
+  if @failing.is_empty() { return }
   for source in replace(edit @failing, Set()) { @note_silence(source, now, first, longest) }
 }
 
