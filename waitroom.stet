@@ -272,7 +272,15 @@ pub fn Room.poll(edit self, now: MonotonicTime) -> List<Request<Id, Source>> {
 
 // When the next request will time out, or none if no request is open. While an id is waiting to be
 // requested, the end of a source's rest counts too.
-pub fn Room.next_deadline(self) -> MonotonicTime? { @scheduler.next_deadline() }
+pub fn Room.next_deadline(self) -> MonotonicTime? {
+  // Nothing waits for the deadline of a request that has ended.
+  claim if result is some(time) {
+    (any id: Id { @scheduler.request(id)?.deadline == time })
+      or any source: Source { @scheduler.rests_until(source, time) }
+  }
+
+  @scheduler.next_deadline()
+}
 
 // Says that a source has answered that it doesn't have an id, so that the next poll moves on.
 pub fn Room.decline(edit self, id: Id, source: Source) {
@@ -300,7 +308,34 @@ pub fn Room.decline(edit self, id: Id, source: Source) {
 // Says that a request got nowhere, as when the connection is refused, so that the next poll can ask
 // again. It counts as a timeout would, and isn't hearing from the source. It does nothing unless
 // that source has an open request for that id.
-pub fn Room.failed(edit self, id: Id, source: Source) { @scheduler.failed(id, source) }
+pub fn Room.failed(edit self, id: Id, source: Source) {
+  spec was_open = (old @scheduler).request(id)?.source == source
+
+  // It ends that request and no other, and neither rejects anything nor adds a source.
+  claim if was_open { not @scheduler.is_requested(id) } else { identical(self, old self) }
+  claim @scheduler.keeps_requests(old @scheduler, [id])
+  claim identical(self, Room { ..old self, scheduler: @scheduler })
+  claim identical(@scheduler.sources, (old @scheduler).sources)
+
+  // The same ids are missing, and the only count that changes is this source's tries for this id.
+  claim every other_id: Id {
+    @scheduler.is_wanted(other_id) == (old @scheduler).is_wanted(other_id) and every other: Source {
+      is_charged =
+        was_open and other_id == id and other == source and not (old @scheduler).is_excused(id)
+      if @scheduler.is_wanted(other_id) {
+        @scheduler.tries_left(other_id, other)
+            == (old @scheduler).tries_left(other_id, other) - Int(is_charged)
+          and @scheduler.times_asked(other_id, other)
+            == (old @scheduler).times_asked(other_id, other)
+      }
+    }
+  }
+
+  // With `rest` set, an outage that refuses every request brings no id nearer to being given up.
+  claim if (old @scheduler).is_excused(id) { @scheduler.keeps_tallies(old @scheduler) }
+
+  @scheduler.failed(id, source)
+}
 
 // Adds a source to ask. One that sends an item is added without this.
 pub fn Room.add_source(edit self, source: Source) { @scheduler.add_source(source) }

@@ -78,7 +78,13 @@ pub fn Requests.asked_of(self, source: Source) -> List<Id> {
   @by_id.filter_map((id, open) => if open.source == source { some(copy id) } else { none })
 }
 
-pub fn Requests.next_deadline(self) -> MonotonicTime? { (try @timers.first()).key.0 }
+pub fn Requests.next_deadline(self) -> MonotonicTime? {
+  claim if result is some(time) {
+    any id: Id { @get(id)?.deadline == time }
+  }
+
+  (try @timers.first()).key.0
+}
 
 // The id whose request timed out first, if any has.
 pub fn Requests.first_overdue(self, now: MonotonicTime) -> Id? {

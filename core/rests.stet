@@ -34,6 +34,10 @@ pub fn Rests.status(self, source: Source) -> SourceStatus {
 }
 
 pub fn Rests.first_end(self) -> MonotonicTime? {
+  claim if result is some(end) {
+    any source: Source { @status(source) == :resting(end) }
+  }
+
   @by_source
     .filter_map((_, rest) => if rest.stage is :resting(end) { some(end) } else { none })
     .min()
@@ -65,6 +69,11 @@ pub fn Rests.note_failure(edit self, source: Source) { @failing.add(source) }
 
 // Treats each silent failure since the last poll as a silent timeout at this one.
 pub fn Rests.rest_failing(edit self, now: MonotonicTime, first: Duration, longest: Duration) {
+  claim every source: Source {
+    before = (old self).status(source)
+    @status(source) == before or (before is not :resting(_) and @status(source) is :resting(_))
+  }
+
   if @failing.is_empty() { return }
   for source in replace(edit @failing, Set()) { @note_silence(source, now, first, longest) }
 }

@@ -198,6 +198,10 @@ pub spec fn Scheduler.is_overloaded(self, source: Source) -> Bool {
     or (@options.max_open_per_source is some(limit) and open > limit)
 }
 
+pub spec fn Scheduler.rests_until(self, source: Source, end: MonotonicTime) -> Bool {
+  @rests.status(source) == :resting(end)
+}
+
 // Whether each source is awake, resting or on trial as it was before, apart from these.
 pub spec fn Scheduler.keeps_rests(self, before: Scheduler<Id, Source>, but_for: [Source]) -> Bool {
   every source: Source {
