@@ -39,6 +39,7 @@ none. [demo/main.stet](demo/main.stet) is a whole sync loop, with a timeout and 
 | `poll(now)` | Handles timeouts, gives up on ids that have no source left, and returns the requests to send. |
 | `next_deadline()` | Says when the next request will time out or, while an id is `missing`, when a rest ends if that's sooner. |
 | `decline(id, source)` | Says that a source doesn't have an id, so there's no need to wait for it. |
+| `failed(id, source)` | Says that your request to a source for an id got nowhere, so there's no need to wait for its deadline. |
 | `reject(id, reason)` | Rejects an item and all that needs it. If you call it on a released item before you call `next` again, none of its dependents gets out. |
 | `mark_present(id)` | Says that you have an id already, as from an earlier run. |
 | `forget(id)` | Drops a present or rejected id, to save memory or to try it again. |
@@ -54,15 +55,30 @@ and its `cause()` is `refused`, `unobtainable` or `loop`.
 |-|-|-|
 | `timeout` | 10s | How long a source has to answer before another is asked. |
 | `max_open` | 16 | How many requests may be open at once. If more ids are missing, those that block the most items are picked. |
-| `tries_per_source` | 2 | How many of a source's requests for an id may time out before it's no longer asked for that id. |
+| `tries_per_source` | 2 | How many of a source's requests for an id may time out or fail before it's no longer asked for that id. |
 | `count_limit` | none | Ids that block at least this many items count as equal. See below. |
 | `rest` | none | How long a source that has gone silent is left alone. If it's set, silence uses no tries. |
 | `max_rest` | 5m | The longest that a rest may be. |
 | `max_open_per_source` | none | How many requests may be open at once to any one source. |
 
+## When a request fails
+Call `failed` when you know that a request got nowhere, as when the connection is refused or is reset
+before any answer. Call `decline` only when the source has answered that it doesn't have the id.
+
+| | `failed` | `decline` |
+|-|-|-|
+| Tries that the source loses for that id | One, as for a timeout | All |
+| Counts as hearing from the source | No | Yes |
+| If that source has no open request for that id | Does nothing | Still counts |
+
+A failed request ends at once and frees its slot. The id keeps its place, so the next poll can ask for it
+again, or give up if no source has a try left. `next_deadline` doesn't remind you of that poll. Don't
+report a request that a poll has already timed out, since that could end a newer one to the same source.
+
 ## Surviving an outage
-With the defaults, every timeout uses a try, so a minute without a network can reject all that's parked.
-The source that sent an item is also asked first for what it needs, however busy it is. For three mirrors:
+With the defaults, every timeout or failure uses a try, so a minute without a network can reject all
+that's parked. If you call `failed`, a few polls can. The source that sent an item is also asked first
+for what it needs, however busy it is. For three mirrors:
 
 ```stet
 var room = Room<Text, Text, Text>.new(Options {
@@ -80,21 +96,25 @@ that it doesn't have an id. [tests/outage.tests](tests/outage.tests) plays such 
 - A timeout is *silent* if the source hasn't been heard from since the poll that sent the request. It
   uses no try, and an awake source then *rests*, and is sent nothing. Other timeouts do use a try, as may
   those in flight when the network goes down, so keep `tries_per_source` at 2 or more.
+- A failure is silent in the same way, if the source hasn't been heard from by the time you call
+  `failed`. It uses no try, and the rest starts at the next poll, unless the source is heard from first.
 - From the first poll at or after the rest's end, the source is *on trial*, and is only sent a request
-  while it has none open. If that times out silently, it rests twice as long, up to `max_rest`.
+  while it has none open. If that times out or fails silently, it rests twice as long, up to `max_rest`.
 - Ids choose their sources in turn, starting with the one that blocks the most. One that no source with
   a try left can take is passed over. It keeps its place, takes no slot and holds up no other id.
 
 **With `rest` set, an id may wait without end on a source that stays silent.** Removing that source
 settles it. So do keep-alives from a source that never declines, since its timeouts then use its tries.
+A request that fails before the next keep-alive is still silent, and each keep-alive wakes its source to
+be asked again. To have such a failure use a try, call `heard_from` just before `failed`.
 
 ## Sources that reconnect
-An id is unobtainable once each of the room's sources has declined it, or has let all of its tries time
-out. A request that `remove_source` closes doesn't use up a try, however near its deadline. Reconnecting
-wakes a source, and undoes nothing else: used tries stay used, and a decline stands.
+An id is unobtainable once each of the room's sources has declined it, or has used all of its tries on
+timeouts and failures. A request that `remove_source` closes doesn't use up a try, however near its
+deadline. Reconnecting wakes a source, and undoes nothing else: used tries stay used, and a decline stands.
 
 Of the sources that have a try left and can take a request, the room asks the one that it has asked
-least often while the id has been missing. A request that was cut short or timed out silently does count
+least often while the id has been missing. A request that was cut short or ended silently does count
 for that, so a source that keeps dropping out can't keep an id from the others.
 
 **An id may wait without end on a source that keeps reconnecting.** Leaving that source removed lets
@@ -147,11 +167,16 @@ values, and the demo's. They don't rule out a panic, or say how long a call take
 **Requesting**
 - An id that's parked or present is never requested, and has no open request.
 - An id has at most one open request. It isn't requested again before that one's deadline, unless the
-  source declines or is removed, or you submit, reject or mark the id. That a request does time out is
-  only tested.
-- While an id is missing, a source loses one try when its request times out, unless `rest` is set and
-  the timeout is silent. It loses all of them when it declines. Nothing else takes a try or gives one
-  back, so reconnecting doesn't.
+  source declines or is removed, or you say that it failed, or submit, reject or mark the id. That a
+  request does time out is only tested.
+- `failed` ends that source's request for that id and no other, and does nothing if there's none. It
+  rejects nothing, adds no source, and leaves the same ids missing. That the id keeps its place is only
+  tested.
+- `next_deadline` only gives an open request's deadline or the end of a rest, so nothing waits for a
+  request that has failed. That it gives the earliest, whenever there is one, is only tested.
+- While an id is missing, a source loses one try when its request times out or fails, unless `rest` is
+  set and the request is silent. It loses all of them when it declines. Nothing else takes a try or gives
+  one back, so reconnecting doesn't.
 - With `rest` set, silence never makes an id unobtainable. A request is silent when it's sent, and stays
   so until you call `submit`, `decline` or `heard_from` for its source. That those calls do end the
   silence is only tested.
@@ -181,7 +206,7 @@ values, and the demo's. They don't rule out a panic, or say how long a call take
   is only tested, and so is the text that a chain prints as.
 
 Also only tested are that every loop is found, which ids are requested first, `max_open`, the ties
-between ids and between sources, and what `status`, `source_status` and `next_deadline` say.
+between ids and between sources, and what `status` and `source_status` say.
 
 Besides the examples, random runs are checked step by step against a plain referee. It works out for
 itself what has to be released, which ids are requested and from whom, and which are rejected, why
