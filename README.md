@@ -161,10 +161,14 @@ values, and the demo's. They don't rule out a panic, or say how long a call take
 **Losing nothing**
 - `submit` adds the very item that you passed, `next` takes out the very item that it returns, and no
   other call adds, drops or changes one. So none comes back twice, or in place of another.
-- An item is only a duplicate or a conflict if one of its ids is parked or present. Which of the two it
-  is, is only tested.
+- `submit` only sets an item aside as a duplicate or a conflict if one of its ids is parked or present.
+  Telling those two apart is only tested. So is that `next` hands back a duplicate, a conflict or a
+  rejected item under the right one of those names.
 
 **Requesting**
+
+These rules rely on the room's record of your options, its sources, the missing ids and each request's
+deadline. That it records those correctly is only tested.
 - An id that's parked or present is never requested, and has no open request.
 - An id has at most one open request. It isn't requested again before that one's deadline, unless the
   source declines or is removed, or you say that it failed, or submit, reject or mark the id. That a
@@ -177,21 +181,19 @@ values, and the demo's. They don't rule out a panic, or say how long a call take
 - While an id is missing, a source loses one try when its request times out or fails, unless `rest` is
   set and the request is silent. It loses all of them when it declines. Nothing else takes a try or gives
   one back, so reconnecting doesn't.
-- With `rest` set, silence never makes an id unobtainable. A request is silent when it's sent, and stays
-  so until you call `submit`, `decline` or `heard_from` for its source. That those calls do end the
-  silence is only tested.
-- `poll` only gives up on an id when there's a source, none has a try left, and no request for it has
-  time left.
+- With `rest` set, silence never makes `poll` give up on an id. A request is silent when it's sent, and
+  stays so until you call `submit`, `decline` or `heard_from` for its source. That those calls do end
+  the silence is only tested.
+- `poll` only gives up on an id when the room has sources, none of them has a try left, and no request
+  for the id has time left. That it does give up then, so that items don't wait forever, is only tested.
+  So is that no other call gives up on an id.
 - `poll` only asks a source that has a try left, and never while another that has one, and can take a
   request, has been asked for that id less often. Each request counts, however it ended.
 - No request goes to a source that's resting, is at its limit, or is on trial with a request open. Only
-  `submit`, `decline`, `heard_from` and `remove_source` wake a source or cut its rest short. That they
-  do, when a rest starts, how long it is and that `poll` ends it are only tested.
+  `submit`, `decline`, `heard_from` and `remove_source` can wake a source or cut its rest short. That
+  they do wake it is only tested, and so is when a rest starts and ends.
 - After a poll, either `max_open` is reached, or no missing id is left unrequested while a source with a
   try left could take it.
-- These take the room's word for which ids are missing, which sources it has and what a request's
-  deadline is. Those are only tested. So are the list of sources in the cause, and that a source which
-  joins later is asked before another item is rejected for that id.
 
 **Rejecting**
 - When an item that's in the room is rejected, so are all of its ids, and no item that needs a rejected
@@ -203,7 +205,8 @@ values, and the demo's. They don't rule out a panic, or say how long a call take
   at an id that you rejected for that reason or another id of the same item, or at the id that's
   called unobtainable.
 - The proof would accept a chain that was true once and is out of date. So how long a rejection lasts
-  is only tested, and so is the text that a chain prints as.
+  is only tested, including that an unobtainable id gets another chance after a new source joins. So
+  are the sources that a cause lists, and the text that a chain prints as.
 
 Also only tested are that every loop is found, which ids are requested first, `max_open`, the ties
 between ids and between sources, and what `status` and `source_status` say.
