@@ -68,3 +68,71 @@ Each of these follows from what README.md or NOTES.md says, and each was seen.
    itself, and b is rejected, though ann's real a comes next.
 9. **Should a rejection reach through released items?** a and b, which needs it, are released, and I
    then reject a. A new item that needs b is still released.
+
+## January 2027, at cf85224 (a second review of the same code)
+Three more bugs, all of speed. I saw no answer that the rules forbid, and no panic.
+
+Tried, from callers that aren't committed, with no fault found:
+- Importing the package by `stet add`, with ids that are odd text, bytes, tuples, records or optionals,
+  and values that are NaN or can't be copied.
+- The referee, widened to 120 ids, 8 sources, packs of up to 5 ids and resent items: 3,000 runs of 500
+  steps.
+- A rejection chain of two million links, a loop of 200,000 sent three times, 2,000 sources, and ids
+  that differ only in their high bits.
+- 250,000 items arriving as pages, stripes or a shuffled grid, and 500 snapshots of the same files.
+- 12 million items from 5 million passing sources, with `forget`. Memory stayed at 14 MB.
+
+Times are for `stet build`, with Int ids and three runs at once on four cores. In each timed sync I
+answer the oldest open request, poll, and drain `next`, and nothing times out. "The README's options" are
+as above.
+
+### Bugs
+1. **Files that no source has make a sync take four minutes, with the README's options.**
+   - Input: ann sends a base image, which needs 100,000 files. bo sends 5,000 items, which each need the
+     base and one file of their own. At the start, bo declines the base's files and ann declines the
+     others. Then ann supplies each file that she's asked for, and bo declines each.
+   - Right: about a second. It takes 0.4 s if bo has his files, and 0.1 s with the default options. The
+     README warns that rejections cost, and says to batch them, but I never call `reject` here.
+   - Seen: the right 100,001 releases and 5,000 rejections, after 240 s (13 s for 20,000 and 2,000).
+2. **Seventeen plain chains take five minutes if they grow while their history is fetched.**
+   - Input: the default options, and one source. I submit the tips of 17 chains, which have 100,000
+     items in all. With each answer, one new item arrives on top of a chain, taking them in turn.
+   - Right: about a second, as the README gives for plain chains. The same items in 16 chains take 0.25 s.
+     It warns that exact counts can be slow, but only advises `count_limit` for thousands of missing ids
+     or for merges. Here at most 17 are missing, and nothing merges.
+   - Seen: all 199,983 are released, after 324 s (24 s for 40,000, and 0.7 s with `count_limit: 1_000`).
+     If each new item instead needs the one just fetched, as a comment would, it takes 110 s.
+3. **`max_open_per_source` makes a sync quadratic while an id that many items need awaits its turn.**
+   - Input: `max_open_per_source: 6`, and one source. Six plain chains each have 50,001 items parked, and
+     50,000 older ones to fetch. Another 50,000 items each need x.
+   - Right: about a second. With one source, `max_open: 6` means the same, and takes 1.1 s. At most seven
+     ids are missing, nothing merges, and no request fails.
+   - Seen: all are released, after 108 s (26 s at half the size, and 0.9 s with the README's options).
+
+### For the owner to decide
+Each of these follows from what README.md or NOTES.md says, and each was seen.
+1. **Should a mirror that answers every request be given up on?** With the defaults, b needs 100 files,
+   and ann answers her requests in order, one a second. At 30 s, after 30 answers, b is rejected because
+   "no source supplied f26". With the README's options and an answer every 3 s, that happens at 32 s.
+   Nothing warns that `timeout` has to cover the whole queue at a source, which retries make longer.
+2. **Should two short outages reject an item, with `rest` set?** With the README's options, ann is asked
+   for x at 0 s and 50 s. Each time her keep-alive comes a second later, and then the network goes down.
+   b is rejected at 60 s. The README's "2 or more" tries only cover one outage.
+3. **Should a rejection cost as much as a whole chain, despite `count_limit`?** With the README's options
+   and one source, I fetch 7 chains of 100,000 items in all. With each answer, I reject one new reply to a
+   tip. That takes 151 s, against 0.5 s if I keep them. The README's warning suggests that the cost goes
+   with the number of missing ids, and here each reply waits for just one.
+4. **Should a corrected batch have to come parent first?** a and b are rejected as a loop. The source
+   mends b, and sends a and then b. a is rejected again for the old loop, and only b is released.
+5. **Should a copy that could be released lose to one that can't?** ann's a needs z, as a delta would.
+   bo's a needs nothing, and comes back as a duplicate. Nobody has z, so a and its dependent b are
+   rejected. Sent again, b is rejected at once, and bo is never asked for a.
+6. **Should the README warn that `forget` can release an item twice?** ann's request for a times out, and
+   bo supplies it. I forget a to save memory, ann's late answer comes, and a is released again.
+7. **Should `mark_present` undo the rejection of a whole pack?** One item provides a and b, and is
+   released. I reject a, and then mark it present. An item that needs b is now rejected because "no source
+   supplied b", though ann answers each request with the pack, which is a conflict.
+8. **Should a pack be able to refer to its own ids?** One that provides a and b, and needs a, is rejected
+   as a loop. That's what listing the parents of all its commits gives. Only NOTES.md says so.
+9. **Should a long chain print in full?** The README's sample prints each rejected item's chain. For a
+   history of 10,000 items whose root is rejected, that's 890 MB of text. For 100,000 it's 94 GB.
