@@ -1,6 +1,8 @@
-import waitroom { Item, Outcome, Room }
+import waitroom { Item, Options, Outcome, Room }
 
 pub type TextRoom = Room<Text, Text, Text>
+
+pub const readme_options = Options { rest: 30s, max_open_per_source: 6, count_limit: 1_000 }
 
 // Submits an item, whose ids are given as words. Its value is the ids that it provides.
 pub fn send(edit room: TextRoom, provides: Str, needs: Str = "", source: Str = "ann") {

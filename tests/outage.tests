@@ -1,6 +1,6 @@
 import random
 import waitroom { Item, Options, Room }
-import ./helpers { at }
+import ./helpers { at, readme_options }
 
 type Mirror = north | south | west
 
@@ -18,7 +18,6 @@ data Losses { percent: Int = 0, are_reported: Bool = false }
 
 const commit_count = 20_000
 const branch_count = 16
-const readme_options = Options { rest: 30s, max_open_per_source: 6, count_limit: 1_000 }
 
 fn commit(id: Int, source: Mirror) -> Item<Int, Mirror, Int> {
   needs: List<Int> = if id >= branch_count { [id - branch_count] } else { [] }
