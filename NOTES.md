@@ -1,12 +1,9 @@
 # Notes
 
 ## Open questions about the spec
-- **With `rest` set, should `failed` use a try even if the source hasn't been heard from?** The ticket
-  says that it costs a try "as a timeout does", but rule 9 says that silence alone never does. If it did,
-  an outage that refuses connections would reject all that's parked within a few polls. So rule 9 is
-  kept: such a failure uses no try, and the source rests, as after a silent timeout. The price is that a
-  stray failure can rest a healthy source until it's next heard from, and that an id may wait without
-  end on a source that always fails before it's heard from.
+- **Should a source that's gone for good keep an id set back?** A reconnection clears no count, and the
+  room can't tell one from a source that never returns. So a removed source's counts still stand, and
+  the id goes after the others for as long as it's missing. It's still requested when there's room.
 
 ## Rules that must always hold
 1. No item is released twice, even if several sources send it.
@@ -17,14 +14,18 @@
 6. An id is only called unobtainable when each of the room's sources has declined it, or has used all of
    its tries on requests that timed out or failed.
 7. When not everything can be requested at once, the ids that block the most go first, of those that a
-   source with a try left can take now.
+   source with a try left can take now, and that aren't set back.
 8. No source is asked for an id while another that has a try left, and can take a request now, has been
    asked for it less often.
-9. With `rest` set, silence alone never uses a try, so it never makes an id unobtainable.
+9. With `rest` set, silence alone never uses a try, so it never makes an id unobtainable. That goes for a
+   silent failure too, even if it means asking for an id without end.
 10. No request goes to a source that's resting, is at its limit, or is on trial with a request open.
 11. After a poll, either `max_open` is reached, or no missing id is left unrequested while a source with
     a try left could take it.
 12. Once I've said that a request failed, nothing waits for that request's deadline.
+13. An id that's set back never takes a slot or a source ahead of one that isn't, and that could have
+    had it.
+14. Setting an id back only changes the order of ids. Without `rest`, none is set back.
 
 ## Other rules
 - An item is known by the ids that it provides, and the first item to provide an id keeps it. Each
@@ -57,6 +58,12 @@
 - A failure is silent in the same way, as of the call to `failed`. That call isn't given the time, so the
   rest starts at the next poll, unless the source is heard from or removed first. Until then its status
   is unchanged.
+- Each missing id has a count, for each source, of its silent timeouts and silent failures. A request
+  that uses a try isn't counted. The id is set back while any count is 2 or more. Among those set back,
+  the one whose highest count is lowest goes first, and ties go in the usual order.
+- All of a source's counts return to 0 when it sends an item that provides an id for which it has an open
+  request, even if that item is rejected or nothing needs it any more. A duplicate, a conflict, a
+  decline, a keep-alive, a reconnection or an answer to a request that has ended clears none.
 - A source is resting until the first poll at or after the rest's end, and is then on trial. A probe is
   a request that's sent during the trial, and only its silent timeout or failure starts another rest,
   twice as long. One that's closed because its id arrived, was marked or was rejected leaves the source

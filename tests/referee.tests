@@ -56,6 +56,7 @@ pub type Referee {
   asks: Map<(Id, Source), Int> = Map(),
   tries_used: Map<(Id, Source), Int> = Map(),
   declines: Set<(Id, Source)> = Set(),
+  silences: Map<(Id, Source), Int> = Map(),
 
   // The missing ids, starting with the one that has been missing longest.
   missing: List<Id> = [],
@@ -157,6 +158,12 @@ fn Referee.urgency(self, id: Id) -> Int {
   if @options.count_limit is some(limit) { min(count, limit) } else { count }
 }
 
+// An id's highest count of silences if it's set back, or else 0.
+fn Referee.setback(self, id: Id) -> Int {
+  counts = Source.all.map(source => @silences.get((id, source)) else 0)
+  counts.filter(count => count >= 2).max() else 0
+}
+
 fn Referee.settle(edit self, id: Id) { @open.retain(request => request.id != id) }
 
 fn Referee.source_status(self, source: Source) -> SourceStatus {
@@ -177,12 +184,19 @@ fn Referee.hear(edit self, source: Source) {
 
 fn Referee.time_out(edit self, request: Request<Id, Source>) {
   Request { id, source, .. } = request
-  if @options.rest is some(rest) and not @heard.has(id) {
-    if @source_status(source) == :awake { @start_rest(source, rest) }
-    if @probes.has(id) { @start_rest(source, @naps[source].1 * 2) }
+  if @options.rest is not none and not @heard.has(id) {
+    @silences.increment((id, source))
+    @rest_after(request)
   } else {
     @tries_used.increment((id, source))
   }
+}
+
+fn Referee.rest_after(edit self, silent: Request<Id, Source>) {
+  Request { id, source, .. } = silent
+  rest = @options.rest else panic("only a room with rests has silent requests")
+  if @source_status(source) == :awake { @start_rest(source, rest) }
+  if @probes.has(id) { @start_rest(source, @naps[source].1 * 2) }
 }
 
 fn Referee.failed(edit self, id: Id, source: Source) {
@@ -190,6 +204,7 @@ fn Referee.failed(edit self, id: Id, source: Source) {
   position = @open.find_where(request => request.id == id and request.source == source) else return
   request = @open.remove(position)
   if @options.rest is not none and not @heard.has(id) {
+    @silences.increment((id, source))
     @silent_failures.push(request)
   } else {
     @tries_used.increment((id, source))
@@ -210,6 +225,10 @@ fn Referee.submit(edit self, item: Entry) {
   if taken.is_empty() {
     @held.push(item)
     @verdicts.judge_afresh(item.provides, item.needs, @sources)
+    if @open.any(request => request.source == item.source and item.provides.has(request.id)) {
+      @silences.retain(((_, source), _) => source != item.source)
+    }
+
     for id in item.provides { @settle(id) }
   } else if item.provides.all(id => taken.has(id)) {
     expect @room.next() is some(:duplicate(back)) and back == item
@@ -276,7 +295,7 @@ fn Referee.forget(edit self, id: Id) {
 fn Referee.poll(edit self, elapsed: Duration) {
   @now += elapsed
   requests = @room.poll(@now)
-  for request in replace(edit @silent_failures, []) { @time_out(request) }
+  for request in replace(edit @silent_failures, []) { @rest_after(request) }
   for request in @open.filter(request => request.deadline <= @now) { @time_out(request) }
   for source in Source.all {
     if @source_status(source) is :resting(end) and end <= @now { @naps[source].0 = :on_trial }
@@ -294,7 +313,7 @@ fn Referee.poll(edit self, elapsed: Duration) {
 
   // The sort is stable, so the id that has been missing longest wins a tie.
   var expected = List<Request<Id, Source>>()
-  for id in @waiting().sorted_by(id => -@urgency(id)) {
+  for id in @waiting().sorted_by(id => (@setback(id), -@urgency(id))) {
     if @open.size == @options.max_open { break }
     source = @whose_turn(id) else continue
     times = @times_asked(id, source)
@@ -316,9 +335,18 @@ fn Referee.poll(edit self, elapsed: Duration) {
   }
 
   for id in @waiting() {
+    // An id that's set back has taken no source that this one could have had, unless it is too.
+    if @setback(id) == 0 {
+      expect requests.all(request => @setback(request.id) == 0 or @is_spent(id, request.source))
+    }
+
+    // If a source is still free for it, then every slot went to an id that's at least as deserving.
     if not @sources.any(source => @could_ask(id, source)) { continue }
     expect @open.size == @options.max_open
-    expect requests.all(request => @urgency(request.id) >= @urgency(id))
+    for request in requests {
+      expect @setback(request.id) <= @setback(id)
+      expect @setback(request.id) < @setback(id) or @urgency(request.id) >= @urgency(id)
+    }
   }
 }
 
@@ -454,5 +482,6 @@ fn Referee.check_state(edit self) {
   @asks = @asks.filter(((id, _), _) => @is_missing(id))
   @tries_used = @tries_used.filter(((id, _), _) => @is_missing(id))
   @declines = @declines.filter(((id, _)) => @is_missing(id))
+  @silences = @silences.filter(((id, _), _) => @is_missing(id))
   for request in @open { _ = @asks.get_or_insert((request.id, request.source), 1) }
 }
