@@ -102,11 +102,19 @@ that it doesn't have an id. [tests/outage.tests](tests/outage.tests) plays such 
   while it has none open. If that times out or fails silently, it rests twice as long, up to `max_rest`.
 - Ids choose their sources in turn, starting with the one that blocks the most. One that no source with
   a try left can take is passed over. It keeps its place, takes no slot and holds up no other id.
+- An id is *set back* once two of its requests to the same source have ended silently. It then goes after
+  every id that isn't, but is still requested when there's room. Among those set back, the one whose
+  highest count at any source is lowest goes first.
+- All of a source's counts return to 0 when it sends an item that provides an id for which it has an open
+  request. A duplicate, a conflict, a decline, a keep-alive or a reconnection clears none.
 
 **With `rest` set, an id may wait without end on a source that stays silent.** Removing that source
 settles it. So do keep-alives from a source that never declines, since its timeouts then use its tries.
 A request that fails before the next keep-alive is still silent, and each keep-alive wakes its source to
 be asked again. To have such a failure use a try, call `heard_from` just before `failed`.
+
+The id may wait like that even if another source has it, when each of that source's probes goes to a bad
+id that's set back no further. So remove a source that has been silent for long.
 
 ## Sources that reconnect
 An id is unobtainable once each of the room's sources has declined it, or has used all of its tries on

@@ -152,6 +152,7 @@ pub fn Room.submit(edit self, take item: Item<Id, Source, Value>) {
   @scheduler.heard_from(item.source)
   taken = item.provides.filter(id => @parking.is_taken(id))
   if taken.is_empty() {
+    @scheduler.note_supplied(item.provides, item.source)
     @note_arrival(item)
     @admit(item)
   } else if taken.size == item.provides.size {
@@ -198,8 +199,8 @@ pub fn Room.next(edit self) -> Outcome<Id, Source, Value>? {
 // you've changed the room, and at `next_deadline`. It rejects the ids that have run out of sources,
 // so call `next` afterward.
 //
-// The ids that block the most items get the first pick of the slots and the sources. One that no
-// source can take now is passed over, and keeps its place.
+// The ids that block the most items get the first pick of the slots and the sources, unless silence
+// has set them back. One that no source can take now is passed over, and keeps its place.
 pub fn Room.poll(edit self, now: MonotonicTime) -> List<Request<Id, Source>> {
   claim every request in result { not @parking.is_taken(request.id) }
 
@@ -411,7 +412,7 @@ pub fn Room.source_status(self, source: Source) -> SourceStatus { @scheduler.sou
 // The number of items that have been submitted, and that `next` hasn't handed back.
 pub fn Room.size(self) -> Int { @parking.size() + @returns.size }
 
-// Opens as many requests as there's room for, starting with the ids that block the most.
+// Opens as many requests as there's room for, in order of priority.
 fn Room.request_due(edit self, now: MonotonicTime) -> List<Request<Id, Source>> {
   claim @parking.keeps_items(old @parking) and @scheduler.only_opened(result, old @scheduler)
   claim @scheduler.chose_fairly(result, old @scheduler) and @scheduler.is_saturated()

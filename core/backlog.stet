@@ -1,11 +1,11 @@
-// The ids that are waiting to be requested, in order of how much they block. Each is known by a
-// serial number, and the smaller one wins a tie.
+// The ids that are waiting to be requested, in order of priority. Each is known by a serial number,
+// and the smaller one wins a tie.
 
 import sorted { SortedMap }
-import ./passed { Passed, Rank }
+import ./passed { Passed, Priority, Rank }
 
-// Stands for the count in the rank of an id that hasn't been counted. It comes before any real one.
-const uncounted = Int.min_value()
+// Stands for the priority of an id that hasn't been counted. It comes before any real one.
+const uncounted: Priority = (-1, 0)
 
 pub type Backlog<Id: Copy + Owned, Source: Key + Copy + Owned> {
   unranked: SortedMap<Int, Id> = SortedMap.new(),
@@ -132,7 +132,7 @@ pub fn Backlog.first_uncounted(
   if rank.0 == uncounted { (rank, id) } else { none }
 }
 
-// The id that blocks the most, of those that have been ranked, or else the oldest. It leaves out
+// The first id, of those that have been ranked, or else the oldest. It leaves out
 // those that were passed over, unless one of these sources might now take them.
 pub fn Backlog.top(self, sources: Set<Source>, can_take: pure fn(Source) -> Bool) -> (Rank, Id)? {
   claim if result is some((rank, id)) { @has(rank.1, id) }
@@ -156,11 +156,11 @@ pub fn Backlog.top(self, sources: Set<Source>, can_take: pure fn(Source) -> Bool
   ((uncounted, oldest.key), oldest.value)
 }
 
-pub fn Backlog.set_rank(edit self, serial: Int, id: Id, count: Int) {
+pub fn Backlog.set_rank(edit self, serial: Int, id: Id, priority: Priority) {
   proved require @has(serial, id)
   claim @keeps_ids(old self) and @bars_no_more(old self)
 
   @remove(serial)
-  @ranks[serial] = (-count, serial)
-  _ = @ranked.put((-count, serial), id)
+  @ranks[serial] = (priority, serial)
+  _ = @ranked.put((priority, serial), id)
 }

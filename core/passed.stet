@@ -5,8 +5,11 @@
 // source. An edit takes logarithmic time, and memory depends on the sources that are out of tries,
 // however many others there are.
 
-// An id's count of blocked items, negated so that the largest comes first, and its serial number.
-pub type Rank = (Int, Int)
+// How far an id is set back, and its count of blocked items, negated so that the largest is first.
+pub type Priority = (Int, Int)
+
+// An id's priority, and its serial number.
+pub type Rank = (Priority, Int)
 
 // The spent sources are those that had no try left when the id was passed over.
 type Entry<Id: Owned, Source: Key + Owned> { id: Id, rank: Rank, spent: Set<Source> }

@@ -16,7 +16,7 @@ test "the first id that a source can take is found, as ids come, move and go" (s
   serial_count = 1 + rng.below(60)
   for _ in 0..150 {
     serial = rng.below(serial_count)
-    rank = (-rng.below(8), serial)
+    rank = ((rng.below(2), -rng.below(8)), serial)
     match rng.below(4) {
       0 => {
         passed.remove(serial)

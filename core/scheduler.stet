@@ -4,6 +4,7 @@ import ./backlog { Backlog }
 import ./passed { Rank }
 import ./requests { Request, Requests }
 import ./rests { Rests, SourceStatus }
+import ./silences { Silences }
 import ./turns { Turns }
 
 pub type Positive = Size where it >= 1
@@ -25,7 +26,7 @@ pub data Options {
   count_limit: Positive? = none,
 
   // How long a source is left alone after a request times out or fails, if it hasn't been heard
-  // from since that was sent. Such a request then uses no try.
+  // from since that was sent. Such a request then uses no try, but two of them set its id back.
   rest: Timeout? = none,
 
   // A rest doubles each time that the source stays silent, up to this.
@@ -44,6 +45,7 @@ pub type Scheduler<Id: Key + Copy + Owned, Source: Key + Copy + Owned> {
   wanted: Map<Id, Wanted<Source>> = Map(),
   requests: Requests<Id, Source>,
   rests: Rests<Source> = Rests.new(),
+  silences: Silences<Id, Source> = Silences.new(),
 
   // The wanted ids that have no open request.
   backlog: Backlog<Id, Source> = Backlog.new(),
@@ -377,8 +379,19 @@ pub fn Scheduler.failed(edit self, id: Id, source: Source) {
   @close_unanswered(id)
   if is_silent and @options.rest is not none {
     @rests.note_failure(source)
+    @count_silence(id, source)
   } else if edit @wanted.get(id) is some(wanted) {
     wanted.turns.use_try(source)
+  }
+}
+
+// Notes that a source has sent a new item with these ids. If it has an open request for one, then
+// it works, and its silences no longer count against any id.
+pub fn Scheduler.note_supplied(edit self, ids: [Id], source: Source) {
+  claim identical(self, Scheduler { ..old self, silences: @silences, backlog: @backlog })
+
+  if @silences.has_any(source) and ids.any(id => @requests.source(id) == source) {
+    for id in @silences.clear_source(source) { @recount(id) }
   }
 }
 
@@ -409,10 +422,12 @@ pub fn Scheduler.want(edit self, id: Id) {
 // Notes that nothing needs this id any more. Its request stays open, since the source is still at
 // work on it, and the id could otherwise be needed again and get a second one.
 pub fn Scheduler.unwant(edit self, id: Id) {
-  if @wanted.swap_remove(id) is some(wanted) { @backlog.remove(wanted.serial) }
+  wanted = @wanted.swap_remove(id) else return
+  @backlog.remove(wanted.serial)
+  @silences.clear_id(id)
 }
 
-// Notes that the number of items that this id blocks may have changed.
+// Notes that the number of items that this id blocks, or its setback, may have changed.
 pub fn Scheduler.recount(edit self, id: Id) {
   if @wanted.get(id) is some(wanted) { @backlog.unrank(wanted.serial) }
 }
@@ -495,7 +510,7 @@ pub fn Scheduler.rank(edit self, count_blocked: fn(Id, Int) -> Int) {
     if @has_to_wait(id) {
       @pass_over(rank, id)
     } else {
-      @backlog.set_rank(rank.1, id, count_blocked(id, limit))
+      @backlog.set_rank(rank.1, id, (@silences.setback(id), -count_blocked(id, limit)))
     }
   }
 }
@@ -607,9 +622,15 @@ fn Scheduler.time_out(edit self, id: Id, now: MonotonicTime) {
   @close_unanswered(id)
   if is_silent and @options.rest is some(rest) {
     @rests.note_silence(source, now, rest, @options.max_rest)
+    @count_silence(id, source)
   } else if edit @wanted.get(id) is some(wanted) {
     wanted.turns.use_try(source)
   }
+}
+
+// The id's request has only just closed, so it has no rank yet that this could put out of date.
+fn Scheduler.count_silence(edit self, id: Id, source: Source) {
+  if @wanted.has(id) { @silences.add(id, source) }
 }
 
 fn Scheduler.close_unanswered(edit self, id: Id) {

@@ -102,7 +102,7 @@ test "an id that's set back starts afresh if it goes missing again" {
   var room = room_that_set_x_back()
   for id in ["p", "q"] { room.reject(id, "forged") }
   for id in ["t", "u"] { send(edit room, id, "x") }
-  expect next_probe(edit room) == "x from ann at 240"
+  expect next_probe(edit room) == "x from ann at 120"
 }
 
 test "one silence from each of several sources sets no id back" {
@@ -120,5 +120,26 @@ test "timeouts that use a try set no id back" {
   for elapsed in [0s, 10s, 20s] {
     expect poll(edit room, elapsed) == ["x from ann"]
     room.heard_from("ann")
+  }
+}
+
+// NOTES.md asks whether this is right.
+test "two ids that are set back in step keep their sources, until one is heard from or removed" {
+  var room = TextRoom.new(readme_options)
+  send(edit room, "b", "x")
+  send(edit room, "d", "y", "bo")
+  room.decline("x", "bo")
+  for elapsed in [0s, 40s, 110s, 240s, 490s] {
+    expect poll(edit room, elapsed) == ["x from ann", "y from bo"]
+    expect poll(edit room, elapsed + 10s) == []
+  }
+
+  if each(true, false) {
+    room.heard_from("ann")
+    expect poll(edit room, 501s) == ["x from ann", "y from ann"]
+  } else {
+    room.remove_source("bo")
+    expect next_probe(edit room) == "x from ann at 800"
+    expect next_probe(edit room) == "y from ann at 1110"
   }
 }
