@@ -53,13 +53,29 @@ and its `cause()` is `refused`, `unobtainable` or `loop`.
 
 | Option, as in `Room<…>.new(Options { … })` | Default | Meaning |
 |-|-|-|
-| `timeout` | 10s | How long a source has to answer before another is asked. |
+| `timeout` | 10s | How long a source has to answer before another is asked, counted from the poll. |
 | `max_open` | 16 | How many requests may be open at once. If more ids are missing, those that block the most items are picked. |
 | `tries_per_source` | 2 | How many of a source's requests for an id may time out or fail before it's no longer asked for that id. |
 | `count_limit` | none | Ids that block at least this many items count as equal. See below. |
 | `rest` | none | How long a source that has gone silent is left alone. If it's set, silence uses no tries. |
 | `max_rest` | 5m | The longest that a rest may be. |
 | `max_open_per_source` | none | How many requests may be open at once to any one source. |
+
+**`timeout` has to cover the whole queue at a source.** The room can't tell a queued request from a lost
+one, so a source that answers every request can still run out of tries. With the defaults, if b needs 100
+files and ann answers one a second, then b is rejected at 30 s because "no source supplied f26". Setting
+`rest` doesn't help, since she isn't silent. The queue can be as long as `max_open`, or
+`max_open_per_source` if that's lower. Take the time that your slowest source needs for one answer, and
+do one of these, with some to spare:
+- Set `timeout` to more than that time multiplied by the queue's length. ann needs 16 s for 16 requests,
+  so use `timeout: 20s`.
+- Set `max_open_per_source` to less than `timeout` divided by that time. With 10 s, 6 suits ann, but a
+  source that takes 3 s for each answer can only be given 3.
+
+**One stray failure can cost a whole `rest`,** if its source hasn't been heard from since that request was
+sent. Fetching a chain of 2,000 from three mirrors, with one request in twenty failing, took 1,015 s by
+the room's clock with a `rest` of 30 s, and 108 s with one of 1 s. If such failures are common, keep
+`rest` short. It still doubles through a real outage.
 
 ## When a request fails
 Call `failed` when you know that a request got nowhere, as when the connection is refused or is reset
