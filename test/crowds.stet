@@ -5,6 +5,7 @@ import waitroom { Item, Options, Request, Room }
 const ann = 0
 const bo = 1
 const readme_options = Options { rest: 30s, max_open_per_source: 6, count_limit: 1_000 }
+const limited = Options { count_limit: 1_000 }
 
 // The slowest case takes a tenth of this, and one that takes quadratic time goes over.
 const time_limit = 10s
@@ -60,6 +61,19 @@ fn lost_files_over_a_base(edit sync: Sync) {
   check(sync.released == 100_001 and sync.rejected == 5_000, "only bo's items are rejected")
 }
 
+// A chain grows on one of two snapshots, while their files are fetched.
+fn chain_over_two_snapshots(edit sync: Sync) {
+  for id in [1, 2] { sync.send(id, files(10_000)) }
+  sync.poll()
+  for round in 0..10_000 {
+    if round < 1_000 { sync.send(3 + round, [2 + round]) }
+    sync.send(sync.oldest_request().id, [])
+    sync.poll()
+  }
+
+  check(sync.released == 11_002, "all are released")
+}
+
 fn is_fast(name: Str, options: Options, run: fn(edit Sync) fails TooSlow) -> Bool {
   start = Clock.monotonic()
   var sync = Sync { room: Room.new(options), give_up_at: start + time_limit }
@@ -75,5 +89,6 @@ fn is_fast(name: Str, options: Options, run: fn(edit Sync) fails TooSlow) -> Boo
 fn main() -> u8 {
   var verdicts = List<Bool>()
   verdicts.push(is_fast("lost files over a base", readme_options, lost_files_over_a_base))
+  verdicts.push(is_fast("a chain over two snapshots", limited, chain_over_two_snapshots))
   if verdicts.has(false) { 1 } else { 0 }
 }
