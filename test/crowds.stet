@@ -74,6 +74,61 @@ fn chain_over_two_snapshots(edit sync: Sync) {
   check(sync.released == 11_002, "all are released")
 }
 
+// How the item 0 and its fellows need the files, and what keeps happening to what needs that item.
+type Base = one_item | two_snapshots | overlapping_snapshots | layers
+type Churn = fan_grows | chain_grows | files_are_lost | replies_are_rejected
+
+fn Sync.send_base(edit self, base: Base, all: [Int]) {
+  tenth = all.size / 10
+  match base {
+    :one_item => @send(0, copy all)
+    :two_snapshots => for id in 0..2 { @send(id, copy all) }
+    :overlapping_snapshots => for id in 0..5 { @send(id, copy all[id * tenth..(id + 6) * tenth]) }
+    :layers => {
+      @send(0, [1, 2, 3, 4, 5])
+      for id in 0..5 {
+        @send(id + 1, copy all[2 * id * tenth..2 * (id + 1) * tenth])
+      }
+    }
+  }
+}
+
+// In each round, what most of the files block changes, and one of them arrives. bo lacks two in
+// three, and only says so once they've been counted.
+fn churn_over_a_base(edit sync: Sync, base: Base, churn: Churn) {
+  all = files(100_000)
+  sync.room.add_source(bo)
+  sync.send_base(base, all)
+  sync.poll()
+  for file in all.filter(file => file % 3 != 0 and sync.room.status(file) == :missing) {
+    sync.room.decline(file, bo)
+  }
+
+  for id in 10..2_010 {
+    match churn {
+      :fan_grows => sync.send(id, [0])
+      :chain_grows => sync.send(id, [if id == 10 { 0 } else { id - 1 }])
+      :files_are_lost => {
+        sync.send(id, [0, 10_000 + id])
+        sync.room.decline(10_000 + id, ann)
+        sync.poll()
+        sync.room.decline(10_000 + id, bo)
+      }
+      :replies_are_rejected => {
+        sync.send(id, [0])
+        sync.poll()
+        if id % 4 > 0 { sync.room.reject(id, "forged") }
+      }
+    }
+
+    Request { id: file, source, .. } = sync.oldest_request()
+    sync.send(file, [], source)
+    sync.poll()
+  }
+
+  check(sync.released == 2_000, "each file that was sent is released")
+}
+
 fn is_fast(name: Str, options: Options, run: fn(edit Sync) fails TooSlow) -> Bool {
   start = Clock.monotonic()
   var sync = Sync { room: Room.new(options), give_up_at: start + time_limit }
@@ -90,5 +145,16 @@ fn main() -> u8 {
   var verdicts = List<Bool>()
   verdicts.push(is_fast("lost files over a base", readme_options, lost_files_over_a_base))
   verdicts.push(is_fast("a chain over two snapshots", limited, chain_over_two_snapshots))
+  for (label, options) in [("defaults", Options {}), ("README's options", readme_options)] {
+    for base in Base.all {
+      for churn in Churn.all {
+        name = "{churn.name} over {base.name}, with the {label}"
+        verdicts.push(
+          is_fast(name, options, (edit sync) => churn_over_a_base(edit sync, base, churn))
+        )
+      }
+    }
+  }
+
   if verdicts.has(false) { 1 } else { 0 }
 }
