@@ -9,17 +9,25 @@ part of parking
 
 pub type Change = arrival | removal
 
+// An item is wide if it has more needs than this. Only speed depends on it.
+const few_needs = 8
+
+// For each wide item, the needs that counts have reached it through. Dropping those counts then
+// doesn't look at its other needs, of which there may be thousands.
+type Trails<Id: Key + Copy + Owned> = Map<Ticket, Set<Id>>
+
 // The count stops at the limit, which has to be the same in every call.
 pub fn Parking.count_blocked(edit self, id: Id, limit: Int) -> Int {
   // Along an unbranched line, each item blocks one more than the next. Keeping those counts makes
   // each step back through a history take constant time.
   var line = List<Ticket>(), waiting = Set<Ticket>(), count = 0
   add_up_to(limit, edit waiting, @waiters.by_id.get(id))
+  add_to_trails(edit @trails, waiting, 0, id)
   while waiting.size == 1 and @items[waiting.key_at(0)].weight is none {
     ticket = waiting.key_at(0)
     line.push(ticket)
     waiting.clear()
-    add_up_to(limit, edit waiting, @dependents(ticket))
+    @add_dependents(ticket, limit, edit waiting)
   }
 
   if waiting.size == 1 and @items[waiting.key_at(0)].weight is some(weight) {
@@ -41,24 +49,33 @@ pub fn Parking.count_blocked(edit self, id: Id, limit: Int) -> Int {
 
 // Drops the counts that change when an item with these needs comes or goes. Returns the ids whose
 // counts those were, and perhaps others that nothing provides.
-pub fn Parking.drop_counts(edit self, needs: [Id], change: Change) -> List<Id> {
+pub fn Parking.drop_counts(edit self, needs: [Id], change: Change, limit: Int) -> List<Id> {
   var pending = copy needs, stale = List<Id>()
   while pending.pop() is some(id) {
-    if @provider(id) is some(ticket) {
-      edit parked = @items[ticket]
-      is_stale = match change {
-        :arrival => parked.is_counted_exactly
-        :removal => parked.is_counted
-      }
-
-      if not is_stale { continue }
-      pending.extend(parked.item.needs)
-      parked.is_counted = change == :arrival
-      parked.is_counted_exactly = false
-      parked.weight = none
-    } else {
+    ticket = @provider(id) else {
       stale.push(id)
+      continue
     }
+
+    edit parked = @items[ticket]
+    is_stale = match change {
+      :arrival => parked.is_counted_exactly
+      :removal => parked.is_counted
+    }
+
+    if not is_stale { continue }
+    if edit @trails.get(ticket) is some(trail) {
+      // While this many items need it, each count that passes through it stays at the limit.
+      if change == :removal and (@waiters.by_id.get(id)?.size else 0) >= limit { continue }
+      pending.extend(trail.keys())
+      trail = trail.filter(need => change == :arrival and @providers.has(need))
+    } else {
+      pending.extend(parked.item.needs)
+    }
+
+    parked.is_counted = change == :arrival
+    parked.is_counted_exactly = false
+    parked.weight = none
   }
 
   stale
@@ -72,10 +89,32 @@ fn add_up_to(limit: Int, edit found: Set<Ticket>, more: read Set<Ticket>?) {
   }
 }
 
+// Notes that a count has found the items from this position on through this id.
+fn add_to_trails<Id: Key + Copy + Owned>(
+  edit trails: Trails<Id>,
+  found: Set<Ticket>,
+  start: Int,
+  id: Id,
+) {
+  for at in start..found.size {
+    if edit trails.get(found.key_at(at)) is some(trail) { trail.add(id) }
+  }
+}
+
+fn Parking.add_dependents(edit self, ticket: Ticket, limit: Int, edit found: Set<Ticket>) {
+  start = found.size
+  add_up_to(limit, edit found, @dependents(ticket))
+
+  // Any of the item's ids leads back to it, whichever its dependents need.
+  if not @trails.is_empty() and @items[ticket].item.provides.first() is some(id) {
+    add_to_trails(edit @trails, found, start, id)
+  }
+}
+
 fn Parking.count_with_dependents(edit self, take tickets: Set<Ticket>, limit: Int) -> Int {
   var found = tickets, visited = 0
   while visited < found.size < limit {
-    add_up_to(limit, edit found, @dependents(found.key_at(visited)))
+    @add_dependents(found.key_at(visited), limit, edit found)
     visited += 1
   }
 

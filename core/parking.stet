@@ -26,7 +26,7 @@ type Parked<Id: Owned, Source: Key + Owned, Value: Owned> {
   is_counted_exactly: Bool = false,
 
   // The number of items that this one blocks, plus itself, if that's being kept. Past the count
-  // limit, it may be too low.
+  // limit, it may be out of date.
   weight: Int? = none,
 }
 
@@ -39,6 +39,7 @@ pub type Parking<Id: Key + Copy + Owned, Source: Key + Copy + Owned, Value: Owne
 
   waiters: Waiters<Id> = Waiters {},
   pools: Pools = Pools {},
+  trails: Trails<Id> = Map(),
 
   present: Present<Id> = Map(),
 
@@ -188,6 +189,7 @@ pub fn Parking.park(edit self, take item: Item<Id, Source, Value>) -> Ticket {
   add_provider(edit @providers, item.provides, ticket)
   @waiters.add(item.needs, ticket)
   @pools.add(ticket, item.provides, item.needs, @providers, @waiters)
+  if item.needs.size > few_needs { @trails[ticket] = Set() }
 
   var parked = Parked { item, place: @line.add_last(), met: 0 }
   if parked.check_needs(@present) { _ = @ready.put(ticket, ()) }
@@ -266,6 +268,7 @@ pub fn Parking.remove(edit self, ticket: Ticket) -> Item<Id, Source, Value> {
   _ = @ready.remove(ticket)
   @line.remove(parked.place)
   @pools.remove(ticket, parked.item.needs, @providers)
+  @trails.swap_remove(ticket)
   remove_provider(edit @providers, parked.item.provides)
   @waiters.remove(parked.item.needs, ticket)
   take parked.item

@@ -75,16 +75,19 @@ test "a count is right until it's dropped, as items come and go" (seed: u64) {
       var doomed = Set.of([ticket]), done = 0
       while done < doomed.size {
         item = parking.remove(doomed.key_at(done))
-        stale.append(parking.drop_counts(item.needs, :removal))
+        stale.append(parking.drop_counts(item.needs, :removal, limit))
         doomed.extend(item.provides.flat_map(own => parking.waiters_of(own)))
         done += 1
       }
     } else {
       var provides: List<Int> = [id]
       if rng.below(3) == 0 and not parking.is_taken(id + 1) { provides.push(id + 1) }
-      needs = List.filled_by(1 + rng.below(3), _ => id - 1 - rng.below(5))
+      var needs = List.filled_by(1 + rng.below(3), _ => id - 1 - rng.below(5))
+
+      // Repeating a need makes an item wide, and leaves the graph as sparse as it was.
+      if rng.below(3) < seed % 4 { needs.grow_by(few_needs, copy needs[0]) }
       _ = parking.park(Item { value: id, provides, needs, source: 0 })
-      stale = parking.drop_counts(needs, :arrival) + provides
+      stale = parking.drop_counts(needs, :arrival, limit) + provides
     }
 
     kept.retain((missing, _) => not stale.has(missing))

@@ -87,6 +87,8 @@ pub fn Scheduler.new(options: Options) -> Scheduler<Id, Source> {
   Scheduler { options, requests: Requests.new(is_paced) }
 }
 
+pub fn Scheduler.count_limit(self) -> Int { @options.count_limit else Int.max_value() }
+
 pub fn Scheduler.is_wanted(self, id: Id) -> Bool { @wanted.has(id) }
 
 pub fn Scheduler.is_requested(self, id: Id) -> Bool { @requests.has(id) }
@@ -505,12 +507,11 @@ pub fn Scheduler.has_choice(self, senders: fn(Id) -> List<Source>) -> Bool {
 
 // Brings the backlog's order up to date, for the ids that a source can take.
 pub fn Scheduler.rank(edit self, count_blocked: fn(Id, Int) -> Int) {
-  limit: Int = @options.count_limit else Int.max_value()
   while @backlog.first_uncounted(@sources, source => @can_take(source)) is some((rank, id)) {
     if @has_to_wait(id) {
       @pass_over(rank, id)
     } else {
-      @backlog.set_rank(rank.1, id, (@silences.setback(id), -count_blocked(id, limit)))
+      @backlog.set_rank(rank.1, id, (@silences.setback(id), -count_blocked(id, @count_limit())))
     }
   }
 }
