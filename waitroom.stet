@@ -417,14 +417,7 @@ fn Room.request_due(edit self, now: MonotonicTime) -> List<Request<Id, Source>> 
   claim @parking.keeps_items(old @parking) and @scheduler.only_opened(result, old @scheduler)
   claim @scheduler.chose_fairly(result, old @scheduler) and @scheduler.is_saturated()
 
-  spec before = @parking
-  if @scheduler.has_choice(id => @parking.senders(id)) {
-    @scheduler.rank((id, limit) => {
-      invariant @parking.keeps_items(before)
-
-      @parking.count_blocked(id, limit)
-    })
-  }
+  if @scheduler.has_choice(id => @parking.senders(id)) { @rank() }
 
   var opened = List<Request<Id, Source>>()
   while @scheduler.next_due() is some(id) {
@@ -440,6 +433,14 @@ fn Room.request_due(edit self, now: MonotonicTime) -> List<Request<Id, Source>> 
   }
 
   opened
+}
+
+// Brings the order of the missing ids up to date, for those that a source can take.
+fn Room.rank(edit self) {
+  limit = @scheduler.count_limit()
+  while @scheduler.next_to_count(id => @parking.wide_waiters(id, limit)) is some(id) {
+    @scheduler.set_count(id, @parking.count_blocked(id, limit))
+  }
 }
 
 // Parks or rejects an item whose ids aren't taken.
@@ -530,7 +531,7 @@ fn Room.recount(edit self, needs: [Id], change: Change) {
   claim @keeps_items(old self) and @scheduler.keeps_requests(old @scheduler, [])
   claim @parking.is_within(old @parking) and @scheduler.wants_no_more(old @scheduler)
 
-  for id in @parking.drop_counts(needs, change, @scheduler.count_limit()) { @scheduler.recount(id) }
+  @scheduler.recount(needs, @parking.drop_counts(needs, change, @scheduler.count_limit()))
 }
 
 // Rejects an id for the user, with the item that provides it. Returns all of that item's ids.

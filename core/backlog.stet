@@ -2,6 +2,8 @@
 // and the smaller one wins a tie.
 
 import sorted { SortedMap }
+import ./batches { Batches, Traits }
+import ./parking { Ticket }
 import ./passed { Passed, Priority, Rank }
 
 // Stands for the priority of an id that hasn't been counted. It comes before any real one.
@@ -14,6 +16,9 @@ pub type Backlog<Id: Copy + Owned, Source: Key + Copy + Owned> {
 
   // These aren't looked at, or counted again, until a source can take them.
   passed: Passed<Id, Source> = Passed.new(),
+
+  // A batch's leader is in one of the places above, where it stands for its followers too.
+  batches: Batches<Id, Source> = Batches.new(),
 }
   claim @unranked.is_valid() and @ranked.is_valid()
   claim every rank: Rank { @ranked.has(rank) == (@ranks.get(rank.1) == rank) }
@@ -57,6 +62,10 @@ pub fn Backlog.is_empty(self) -> Bool {
   @unranked.is_empty() and @ranked.is_empty() and @passed.is_empty()
 }
 
+pub fn Backlog.has_batches(self) -> Bool { not @batches.is_empty() }
+
+pub fn Backlog.is_batched(self, serial: Int) -> Bool { @batches.has(serial) }
+
 pub fn Backlog.add(edit self, serial: Int, id: Id) {
   proved require @get(serial) is none
   claim @bars_no_more(old self) and every key: Int {
@@ -71,6 +80,38 @@ pub fn Backlog.remove(edit self, serial: Int) {
     @get(key) == if key == serial { none } else { (old self).get(key) }
   }
 
+  if @batches.remove(serial) is some((heir, id)) { @place_like(serial, heir, id) }
+  @unplace(serial)
+}
+
+// Has an uncounted id share one count and one place with the others that have these traits.
+pub fn Backlog.batch(edit self, serial: Int, id: Id, take traits: Traits<Source>) {
+  if @batches.add(serial, id, traits) is some(follower) { @unplace(follower) }
+}
+
+// Takes an id out of its batch, if it's in one, to be counted again.
+pub fn Backlog.unbatch(edit self, serial: Int, id: Id) {
+  if not @is_batched(serial) { return }
+  @remove(serial)
+  @add(serial, id)
+}
+
+pub fn Backlog.unrank_batches_of(edit self, waiter: Ticket) {
+  for leader in @batches.leaders_for(waiter) { @unrank(leader) }
+}
+
+fn Backlog.place_like(edit self, model: Int, serial: Int, id: Id) {
+  if @ranks.get(model) is some((priority, _)) {
+    @ranks[serial] = (priority, serial)
+    _ = @ranked.put((priority, serial), id)
+  } else if @unranked.has(model) {
+    _ = @unranked.put(serial, id)
+  } else {
+    @passed.put_like(model, serial, id)
+  }
+}
+
+fn Backlog.unplace(edit self, serial: Int) {
   if @ranks.swap_remove(serial) is some(rank) { _ = @ranked.remove(rank) }
   _ = @unranked.remove(serial)
   @passed.remove(serial)
@@ -100,8 +141,12 @@ pub fn Backlog.pass_over(edit self, rank: Rank, id: Id, take spent: Set<Source>)
     }
   }
 
-  @remove(rank.1)
-  @passed.put(rank, id, spent)
+  // An id that has been declined since it joined its batch mustn't take the others with it.
+  (priority, serial) = rank
+  is_leaving = @batches.is_misplaced(serial, spent)
+  if is_leaving { @unbatch(serial, id) }
+  @unplace(serial)
+  @passed.put((if is_leaving { uncounted } else { priority }, serial), id, spent)
 }
 
 // Whether there are more ids than this, or one that was passed over might now be taken.
@@ -111,12 +156,19 @@ pub fn Backlog.may_exceed(
   sources: Set<Source>,
   can_take: pure fn(Source) -> Bool,
 ) -> Bool {
-  @unranked.size + @ranked.size > limit or @passed.first(sources, can_take) is not none
+  var size = @unranked.size + @ranked.size
+  if size <= limit and @has_batches() {
+    for entry in @unranked.iter() { size += @batches.follower_count(entry.key) }
+    for serial, _ in @ranks { size += @batches.follower_count(serial) }
+  }
+
+  size > limit or @passed.first(sources, can_take) is not none
 }
 
 // Whether this holds for any id that hasn't been passed over.
 pub fn Backlog.any(self, holds: fn(Id) -> Bool) -> Bool {
-  @ranked.iter().any((_, id) => holds(id)) or @unranked.iter().any((_, id) => holds(id))
+  @ranked.iter().any((rank, id) => holds(id) or @batches.any_follower(rank.1, holds))
+    or @unranked.iter().any((serial, id) => holds(id) or @batches.any_follower(serial, holds))
 }
 
 // An id that has to be counted before the top one is known.
@@ -160,7 +212,7 @@ pub fn Backlog.set_rank(edit self, serial: Int, id: Id, priority: Priority) {
   proved require @has(serial, id)
   claim @keeps_ids(old self) and @bars_no_more(old self)
 
-  @remove(serial)
+  @unplace(serial)
   @ranks[serial] = (priority, serial)
   _ = @ranked.put((priority, serial), id)
 }

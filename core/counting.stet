@@ -16,6 +16,27 @@ const few_needs = 8
 // doesn't look at its other needs, of which there may be thousands.
 type Trails<Id: Key + Copy + Owned> = Map<Ticket, Set<Id>>
 
+// The counts that have been dropped. Both lists may have more than they need to.
+pub data Stale<Id: Owned> {
+  // The ids that were counted.
+  ids: List<Id> = [],
+
+  // Any other id that shared one of those counts is needed by one of these wide items.
+  wide_items: List<Ticket> = [],
+}
+
+// The items that need this id, if it's worth sharing one count with the other ids that just those
+// need. It isn't if there can only be a few such ids, or if those items alone reach the limit.
+pub fn Parking.wide_waiters(self, id: Id, limit: Int) -> List<Ticket>? {
+  if @trails.is_empty() { return none }
+  tickets = try @waiters.by_id.get(id)
+  if tickets.size < limit and tickets.all(ticket => @trails.has(ticket)) {
+    @waiters_of(id)
+  } else {
+    none
+  }
+}
+
 // The count stops at the limit, which has to be the same in every call.
 pub fn Parking.count_blocked(edit self, id: Id, limit: Int) -> Int {
   // Along an unbranched line, each item blocks one more than the next. Keeping those counts makes
@@ -47,13 +68,12 @@ pub fn Parking.count_blocked(edit self, id: Id, limit: Int) -> Int {
   min(count, limit)
 }
 
-// Drops the counts that change when an item with these needs comes or goes. Returns the ids whose
-// counts those were, and perhaps others that nothing provides.
-pub fn Parking.drop_counts(edit self, needs: [Id], change: Change, limit: Int) -> List<Id> {
-  var pending = copy needs, stale = List<Id>()
+// Drops the counts that change when an item with these needs comes or goes.
+pub fn Parking.drop_counts(edit self, needs: [Id], change: Change, limit: Int) -> Stale<Id> {
+  var pending = copy needs, stale = Stale<Id> {}
   while pending.pop() is some(id) {
     ticket = @provider(id) else {
-      stale.push(id)
+      stale.ids.push(id)
       continue
     }
 
@@ -67,6 +87,7 @@ pub fn Parking.drop_counts(edit self, needs: [Id], change: Change, limit: Int) -
     if edit @trails.get(ticket) is some(trail) {
       // While this many items need it, each count that passes through it stays at the limit.
       if change == :removal and (@waiters.by_id.get(id)?.size else 0) >= limit { continue }
+      stale.wide_items.push(ticket)
       pending.extend(trail.keys())
       trail = trail.filter(need => change == :arrival and @providers.has(need))
     } else {

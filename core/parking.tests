@@ -67,15 +67,19 @@ test "a count is right until it's dropped, as items come and go" (seed: u64) {
   set_time_limit(120s)
   var rng = random.new(seed), parking = IntParking.new(), kept = Map<Int, Int>()
   limit = each(1, 2, 4, 7, Int.max_value())
+
+  // Each id that took its count from another, with each item that needs it.
+  var borrowers = List<(Int, Ticket)>()
   for _ in 0..100 {
     id = rng.below(24)
-    var stale = List<Int>()
+    var stale = List<Stale<Int>>(), direct = List<Int>()
     if parking.provider(id) is some(ticket) {
       // As in the room, an item's dependents are removed with it.
       var doomed = Set.of([ticket]), done = 0
       while done < doomed.size {
         item = parking.remove(doomed.key_at(done))
-        stale.append(parking.drop_counts(item.needs, :removal, limit))
+        stale.push(parking.drop_counts(item.needs, :removal, limit))
+        direct.extend(item.needs)
         doomed.extend(item.provides.flat_map(own => parking.waiters_of(own)))
         done += 1
       }
@@ -87,13 +91,26 @@ test "a count is right until it's dropped, as items come and go" (seed: u64) {
       // Repeating a need makes an item wide, and leaves the graph as sparse as it was.
       if rng.below(3) < seed % 4 { needs.grow_by(few_needs, copy needs[0]) }
       _ = parking.park(Item { value: id, provides, needs, source: 0 })
-      stale = parking.drop_counts(needs, :arrival, limit) + provides
+      stale.push(parking.drop_counts(needs, :arrival, limit))
+      direct = needs + provides
     }
 
-    kept.retain((missing, _) => not stale.has(missing))
+    var dropped = direct + stale.flat_map(one => one.ids)
+    for (missing, waiter) in borrowers {
+      if stale.any(one => one.wide_items.has(waiter)) { dropped.push(missing) }
+    }
+
+    kept.retain((missing, _) => not dropped.has(missing))
+    borrowers.retain(((missing, _)) => kept.has(missing))
     for missing in -5..24 {
       if parking.is_taken(missing) or kept.has(missing) or rng.below(2) == 0 { continue }
-      kept[missing] = parking.count_blocked(missing, limit)
+      if parking.wide_waiters(missing, limit) is some(waiters)
+          and kept.keys().first_where(other => parking.waiters_of(other) == waiters) is some(twin) {
+        kept[missing] = kept[twin]
+        for waiter in waiters { borrowers.push((missing, waiter)) }
+      } else {
+        kept[missing] = parking.count_blocked(missing, limit)
+      }
     }
 
     for missing, count in kept { expect count == min(blocked_count(parking, missing), limit) }

@@ -75,6 +75,12 @@ pub fn Passed.put(edit self, rank: Rank, id: Id, take spent: Set<Source>) {
   refresh(edit @fronts, @entries, @entries.position(rank.1) else panic("it was just added"))
 }
 
+// Adds an id with the priority and the spent sources of another, if that's here.
+pub fn Passed.put_like(edit self, model: Int, serial: Int, id: Id) {
+  entry = @entries.get(model) else return
+  @put((entry.rank.0, serial), id, entry.spent)
+}
+
 pub fn Passed.remove(edit self, serial: Int) {
   claim @bars_no_more(old self) and every other: Int {
     @get(other) == if other == serial { none } else { (old self).get(other) }

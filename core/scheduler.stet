@@ -1,6 +1,8 @@
 // Decides which missing ids to ask for, from whom and when.
 
 import ./backlog { Backlog }
+import ./batches { Traits }
+import ./parking { Stale, Ticket }
 import ./passed { Rank }
 import ./requests { Request, Requests }
 import ./rests { Rests, SourceStatus }
@@ -393,7 +395,9 @@ pub fn Scheduler.note_supplied(edit self, ids: [Id], source: Source) {
   claim identical(self, Scheduler { ..old self, silences: @silences, backlog: @backlog })
 
   if @silences.has_any(source) and ids.any(id => @requests.source(id) == source) {
-    for id in @silences.clear_source(source) { @recount(id) }
+    cleared = @silences.clear_source(source)
+    @unbatch(cleared)
+    @unrank(cleared)
   }
 }
 
@@ -429,9 +433,11 @@ pub fn Scheduler.unwant(edit self, id: Id) {
   @silences.clear_id(id)
 }
 
-// Notes that the number of items that this id blocks, or its setback, may have changed.
-pub fn Scheduler.recount(edit self, id: Id) {
-  if @wanted.get(id) is some(wanted) { @backlog.unrank(wanted.serial) }
+// Notes that an item with these needs has come or gone, and that these counts were dropped for it.
+pub fn Scheduler.recount(edit self, needs: [Id], stale: Stale<Id>) {
+  @unbatch(needs)
+  for ticket in stale.wide_items { @backlog.unrank_batches_of(ticket) }
+  @unrank(stale.ids)
 }
 
 // Notes that this id has arrived, or has been rejected.
@@ -505,15 +511,25 @@ pub fn Scheduler.has_choice(self, senders: fn(Id) -> List<Source>) -> Bool {
   })
 }
 
-// Brings the backlog's order up to date, for the ids that a source can take.
-pub fn Scheduler.rank(edit self, count_blocked: fn(Id, Int) -> Int) {
-  while @backlog.first_uncounted(@sources, source => @can_take(source)) is some((rank, id)) {
+// An id that a source can take, and that has to be counted before the backlog's order is known. The
+// ids for which `waiters` gives the same items can share a count, so it only returns one of them.
+pub fn Scheduler.next_to_count(edit self, waiters: fn(Id) -> List<Ticket>?) -> Id? {
+  loop {
+    (rank, id) = try @backlog.first_uncounted(@sources, source => @can_take(source))
     if @has_to_wait(id) {
       @pass_over(rank, id)
+    } else if not @backlog.is_batched(rank.1) and waiters(id) is some(tickets) {
+      spent = @wanted[id].turns.spent().into_list()
+      @backlog.batch(rank.1, id, Traits { waiters: tickets, setback: @silences.setback(id), spent })
     } else {
-      @backlog.set_rank(rank.1, id, (@silences.setback(id), -count_blocked(id, @count_limit())))
+      return id
     }
   }
+}
+
+// Says how many items are blocked by the id that `next_to_count` gave.
+pub fn Scheduler.set_count(edit self, id: Id, count: Int) {
+  @backlog.set_rank(@wanted[id].serial, id, (@silences.setback(id), -count))
 }
 
 // The id to request next, if there's room for one. It passes over those that no source can take.
@@ -606,6 +622,20 @@ fn Scheduler.pass_over(edit self, rank: Rank, id: Id) {
   proved require @backlog.has(rank.1, id)
 
   @backlog.pass_over(rank, id, @wanted[id].turns.spent())
+}
+
+fn Scheduler.unrank(edit self, ids: [Id]) {
+  for id in ids {
+    if @wanted.get(id) is some(wanted) { @backlog.unrank(wanted.serial) }
+  }
+}
+
+// Has to be called when these ids' waiters or setbacks change.
+fn Scheduler.unbatch(edit self, ids: [Id]) {
+  if not @backlog.has_batches() { return }
+  for id in ids {
+    if @wanted.get(id) is some(wanted) { @backlog.unbatch(wanted.serial, id) }
+  }
 }
 
 fn Scheduler.is_exhausted(self, id: Id) -> Bool {

@@ -58,13 +58,7 @@ test "sources that keep dropping out keep the rules" (
 // Many ids are missing at once here, and many are declined, so they often wait for one source.
 test "paced sources keep the rules" (seed: u64, tries_per_source: Few) {
   set_time_limit(120s)
-  var rng = random.new(seed), options = Options { max_open: 1 + rng.below(10), tries_per_source }
-  if rng.below(3) > 0 { options.max_open_per_source = 1 + rng.below(3) }
-  if rng.below(3) > 0 { options.rest = Timeout(1s * (1 + rng.below(20))) }
-  if rng.below(2) == 0 { options.max_rest = Timeout(1s * (1 + rng.below(50))) }
-  if rng.below(4) == 0 { options.count_limit = 1 + rng.below(4) }
-
-  var referee = Referee.new(options)
+  var rng = random.new(seed), referee = Referee.new(paced_options(edit rng, tries_per_source))
   id_count = 6 + rng.below(20)
   for _ in 0..200 {
     // Now and then the network goes down, and all that happens is polls.
@@ -86,6 +80,48 @@ test "paced sources keep the rules" (seed: u64, tries_per_source: Few) {
   }
 
   referee.finish()
+}
+
+// Wide items need runs of the ids below 26, which then share counts, while others come and go on
+// top of them.
+test "ids that block the same items keep the rules" (seed: u64, tries_per_source: Few) {
+  set_time_limit(120s)
+  var rng = random.new(seed), referee = Referee.new(paced_options(edit rng, tries_per_source))
+  for _ in 0..120 {
+    (file, top) = (Id(rng.below(26)), Id(30 + rng.below(10)))
+    source = Source.all[rng.below(3)]
+    steps: List<Step> = match rng.below(30) {
+      0 | 1 => {
+        needs = List.filled_by(9 + rng.below(4), i => Id((file + i) % 26))
+        needs.map(id => Step.forget(id)) + [:submit([Id(26 + rng.below(4))], needs, source)]
+      }
+      2..=6 => [:submit([top], [Id(26 + rng.below(top - 26))], source)]
+      7 => [:submit([top], [file], source)]
+      8 | 9 => {
+        id = Id(26 + rng.below(14))
+        [:reject(id), :forget(id)]
+      }
+      10..=12 => List.filled_by(1 + rng.below(5), i => Step.decline(Id(file + i), source))
+      13 | 14 => [:one_is_answered(u8(rng.below(256)), List.filled(rng.below(2), file))]
+      15 => [:heard_from(source), :next]
+      16 => [:remove_source(source)]
+      else => [:poll(u8(rng.below(15)))]
+    }
+
+    for step in steps { referee.play(step) }
+    maybe_fail(edit referee, edit rng, seed)
+  }
+
+  referee.finish()
+}
+
+fn paced_options(edit rng: random.Rng, tries_per_source: Few) -> Options {
+  var options = Options { max_open: 1 + rng.below(10), tries_per_source }
+  if rng.below(3) > 0 { options.max_open_per_source = 1 + rng.below(3) }
+  if rng.below(3) > 0 { options.rest = Timeout(1s * (1 + rng.below(20))) }
+  if rng.below(2) == 0 { options.max_rest = Timeout(1s * (1 + rng.below(50))) }
+  if rng.below(4) == 0 { options.count_limit = 1 + rng.below(4) }
+  options
 }
 
 // No request fails in a third of the runs, so that those still have as many timeouts.

@@ -14,8 +14,9 @@ pub type Step =
   | reject(Id)
   | decline(Id, Source)
   | failed(Id, Source)
-  // Picks one of the open requests, which the step above seldom hits.
+  // These pick one of the open requests, which the steps above seldom hit.
   | one_fails(u8)
+  | one_is_answered(u8, List<Id>)
   | mark_present(Id)
   | forget(Id)
   | add_source(Source)
@@ -83,6 +84,10 @@ pub fn Referee.play(edit self, step: Step) {
     :one_fails(pick) => if @open.size > 0 {
       Request { id, source, .. } = @open[pick % @open.size]
       @failed(id, source)
+    }
+    :one_is_answered(pick, needs) => if @open.size > 0 {
+      Request { id, source, .. } = @open[pick % @open.size]
+      @submit(Item { value: @submitted, provides: [id], needs, source })
     }
     :mark_present(id) => @mark_present(id)
     :forget(id) => @forget(id)

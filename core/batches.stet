@@ -1,0 +1,115 @@
+// Groups the ids in the backlog that differ only in how long they've been missing.
+//
+// The files of a snapshot all block the same items, so the oldest always goes before the rest. It
+// leads their batch, and is the only one that's counted or ranked. A change to what they block then
+// costs the same however many they are.
+
+import sorted { SortedMap }
+import ./parking { Ticket }
+
+// What the ids in a batch have in common.
+pub data Traits<Source: Owned> {
+  // The parked items that need them, oldest first.
+  waiters: List<Ticket>,
+  setback: Int,
+
+  // The sources that have no try left for any of them. One may have run out of others since.
+  spent: List<Source>,
+}
+
+// An id, after its serial number.
+pub type Member<Id: Owned> = (Int, Id)
+
+type Batch<Id: Copy + Owned, Source: Owned> {
+  traits: Traits<Source>,
+  leader: Member<Id>,
+  followers: SortedMap<Int, Id> = SortedMap.new(),
+}
+
+pub type Batches<Id: Copy + Owned, Source: Key + Copy + Owned> {
+  by_number: Map<Int, Batch<Id, Source>> = Map(),
+  numbers_issued: Int = 0,
+
+  // These give the numbers of batches.
+  by_serial: Map<Int, Int> = Map(),
+  by_traits: Map<Traits<Source>, Int> = Map(),
+  by_waiter: Map<Ticket, Set<Int>> = Map(),
+}
+
+pub fn Batches.new() -> Batches<Id, Source> { Batches {} }
+
+pub fn Batches.is_empty(self) -> Bool { @by_serial.is_empty() }
+
+pub fn Batches.has(self, serial: Int) -> Bool { @by_serial.has(serial) }
+
+// Whether this id is in a batch, and has run out of other sources than the rest may have.
+pub fn Batches.is_misplaced(self, serial: Int, spent: Set<Source>) -> Bool {
+  @batch_of(serial) is some(batch) and batch.traits.spent != spent.keys()
+}
+
+pub fn Batches.follower_count(self, leader: Int) -> Int { @batch_of(leader)?.followers.size else 0 }
+
+pub fn Batches.any_follower(self, leader: Int, holds: fn(Id) -> Bool) -> Bool {
+  @batch_of(leader) is some(batch) and batch.followers.iter().any((_, id) => holds(id))
+}
+
+// The serial numbers of the leaders whose batches this item needs.
+pub fn Batches.leaders_for(self, waiter: Ticket) -> List<Int> {
+  numbers = @by_waiter.get(waiter) else return []
+  numbers.map(number => @by_number[number].leader.0)
+}
+
+// Puts an id in the batch with these traits. Unless that's a new one, either this id or the old
+// leader has become a follower, and this returns its serial number.
+pub fn Batches.add(edit self, serial: Int, id: Id, take traits: Traits<Source>) -> Int? {
+  number = @by_traits.get(traits) else {
+    @open((serial, id), traits)
+    return none
+  }
+
+  @by_serial[serial] = number
+  edit batch = @by_number[number]
+  var younger = (serial, id)
+  if serial < batch.leader.0 { swap(edit younger, edit batch.leader) }
+  _ = batch.followers.put(younger.0, younger.1)
+  younger.0
+}
+
+// Takes an id out of its batch, if it's in one. If it led others, this returns their new leader.
+pub fn Batches.remove(edit self, serial: Int) -> Member<Id>? {
+  number = try @by_serial.swap_remove(serial)
+  edit batch = @by_number[number]
+  if batch.leader.0 != serial {
+    _ = batch.followers.remove(serial)
+  } else if batch.followers.pop_first() is some(oldest) {
+    batch.leader = (oldest.key, oldest.value)
+    return batch.leader
+  } else {
+    @close(number)
+  }
+
+  none
+}
+
+fn Batches.batch_of(self, serial: Int) -> read Batch<Id, Source>? {
+  @by_number.get(try @by_serial.get(serial))
+}
+
+fn Batches.open(edit self, take leader: Member<Id>, take traits: Traits<Source>) {
+  number = @numbers_issued
+  @numbers_issued += 1
+  @by_serial[leader.0] = number
+  @by_traits[traits] = number
+  for waiter in traits.waiters { @by_waiter.get_or_insert(waiter, Set()).add(number) }
+  @by_number[number] = Batch { traits, leader }
+}
+
+fn Batches.close(edit self, number: Int) {
+  batch = @by_number.swap_remove(number) else panic("a batch is closed once")
+  @by_traits.swap_remove(batch.traits)
+  for waiter in batch.traits.waiters {
+    edit numbers = @by_waiter[waiter]
+    numbers.swap_remove(number)
+    if numbers.is_empty() { @by_waiter.swap_remove(waiter) }
+  }
+}
