@@ -4,6 +4,7 @@ import waitroom { Item, Options, Request, Room }
 
 const ann = 0
 const bo = 1
+const cy = 2
 const readme_options = Options { rest: 30s, max_open_per_source: 6, count_limit: 1_000 }
 const limited = Options { count_limit: 1_000 }
 
@@ -129,6 +130,26 @@ fn churn_over_a_base(edit sync: Sync, base: Base, churn: Churn) {
   check(sync.released == 2_000, "each file that was sent is released")
 }
 
+// Only ann may have the id that all her items need, and each request for it fails at once.
+fn failures_under_a_crowd(edit sync: Sync) {
+  for id in 1..=100_000 {
+    sync.send(id, [0])
+    if id == 1 {
+      for source in [bo, cy] {
+        sync.room.add_source(source)
+        sync.room.decline(0, source)
+      }
+    }
+
+    sync.poll(1ms * id)
+    request = sync.oldest_request()
+    check(request.id == 0 and request.source == ann, "ann is asked each time")
+    sync.room.failed(0, ann)
+  }
+
+  check(sync.room.size() == 100_000, "all are still parked")
+}
+
 fn is_fast(name: Str, options: Options, run: fn(edit Sync) fails TooSlow) -> Bool {
   start = Clock.monotonic()
   var sync = Sync { room: Room.new(options), give_up_at: start + time_limit }
@@ -145,6 +166,7 @@ fn main() -> u8 {
   var verdicts = List<Bool>()
   verdicts.push(is_fast("lost files over a base", readme_options, lost_files_over_a_base))
   verdicts.push(is_fast("a chain over two snapshots", limited, chain_over_two_snapshots))
+  verdicts.push(is_fast("failures under a crowd", readme_options, failures_under_a_crowd))
   for (label, options) in [("defaults", Options {}), ("README's options", readme_options)] {
     for base in Base.all {
       for churn in Churn.all {
