@@ -29,7 +29,8 @@ fn Sync.send(edit self, id: Int, take needs: List<Int>, source: Int = ann) {
 fn Sync.poll(edit self, elapsed: Duration = 0s) {
   for request in @room.poll(MonotonicTime.distant_past() + elapsed) { @asked.push_back(request) }
   while @room.next() is some(outcome) {
-    if outcome is :released(_) { @released += 1 } else { @rejected += 1 }
+    if outcome is :released(_) { @released += 1 }
+    if outcome is :rejected(_, _) { @rejected += 1 }
   }
 
   if Clock.monotonic() > @give_up_at { fail TooSlow {} }
@@ -150,6 +151,48 @@ fn failures_under_a_crowd(edit sync: Sync) {
   check(sync.room.size() == 100_000, "all are still parked")
 }
 
+// How each request ends, and what else happens to the items that need its id.
+type Ending = failure | timeout | reconnection
+type Crowd = grows | is_copied | loses_its_oldest
+
+// Each of ann's items needs the same ids, which never arrive. bo and cy are asked for them too.
+fn retries_under_a_crowd(edit sync: Sync, ids: [Int], ending: Ending, crowd: Crowd) {
+  for source in [bo, cy] { sync.room.add_source(source) }
+  for id in 1..=100_000 {
+    sync.send(id, copy ids)
+    match crowd {
+      :grows => {}
+      :is_copied => sync.send(1 + id / 2, copy ids, bo)
+      :loses_its_oldest => if id % 4 == 0 { sync.room.reject(id / 4, "forged") }
+    }
+
+    sync.poll(10s * id)
+    check(not sync.asked.is_empty(), "each poll asks again")
+    while sync.asked.pop_front() is some(request) {
+      match ending {
+        :failure => sync.room.failed(request.id, request.source)
+        :timeout => {}
+        :reconnection => {
+          sync.room.remove_source(request.source)
+          sync.room.add_source(request.source)
+        }
+      }
+    }
+  }
+}
+
+// Six long chains keep ann busy, so each poll weighs up the id 0, and has no room for it.
+fn crowd_awaits_its_turn(edit sync: Sync) {
+  for id in 300_001..=600_006 { sync.send(id, [id - 6]) }
+  for id in 1..=50_000 { sync.send(1_000_000 + id, [0]) }
+  for _ in 0..200_000 {
+    sync.poll()
+    id = sync.oldest_request().id
+    check(id != 0, "the chains go first")
+    sync.send(id, [id - 6])
+  }
+}
+
 fn is_fast(name: Str, options: Options, run: fn(edit Sync) fails TooSlow) -> Bool {
   start = Clock.monotonic()
   var sync = Sync { room: Room.new(options), give_up_at: start + time_limit }
@@ -178,5 +221,20 @@ fn main() -> u8 {
     }
   }
 
+  // Two ids can be requested at once, so three have to be counted.
+  tireless = Options { ..limited, max_open: 2, tries_per_source: 100_000 }
+  for id_count in [1, 3] {
+    for ending in Ending.all {
+      for crowd in Crowd.all {
+        name = "{ending.name} for {id_count} under a crowd that {crowd.name}"
+        verdicts.push(is_fast(name, tireless, (edit sync) => {
+          retries_under_a_crowd(edit sync, files(id_count), ending, crowd)
+        }))
+      }
+    }
+  }
+
+  paced = Options { max_open_per_source: 6 }
+  verdicts.push(is_fast("a crowd awaits its turn", paced, crowd_awaits_its_turn))
   if verdicts.has(false) { 1 } else { 0 }
 }
