@@ -39,6 +39,8 @@ pub fn Parking.wide_waiters(self, id: Id, limit: Int) -> List<Ticket>? {
 
 // The count stops at the limit, which has to be the same in every call.
 pub fn Parking.count_blocked(edit self, id: Id, limit: Int) -> Int {
+  if @waiters.count(id) >= limit { return limit }
+
   // Along an unbranched line, each item blocks one more than the next. Keeping those counts makes
   // each step back through a history take constant time.
   var line = List<Ticket>(), waiting = Set<Ticket>(), count = 0
@@ -86,7 +88,7 @@ pub fn Parking.drop_counts(edit self, needs: [Id], change: Change, limit: Int) -
     if not is_stale { continue }
     if edit @trails.get(ticket) is some(trail) {
       // While this many items need it, each count that passes through it stays at the limit.
-      if change == :removal and (@waiters.by_id.get(id)?.size else 0) >= limit { continue }
+      if change == :removal and @waiters.count(id) >= limit { continue }
       stale.wide_items.push(ticket)
       pending.extend(trail.keys())
       trail = trail.filter(need => change == :arrival and @providers.has(need))

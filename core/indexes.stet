@@ -10,6 +10,8 @@ spec fn Waiters.has(self, id: Id, ticket: Ticket) -> Bool {
   @by_id.get(id) is some(tickets) and tickets.has(ticket)
 }
 
+fn Waiters.count(self, id: Id) -> Size { @by_id.get(id)?.size else 0 }
+
 fn Waiters.add(edit self, needs: [Id], ticket: Ticket) {
   claim every id: Id {
     every other: Ticket {

@@ -1,6 +1,6 @@
 // The parked items, the ids that link them, and the ids that are already present.
 
-part counting, indexes, loops
+part counting, indexes, loops, senders
 
 import sorted { SortedMap }
 import ./item { Item }
@@ -16,7 +16,7 @@ type Parked<Id: Owned, Source: Key + Owned, Value: Owned> {
   // How many of the item's needs, from the start of its list, are present.
   met: Size,
 
-  // The sources that have sent a copy of the item.
+  // The other sources that have sent a copy of the item.
   also_from: Set<Source> = Set(),
 
   // Whether a count that's being kept may have passed through this item.
@@ -40,6 +40,7 @@ pub type Parking<Id: Key + Copy + Owned, Source: Key + Copy + Owned, Value: Owne
   waiters: Waiters<Id> = Waiters {},
   pools: Pools = Pools {},
   trails: Trails<Id> = Map(),
+  sender_index: Senders<Id, Source> = Senders {},
 
   present: Present<Id> = Map(),
 
@@ -151,23 +152,6 @@ pub fn Parking.waiters_of(self, id: Id) -> List<Ticket> {
   tickets
 }
 
-// The sources of the items that need this id, starting with the oldest item's. One may be repeated.
-pub fn Parking.senders(self, id: Id) -> List<Source> {
-  var sources = List<Source>()
-  for ticket in @waiters_of(id) {
-    parked = @items[ticket]
-    sources.push(parked.item.source)
-    for source in parked.also_from { sources.push(source) }
-  }
-
-  sources
-}
-
-// Notes that a source has sent a copy of the item that provides this id, if that's still parked.
-pub fn Parking.add_sender(edit self, id: Id, source: Source) {
-  if @provider(id) is some(ticket) { @items[ticket].also_from.add(source) }
-}
-
 pub fn Parking.park(edit self, take item: Item<Id, Source, Value>) -> Ticket {
   proved require every id in item.provides { not @is_taken(id) }
   claim @size() == (old self).size() + 1
@@ -190,6 +174,8 @@ pub fn Parking.park(edit self, take item: Item<Id, Source, Value>) -> Ticket {
   @waiters.add(item.needs, ticket)
   @pools.add(ticket, item.provides, item.needs, @providers, @waiters)
   if item.needs.size > few_needs { @trails[ticket] = Set() }
+  @sender_index.forget(item.provides)
+  @sender_index.update(item.needs, (edit sent) => sent.add(item.source, ticket, 0))
 
   var parked = Parked { item, place: @line.add_last(), met: 0 }
   if parked.check_needs(@present) { _ = @ready.put(ticket, ()) }
@@ -237,6 +223,7 @@ pub fn Parking.release(edit self) -> Item<Id, Source, Value>? {
 pub fn Parking.mark_present(edit self, id: Id) {
   require not @is_taken(id)
 
+  @sender_index.forget([id])
   @make_present(id, none)
 }
 
@@ -269,6 +256,10 @@ pub fn Parking.remove(edit self, ticket: Ticket) -> Item<Id, Source, Value> {
   @line.remove(parked.place)
   @pools.remove(ticket, parked.item.needs, @providers)
   @trails.swap_remove(ticket)
+  @sender_index.update(parked.item.needs, (edit sent) => {
+    sent.remove_item(ticket, parked.item.source, parked.also_from)
+  })
+
   remove_provider(edit @providers, parked.item.provides)
   @waiters.remove(parked.item.needs, ticket)
   take parked.item

@@ -116,3 +116,32 @@ test "a count is right until it's dropped, as items come and go" (seed: u64) {
     for missing, count in kept { expect count == min(blocked_count(parking, missing), limit) }
   }
 }
+
+// Few of the referee's ids are needed by enough items to be indexed.
+test "an id's senders are in order, as items come, are copied and go" (seed: u64) {
+  set_time_limit(120s)
+  var rng = random.new(seed), parking = IntParking.new()
+
+  // Each parked item's id, needs and senders, oldest first.
+  var plain = List<(Int, List<Int>, List<Int>)>()
+  for _ in 0..200 {
+    (id, source) = (rng.below(30), rng.below(8))
+    if plain.find_where(entry => entry.0 == id) is some(at) {
+      if rng.below(2) == 0 {
+        parking.add_sender(id, source)
+        plain[at].2.push(source)
+      } else {
+        _ = parking.remove(parking.provider(id) else panic("it's parked"))
+        _ = plain.remove(at)
+      }
+    } else {
+      needs = List.filled_by(1 + rng.below(3), _ => rng.below(3))
+      _ = parking.park(Item { value: id, provides: [id], needs, source })
+      plain.push((id, needs, [source]))
+    }
+
+    need = rng.below(3)
+    expected = plain.filter(entry => entry.1.has(need)).flat_map(entry => entry.2)
+    expect Set.of(parking.senders(need)).keys() == Set.of(expected).keys()
+  }
+}
