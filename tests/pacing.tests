@@ -72,3 +72,14 @@ test "an id that's passed over is given up when its last source declines or is r
   if each(true, false) { room.decline("x", "ann") } else { room.remove_source("ann") }
   expect poll(edit room, 1s) == [] and room.status("b") == :rejected
 }
+
+test "a snapshot's files don't take the room that's left from an id that blocks more" {
+  var room = TextRoom.new(Options { max_open_per_source: 3 })
+  send(edit room, "snapshot", "f1 f2 f3 f4 f5 f6 f7 f8 f9")
+  expect poll(edit room) == ["f1 from ann", "f2 from ann", "f3 from ann"]
+
+  for id in ["f1", "f2"] { send(edit room, id) }
+  send(edit room, "tag", "snapshot")
+  for id in ["p", "q", "r"] { send(edit room, id, "x") }
+  expect poll(edit room) == ["x from ann", "f4 from ann"]
+}
