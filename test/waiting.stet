@@ -62,10 +62,13 @@ fn while_ann_takes_one_at_a_time(n: Int) {
   }
 }
 
+// Each id is set back by its second silence, and the first 16 have had one already.
+fn probed_in(round: Int) -> Int { if round <= 16 { round } else { 17 + (round - 17) / 2 } }
+
 fn while_ann_is_probed(n: Int) {
   var room = room_that_waits(n, Options { rest: 30s, max_rest: 30s }, 16, 10s)
   for round in 1..=n {
-    check(poll(edit room, 40s * round) == [(1, ann)], "ann is probed")
+    check(poll(edit room, 40s * round) == [(probed_in(round), ann)], "ann is probed")
     serve_one(edit room, round, [], bo, 40s * round + 10s)
   }
 }
@@ -75,8 +78,8 @@ fn while_requests_fail(n: Int) {
   var room = room_that_waits(n, Options { rest: 30s, max_rest: 30s }, 16, 10s)
   for round in 1..=n {
     (id, elapsed) = (-2 * round, 40s * round)
-    check(poll(edit room, elapsed) == [(1, ann)], "ann is probed")
-    room.failed(1, ann)
+    check(poll(edit room, elapsed) == [(probed_in(round), ann)], "ann is probed")
+    room.failed(probed_in(round), ann)
     send(edit room, id + 1, [id], bo)
     check(poll(edit room, elapsed) == [(id, bo)], "only the new id is requested")
     room.heard_from(bo)
