@@ -9,11 +9,14 @@ part of parking
 
 pub type Change = arrival | removal
 
-// An item is wide if it has more needs than this. Only speed depends on it.
+// An item is wide if it has more needs than this, and a search is long if it finds more items. Only
+// speed depends on these.
 const few_needs = 8
+const short_search = 8
 
-// For each wide item, the needs that counts have reached it through. Dropping those counts then
-// doesn't look at its other needs, of which there may be thousands.
+// For a wide item, the needs that a count may have reached it through. Dropping counts doesn't look
+// at its other needs, of which there may be thousands. Keeping a trail takes time, so an item only
+// gets one once its counts have been dropped, or have taken a long search.
 type Trails<Id: Key + Copy + Owned> = Map<Ticket, Set<Id>>
 
 // The counts that have been dropped. Both lists may have more than they need to.
@@ -26,15 +29,14 @@ pub data Stale<Id: Owned> {
 }
 
 // The items that need this id, if it's worth sharing one count with the other ids that just those
-// need. It isn't if there can only be a few such ids, or if those items alone reach the limit.
+// need. That's so if there may be many such ids, and their counts have been costly before.
 pub fn Parking.wide_waiters(self, id: Id, limit: Int) -> List<Ticket>? {
-  if @trails.is_empty() { return none }
+  if @trails.is_empty() or @waiters.count(id) >= limit { return none }
+
   tickets = try @waiters.by_id.get(id)
-  if tickets.size < limit and tickets.all(ticket => @trails.has(ticket)) {
-    @waiters_of(id)
-  } else {
-    none
-  }
+  is_worth_it =
+    tickets.any(ticket => @trails.has(ticket)) and tickets.all(ticket => @items[ticket].is_wide())
+  if is_worth_it { @waiters_of(id) } else { none }
 }
 
 // The count stops at the limit, which has to be the same in every call.
@@ -86,12 +88,15 @@ pub fn Parking.drop_counts(edit self, needs: [Id], change: Change, limit: Int) -
     }
 
     if not is_stale { continue }
-    if edit @trails.get(ticket) is some(trail) {
+    if parked.is_wide() {
       // While this many items need it, each count that passes through it stays at the limit.
       if change == :removal and @waiters.count(id) >= limit { continue }
       stale.wide_items.push(ticket)
-      pending.extend(trail.keys())
-      trail = trail.filter(need => change == :arrival and @providers.has(need))
+      trail = @trails.get(ticket)?.keys() else copy parked.item.needs
+      pending.extend(trail)
+
+      // Counts from further down outlast an arrival if they're at the limit, and keep their trail.
+      @trails[ticket] = Set.of(trail.filter(need => change == :arrival and @providers.has(need)))
     } else {
       pending.extend(parked.item.needs)
     }
@@ -103,6 +108,8 @@ pub fn Parking.drop_counts(edit self, needs: [Id], change: Change, limit: Int) -
 
   stale
 }
+
+fn Parked.is_wide(self) -> Bool { @item.needs.size > few_needs }
 
 fn add_up_to(limit: Int, edit found: Set<Ticket>, more: read Set<Ticket>?) {
   tickets = more else return
@@ -135,6 +142,7 @@ fn Parking.add_dependents(edit self, ticket: Ticket, limit: Int, edit found: Set
 }
 
 fn Parking.count_with_dependents(edit self, take tickets: Set<Ticket>, limit: Int) -> Int {
+  start_count = tickets.size
   var found = tickets, visited = 0
   while visited < found.size < limit {
     @add_dependents(found.key_at(visited), limit, edit found)
@@ -142,9 +150,13 @@ fn Parking.count_with_dependents(edit self, take tickets: Set<Ticket>, limit: In
   }
 
   for at in 0..visited {
-    edit parked = @items[found.key_at(at)]
+    ticket = found.key_at(at)
+    edit parked = @items[ticket]
     parked.is_counted = true
     if found.size < limit { parked.is_counted_exactly = true }
+    if at < start_count and found.size - start_count > short_search and parked.is_wide() {
+      _ = @trails.get_or_insert_by(ticket, () => Set.of(parked.item.needs))
+    }
   }
 
   found.size

@@ -173,7 +173,6 @@ pub fn Parking.park(edit self, take item: Item<Id, Source, Value>) -> Ticket {
   add_provider(edit @providers, item.provides, ticket)
   @waiters.add(item.needs, ticket)
   @pools.add(ticket, item.provides, item.needs, @providers, @waiters)
-  if item.needs.size > few_needs { @trails[ticket] = Set() }
   @sender_index.forget(item.provides)
   @sender_index.update(item.needs, (edit sent) => sent.add(item.source, ticket, 0))
 
@@ -255,7 +254,7 @@ pub fn Parking.remove(edit self, ticket: Ticket) -> Item<Id, Source, Value> {
   _ = @ready.remove(ticket)
   @line.remove(parked.place)
   @pools.remove(ticket, parked.item.needs, @providers)
-  @trails.swap_remove(ticket)
+  if parked.is_wide() { @trails.swap_remove(ticket) }
   @sender_index.update(parked.item.needs, (edit sent) => {
     sent.remove_item(ticket, parked.item.source, parked.also_from)
   })

@@ -65,6 +65,7 @@ fn Senders.update(edit self, ids: [Id], change: fn(edit Sent<Source>)) {
 }
 
 fn Senders.forget(edit self, ids: [Id]) {
+  if @by_id.is_empty() { return }
   for id in ids { @by_id.swap_remove(id) }
 }
 

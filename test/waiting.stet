@@ -63,7 +63,9 @@ fn while_ann_takes_one_at_a_time(n: Int) {
 }
 
 // Each id is set back by its second silence, and the first 16 have had one already.
-fn probed_in(round: Int) -> Int { if round <= 16 { round } else { 17 + (round - 17) / 2 } }
+fn probed_in(round: Int) -> Int {
+  if round <= 16 { round } else { 17 + (round - 17) / 2 }
+}
 
 fn while_ann_is_probed(n: Int) {
   var room = room_that_waits(n, Options { rest: 30s, max_rest: 30s }, 16, 10s)
