@@ -19,6 +19,10 @@ const short_search = 8
 // gets one once its counts have been dropped, or have taken a long search.
 type Trails<Id: Key + Copy + Owned> = Map<Ticket, Set<Id>>
 
+// What a search from some items with trails found. The last one is kept until an item comes or
+// goes, so ids that share those items, but not all of their waiters, only search from the rest.
+type Search { start: Set<Ticket> = Set(), found: Set<Ticket> = Set() }
+
 // The counts that have been dropped. Both lists may have more than they need to.
 pub data Stale<Id: Owned> {
   // The ids that were counted.
@@ -46,13 +50,13 @@ pub fn Parking.count_blocked(edit self, id: Id, limit: Int) -> Int {
   // Along an unbranched line, each item blocks one more than the next. Keeping those counts makes
   // each step back through a history take constant time.
   var line = List<Ticket>(), waiting = Set<Ticket>(), count = 0
-  add_up_to(limit, edit waiting, @waiters.by_id.get(id))
+  add_up_to(limit, edit waiting, @waiters.by_id.get(id), Set())
   add_to_trails(edit @trails, waiting, 0, id)
   while waiting.size == 1 and @items[waiting.key_at(0)].weight is none {
     ticket = waiting.key_at(0)
     line.push(ticket)
     waiting.clear()
-    @add_dependents(ticket, limit, edit waiting)
+    @add_dependents(ticket, Set(), limit, edit waiting)
   }
 
   if waiting.size == 1 and @items[waiting.key_at(0)].weight is some(weight) {
@@ -74,6 +78,7 @@ pub fn Parking.count_blocked(edit self, id: Id, limit: Int) -> Int {
 
 // Drops the counts that change when an item with these needs comes or goes.
 pub fn Parking.drop_counts(edit self, needs: [Id], change: Change, limit: Int) -> Stale<Id> {
+  @last_search = Search {}
   var pending = copy needs, stale = Stale<Id> {}
   while pending.pop() is some(id) {
     ticket = @provider(id) else {
@@ -111,11 +116,11 @@ pub fn Parking.drop_counts(edit self, needs: [Id], change: Change, limit: Int) -
 
 fn Parked.is_wide(self) -> Bool { @item.needs.size > few_needs }
 
-fn add_up_to(limit: Int, edit found: Set<Ticket>, more: read Set<Ticket>?) {
+fn add_up_to(limit: Int, edit found: Set<Ticket>, more: read Set<Ticket>?, known: Set<Ticket>) {
   tickets = more else return
   for ticket in tickets {
     if found.size == limit { return }
-    found.add(ticket)
+    if not known.has(ticket) { found.add(ticket) }
   }
 }
 
@@ -131,9 +136,15 @@ fn add_to_trails<Id: Key + Copy + Owned>(
   }
 }
 
-fn Parking.add_dependents(edit self, ticket: Ticket, limit: Int, edit found: Set<Ticket>) {
+fn Parking.add_dependents(
+  edit self,
+  ticket: Ticket,
+  known: Set<Ticket>,
+  limit: Int,
+  edit found: Set<Ticket>,
+) {
   start = found.size
-  add_up_to(limit, edit found, @dependents(ticket))
+  add_up_to(limit, edit found, @dependents(ticket), known)
 
   // Any of the item's ids leads back to it, whichever its dependents need.
   if not @trails.is_empty() and @items[ticket].item.provides.first() is some(id) {
@@ -142,10 +153,31 @@ fn Parking.add_dependents(edit self, ticket: Ticket, limit: Int, edit found: Set
 }
 
 fn Parking.count_with_dependents(edit self, take tickets: Set<Ticket>, limit: Int) -> Int {
-  start_count = tickets.size
-  var found = tickets, visited = 0
+  costly = tickets.filter(ticket => @trails.has(ticket) and @dependents(ticket) is not none)
+  if costly.is_empty() { return @search(tickets, Set(), limit).size }
+
+  var shared = replace(edit @last_search, Search {})
+  if shared.start != costly {
+    shared = Search { found: @search(costly, Set(), limit), start: costly }
+  }
+
+  others = @search(tickets.difference(shared.found), shared.found, limit - shared.found.size)
+  count = shared.found.size + others.size
+  @last_search = shared
+  count
+}
+
+// Finds these items and their dependents, apart from those that are known, and marks its way.
+fn Parking.search(
+  edit self,
+  take start: Set<Ticket>,
+  known: Set<Ticket>,
+  limit: Int,
+) -> Set<Ticket> {
+  start_count = start.size
+  var found = start, visited = 0
   while visited < found.size < limit {
-    @add_dependents(found.key_at(visited), limit, edit found)
+    @add_dependents(found.key_at(visited), known, limit, edit found)
     visited += 1
   }
 
@@ -159,5 +191,5 @@ fn Parking.count_with_dependents(edit self, take tickets: Set<Ticket>, limit: In
     }
   }
 
-  found.size
+  found
 }

@@ -40,6 +40,7 @@ pub type Parking<Id: Key + Copy + Owned, Source: Key + Copy + Owned, Value: Owne
   waiters: Waiters<Id> = Waiters {},
   pools: Pools = Pools {},
   trails: Trails<Id> = Map(),
+  last_search: Search = Search {},
   sender_index: Senders<Id, Source> = Senders {},
 
   present: Present<Id> = Map(),

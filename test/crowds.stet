@@ -76,6 +76,17 @@ fn chain_over_two_snapshots(edit sync: Sync) {
   check(sync.released == 11_002, "all are released")
 }
 
+// The same, but no two files are needed by just the same items.
+fn chain_over_tagged_files(edit sync: Sync) {
+  for id in [1, 2] { sync.send(id, files(2_000)) }
+  for file in files(2_000) { sync.send(10_000 - file, [file]) }
+  for round in 0..1_000 {
+    sync.send(3 + round, [2 + round])
+    sync.poll()
+    sync.send(sync.oldest_request().id, [])
+  }
+}
+
 // How the item 0 and its fellows need the files, and what keeps happening to what needs that item.
 type Base = one_item | two_snapshots | overlapping_snapshots | layers
 type Churn = fan_grows | chain_grows | files_are_lost | replies_are_rejected
@@ -209,6 +220,7 @@ fn main() -> u8 {
   var verdicts = List<Bool>()
   verdicts.push(is_fast("lost files over a base", readme_options, lost_files_over_a_base))
   verdicts.push(is_fast("a chain over two snapshots", limited, chain_over_two_snapshots))
+  verdicts.push(is_fast("a chain over tagged files", limited, chain_over_tagged_files))
   verdicts.push(is_fast("failures under a crowd", readme_options, failures_under_a_crowd))
   for (label, options) in [("defaults", Options {}), ("README's options", readme_options)] {
     for base in Base.all {
