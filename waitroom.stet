@@ -437,6 +437,8 @@ fn Room.request_due(edit self, now: MonotonicTime) -> List<Request<Id, Source>> 
 
 // Brings the order of the missing ids up to date, for those that a source can take.
 fn Room.rank(edit self) {
+  claim @parking.keeps_items(old @parking) and @scheduler.only_reordered(old @scheduler)
+
   limit = @scheduler.count_limit()
   while @scheduler.next_to_count(id => @parking.wide_waiters(id, limit)) is some(id) {
     @scheduler.set_count(id, @parking.count_blocked(id, limit))

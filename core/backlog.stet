@@ -1,46 +1,46 @@
-// The ids that are waiting to be requested, in order of priority. Each is known by a serial number,
-// and the smaller one wins a tie.
+// The ids that are waiting to be requested. Each is known by a serial number, and either has a
+// place in the ranking, or follows its batch's leader, which has one.
 
-import sorted { SortedMap }
 import ./batches { Batches, Traits }
 import ./parking { Ticket }
-import ./passed { Passed, Priority, Rank }
-
-// Stands for the priority of an id that hasn't been counted. It comes before any real one.
-const uncounted: Priority = (-1, 0)
+import ./passed { Priority, Rank }
+import ./ranking { Ranking, uncounted }
 
 pub type Backlog<Id: Copy + Owned, Source: Key + Copy + Owned> {
-  unranked: SortedMap<Int, Id> = SortedMap.new(),
-  ranked: SortedMap<Rank, Id> = SortedMap.new(),
-  ranks: Map<Int, Rank> = Map(),
-
-  // These aren't looked at, or counted again, until a source can take them.
-  passed: Passed<Id, Source> = Passed.new(),
-
-  // A batch's leader is in one of the places above, where it stands for its followers too.
+  ranking: Ranking<Id, Source> = Ranking.new(),
   batches: Batches<Id, Source> = Batches.new(),
 }
-  claim @unranked.is_valid() and @ranked.is_valid()
-  claim every rank: Rank { @ranked.has(rank) == (@ranks.get(rank.1) == rank) }
-  claim every serial, rank in @ranks { rank.1 == serial }
-
-  // An id is in just one of the three places.
   claim every serial: Int {
-    Int(@unranked.has(serial)) + Int(@ranks.has(serial)) + Int(@passed.get(serial) is not none) <= 1
+    @ranking.get(serial) is none or @batches.follower(serial) is none
+  }
+  claim every serial: Int {
+    if @batches.leader(serial) is some((leader, id)) { @ranking.has(leader, id) }
+  }
+
+  // A leader is only kept from a source that's spent for its whole batch.
+  claim every serial: Int {
+    every id: Id {
+      every source: Source {
+        if @ranking.bars(serial, id, source) and @batches.has(serial) {
+          @batches.is_spent(serial, source)
+        }
+      }
+    }
   }
 
 pub fn Backlog.new() -> Backlog<Id, Source> { Backlog {} }
 
 pub spec fn Backlog.get(self, serial: Int) -> Id? {
-  if @ranks.get(serial) is some(rank) { return try @ranked.get(rank) }
-  if @unranked.get(serial) is some(id) { id } else { @passed.get(serial) }
+  @ranking.get(serial) else @batches.follower(serial)
 }
 
 pub spec fn Backlog.has(self, serial: Int, id: Id) -> Bool { @get(serial) == id }
 
-// Whether this id has been passed over, and won't be offered to this source.
+pub spec fn Backlog.is_placed(self, serial: Int) -> Bool { @ranking.get(serial) is not none }
+
+// Whether this id may be kept from this source.
 pub spec fn Backlog.bars(self, serial: Int, id: Id, source: Source) -> Bool {
-  @passed.bars(serial, id, source)
+  @ranking.bars(serial, id, source) or (@has(serial, id) and @batches.is_spent(serial, source))
 }
 
 // Whether it has the same entries as before.
@@ -58,9 +58,20 @@ pub spec fn Backlog.bars_no_more(self, before: Backlog<Id, Source>) -> Bool {
   }
 }
 
-pub fn Backlog.is_empty(self) -> Bool {
-  @unranked.is_empty() and @ranked.is_empty() and @passed.is_empty()
+// The same, except that this id may now be kept from these sources.
+pub spec fn Backlog.only_bars(self, id: Id, spent: [Source], before: Backlog<Id, Source>) -> Bool {
+  every serial: Int {
+    every other: Id {
+      every source: Source {
+        if @bars(serial, other, source) {
+          before.bars(serial, other, source) or (other == id and spent.has(source))
+        }
+      }
+    }
+  }
 }
+
+pub fn Backlog.is_empty(self) -> Bool { @ranking.is_empty() }
 
 pub fn Backlog.has_batches(self) -> Bool { not @batches.is_empty() }
 
@@ -72,81 +83,67 @@ pub fn Backlog.add(edit self, serial: Int, id: Id) {
     @get(key) == if key == serial { some(id) } else { (old self).get(key) }
   }
 
-  _ = @unranked.put(serial, id)
+  @ranking.add(serial, id)
 }
 
+// If the id led a batch, the next one takes its place.
 pub fn Backlog.remove(edit self, serial: Int) {
-  claim @bars_no_more(old self) and every key: Int {
+  claim @bars_no_more(old self) and not @is_batched(serial) and every key: Int {
     @get(key) == if key == serial { none } else { (old self).get(key) }
   }
 
-  if @batches.remove(serial) is some((heir, id)) { @place_like(serial, heir, id) }
-  @unplace(serial)
+  if @batches.remove(serial) is some((heir, id)) { @ranking.add_like(serial, heir, id) }
+  @ranking.remove(serial)
 }
 
-// Has an uncounted id share one count and one place with the others that have these traits.
+// Has an id share one count and one place with the others that have these traits.
 pub fn Backlog.batch(edit self, serial: Int, id: Id, take traits: Traits<Source>) {
-  if @batches.add(serial, id, traits) is some(follower) { @unplace(follower) }
+  proved require @has(serial, id) and not @is_batched(serial)
+  claim @keeps_ids(old self) and @only_bars(id, (old traits).spent, old self)
+
+  @ranking.remove(serial)
+  follower = @batches.add(serial, id, traits)
+  if follower == serial { return }
+  if follower is some(old_leader) { @ranking.remove(old_leader) }
+  @ranking.add(serial, id)
 }
 
 // Takes an id out of its batch, if it's in one, to be counted again.
 pub fn Backlog.unbatch(edit self, serial: Int, id: Id) {
+  proved require @get(serial) is none or @has(serial, id)
+  claim @keeps_ids(old self) and @bars_no_more(old self) and not @is_batched(serial)
+
   if not @is_batched(serial) { return }
   @remove(serial)
   @add(serial, id)
 }
 
-pub fn Backlog.unrank_batches_of(edit self, waiter: Ticket) {
-  for leader in @batches.leaders_for(waiter) { @unrank(leader) }
-}
-
-fn Backlog.place_like(edit self, model: Int, serial: Int, id: Id) {
-  if @ranks.get(model) is some((priority, _)) {
-    @ranks[serial] = (priority, serial)
-    _ = @ranked.put((priority, serial), id)
-  } else if @unranked.has(model) {
-    _ = @unranked.put(serial, id)
-  } else {
-    @passed.put_like(model, serial, id)
-  }
-}
-
-fn Backlog.unplace(edit self, serial: Int) {
-  if @ranks.swap_remove(serial) is some(rank) { _ = @ranked.remove(rank) }
-  _ = @unranked.remove(serial)
-  @passed.remove(serial)
-}
-
-// Has an id counted again before the next choice, if it's in the backlog.
+// Has an id counted again before the next choice, if it has a place in the ranking.
 pub fn Backlog.unrank(edit self, serial: Int) {
   claim @keeps_ids(old self) and @bars_no_more(old self)
 
-  if @ranks.swap_remove(serial) is some(rank) and @ranked.remove(rank) is some(id) {
-    @add(serial, id)
-  }
+  @ranking.unrank(serial)
+}
 
-  @passed.move_to((uncounted, serial))
+// The same, for each batch that this item needs.
+pub fn Backlog.unrank_batches_of(edit self, waiter: Ticket) {
+  claim @keeps_ids(old self) and @bars_no_more(old self)
+
+  for leader in @batches.leaders_for(waiter) { @unrank(leader) }
 }
 
 // Sets an id aside, in its place, until a source that isn't one of these can take a request.
-pub fn Backlog.pass_over(edit self, rank: Rank, id: Id, take spent: Set<Source>) {
-  proved require @has(rank.1, id)
-  claim @keeps_ids(old self) and every serial: Int {
-    every other: Id {
-      every source: Source {
-        if @bars(serial, other, source) {
-          (old self).bars(serial, other, source) or (other == id and (old spent).has(source))
-        }
-      }
-    }
-  }
+pub fn Backlog.pass_over(edit self, rank: Rank, id: Id, spent: [Source]) {
+  proved require @has(rank.1, id) and @is_placed(rank.1)
+  claim @keeps_ids(old self) and @only_bars(id, spent, old self)
 
-  // An id that has been declined since it joined its batch mustn't take the others with it.
-  (priority, serial) = rank
-  is_leaving = @batches.is_misplaced(serial, spent)
-  if is_leaving { @unbatch(serial, id) }
-  @unplace(serial)
-  @passed.put((if is_leaving { uncounted } else { priority }, serial), id, spent)
+  // An id that has been declined since it joined its batch mustn't take its followers with it.
+  if @batches.is_misplaced(rank.1, spent) {
+    @unbatch(rank.1, id)
+    @ranking.pass_over((uncounted, rank.1), id, Set.of(spent))
+  } else {
+    @ranking.pass_over(rank, id, Set.of(spent))
+  }
 }
 
 // Whether there are more ids than this, or one that was passed over might now be taken.
@@ -156,19 +153,18 @@ pub fn Backlog.may_exceed(
   sources: Set<Source>,
   can_take: pure fn(Source) -> Bool,
 ) -> Bool {
-  var size = @unranked.size + @ranked.size
-  if size <= limit and @has_batches() {
-    for entry in @unranked.iter() { size += @batches.follower_count(entry.key) }
-    for serial, _ in @ranks { size += @batches.follower_count(serial) }
-  }
+  if @ranking.may_exceed(limit, sources, can_take) { return true }
 
-  size > limit or @passed.first(sources, can_take) is not none
+  var size = 0
+  @has_batches() and @ranking.any((serial, _) => {
+    size += 1 + @batches.follower_count(serial)
+    size > limit
+  })
 }
 
 // Whether this holds for any id that hasn't been passed over.
 pub fn Backlog.any(self, holds: fn(Id) -> Bool) -> Bool {
-  @ranked.iter().any((rank, id) => holds(id) or @batches.any_follower(rank.1, holds))
-    or @unranked.iter().any((serial, id) => holds(id) or @batches.any_follower(serial, holds))
+  @ranking.any((serial, id) => holds(id) or @batches.any_follower(serial, holds))
 }
 
 // An id that has to be counted before the top one is known.
@@ -177,17 +173,14 @@ pub fn Backlog.first_uncounted(
   sources: Set<Source>,
   can_take: pure fn(Source) -> Bool,
 ) -> (Rank, Id)? {
-  claim if result is some((rank, id)) { @has(rank.1, id) }
+  claim if result is some((rank, id)) { @has(rank.1, id) and @is_placed(rank.1) }
 
-  if @unranked.first() is some(oldest) { return ((uncounted, oldest.key), oldest.value) }
-  (rank, id) = try @passed.first(sources, can_take)
-  if rank.0 == uncounted { (rank, id) } else { none }
+  @ranking.first_uncounted(sources, can_take)
 }
 
-// The first id, of those that have been ranked, or else the oldest. It leaves out
-// those that were passed over, unless one of these sources might now take them.
+// The first id, leaving out those that were passed over and that none of these sources can take.
 pub fn Backlog.top(self, sources: Set<Source>, can_take: pure fn(Source) -> Bool) -> (Rank, Id)? {
-  claim if result is some((rank, id)) { @has(rank.1, id) }
+  claim if result is some((rank, id)) { @has(rank.1, id) and @is_placed(rank.1) }
   claim if result is none {
     every serial: Int {
       every id: Id {
@@ -198,21 +191,12 @@ pub fn Backlog.top(self, sources: Set<Source>, can_take: pure fn(Source) -> Bool
     }
   }
 
-  passed = @passed.first(sources, can_take)
-  if @ranked.first() is some(entry) and not (passed is some((rank, _)) and rank < entry.key) {
-    return (entry.key, entry.value)
-  }
-
-  if passed is not none { return passed }
-  oldest = try @unranked.first()
-  ((uncounted, oldest.key), oldest.value)
+  @ranking.top(sources, can_take)
 }
 
 pub fn Backlog.set_rank(edit self, serial: Int, id: Id, priority: Priority) {
-  proved require @has(serial, id)
+  proved require @has(serial, id) and @is_placed(serial)
   claim @keeps_ids(old self) and @bars_no_more(old self)
 
-  @unplace(serial)
-  @ranks[serial] = (priority, serial)
-  _ = @ranked.put((priority, serial), id)
+  @ranking.set_rank(serial, id, priority)
 }

@@ -35,16 +35,48 @@ pub type Batches<Id: Copy + Owned, Source: Key + Copy + Owned> {
   by_traits: Map<Traits<Source>, Int> = Map(),
   by_waiter: Map<Ticket, Set<Int>> = Map(),
 }
+  // An id is in just one batch, where it either leads or follows.
+  claim every number, batch in @by_number {
+    number < @numbers_issued
+      and batch.followers.is_valid()
+      and not batch.followers.has(batch.leader.0)
+      and @by_serial.get(batch.leader.0) == number
+      and every serial: Int {
+        if batch.followers.has(serial) { @by_serial.get(serial) == number }
+      }
+  }
+  claim every serial, number in @by_serial {
+    @by_number.get(number) is some(batch)
+      and (batch.leader.0 == serial or batch.followers.has(serial))
+  }
+  claim every traits, number in @by_traits { @by_number.get(number)?.traits == traits }
 
 pub fn Batches.new() -> Batches<Id, Source> { Batches {} }
+
+// The id with this serial number, if it follows another.
+pub spec fn Batches.follower(self, serial: Int) -> Id? {
+  try (try @batch_of(serial)).followers.get(serial)
+}
+
+// The leader of this id's batch.
+pub spec fn Batches.leader(self, serial: Int) -> Member<Id>? { (try @batch_of(serial)).leader }
+
+// Whether this source is spent for all of this id's batch.
+pub spec fn Batches.is_spent(self, serial: Int, source: Source) -> Bool {
+  @batch_of(serial) is some(batch) and batch.traits.spent.has(source)
+}
 
 pub fn Batches.is_empty(self) -> Bool { @by_serial.is_empty() }
 
 pub fn Batches.has(self, serial: Int) -> Bool { @by_serial.has(serial) }
 
 // Whether this id is in a batch, and has run out of other sources than the rest may have.
-pub fn Batches.is_misplaced(self, serial: Int, spent: Set<Source>) -> Bool {
-  @batch_of(serial) is some(batch) and batch.traits.spent != spent.keys()
+pub fn Batches.is_misplaced(self, serial: Int, spent: [Source]) -> Bool {
+  claim if @has(serial) and not result {
+    every source in spent { @is_spent(serial, source) }
+  }
+
+  @batch_of(serial) is some(batch) and batch.traits.spent != spent
 }
 
 pub fn Batches.follower_count(self, leader: Int) -> Int { @batch_of(leader)?.followers.size else 0 }
@@ -62,8 +94,43 @@ pub fn Batches.leaders_for(self, waiter: Ticket) -> List<Int> {
 // Puts an id in the batch with these traits. Unless that's a new one, either this id or the old
 // leader has become a follower, and this returns its serial number.
 pub fn Batches.add(edit self, serial: Int, id: Id, take traits: Traits<Source>) -> Int? {
+  proved require not @has(serial)
+  claim if result is some(key) and key != serial { (old self).leader(key)?.0 == key }
+  claim every key: Int {
+    @follower(key)
+      == if result != key {
+        (old self).follower(key)
+      } else if key == serial {
+        some(id)
+      } else {
+        (old self).leader(key)?.1
+      }
+  }
+
+  claim every key: Int {
+    if @leader(key) is some(leader) {
+      result != leader.0 and (leader == (serial, id) or (old self).leader(leader.0) == leader)
+    }
+  }
+
+  claim every key: Int {
+    @has(key) == (key == serial or (old self).has(key)) and every source: Source {
+      @is_spent(key, source)
+        == if key == serial {
+          (old traits).spent.has(source)
+        } else {
+          (old self).is_spent(key, source)
+        }
+    }
+  }
+
   number = @by_traits.get(traits) else {
-    @open((serial, id), traits)
+    fresh = @numbers_issued
+    @numbers_issued += 1
+    for waiter in traits.waiters { @by_waiter.get_or_insert(waiter, Set()).add(fresh) }
+    @by_serial[serial] = fresh
+    @by_traits[traits] = fresh
+    @by_number[fresh] = Batch { traits, leader: (serial, id) }
     return none
   }
 
@@ -85,7 +152,9 @@ pub fn Batches.remove(edit self, serial: Int) -> Member<Id>? {
     batch.leader = (oldest.key, oldest.value)
     return batch.leader
   } else {
-    @close(number)
+    drop_number(edit @by_waiter, batch.traits.waiters, number)
+    @by_traits.swap_remove(batch.traits)
+    @by_number.swap_remove(number)
   }
 
   none
@@ -95,21 +164,10 @@ fn Batches.batch_of(self, serial: Int) -> read Batch<Id, Source>? {
   @by_number.get(try @by_serial.get(serial))
 }
 
-fn Batches.open(edit self, take leader: Member<Id>, take traits: Traits<Source>) {
-  number = @numbers_issued
-  @numbers_issued += 1
-  @by_serial[leader.0] = number
-  @by_traits[traits] = number
-  for waiter in traits.waiters { @by_waiter.get_or_insert(waiter, Set()).add(number) }
-  @by_number[number] = Batch { traits, leader }
-}
-
-fn Batches.close(edit self, number: Int) {
-  batch = @by_number.swap_remove(number) else panic("a batch is closed once")
-  @by_traits.swap_remove(batch.traits)
-  for waiter in batch.traits.waiters {
-    edit numbers = @by_waiter[waiter]
+fn drop_number(edit by_waiter: Map<Ticket, Set<Int>>, waiters: [Ticket], number: Int) {
+  for waiter in waiters {
+    edit numbers = by_waiter[waiter]
     numbers.swap_remove(number)
-    if numbers.is_empty() { @by_waiter.swap_remove(waiter) }
+    if numbers.is_empty() { by_waiter.swap_remove(waiter) }
   }
 }

@@ -39,6 +39,12 @@ pub spec fn Passed.bars(self, serial: Int, id: Id, source: Source) -> Bool {
 
 pub fn Passed.is_empty(self) -> Bool { @entries.is_empty() }
 
+// An id's priority and spent sources, if it's here.
+pub fn Passed.place_of(self, serial: Int) -> (Priority, Set<Source>)? {
+  entry = try @entries.get(serial)
+  (entry.rank.0, entry.spent)
+}
+
 spec fn Passed.bars_no_more(self, before: Passed<Id, Source>) -> Bool {
   every serial: Int {
     every id: Id {
@@ -73,12 +79,6 @@ pub fn Passed.put(edit self, rank: Rank, id: Id, take spent: Set<Source>) {
   if not @entries.has(rank.1) { @fronts.push(entry.front()) }
   @entries[rank.1] = entry
   refresh(edit @fronts, @entries, @entries.position(rank.1) else panic("it was just added"))
-}
-
-// Adds an id with the priority and the spent sources of another, if that's here.
-pub fn Passed.put_like(edit self, model: Int, serial: Int, id: Id) {
-  entry = @entries.get(model) else return
-  @put((entry.rank.0, serial), id, entry.spent)
 }
 
 pub fn Passed.remove(edit self, serial: Int) {

@@ -62,6 +62,8 @@ pub fn Rests.start_trials(edit self, now: MonotonicTime) {
 }
 
 pub fn Rests.note_request(edit self, source: Source) {
+  claim every other: Source { @status(other) == (old self).status(other) }
+
   if edit @by_source.get(source) is some(rest) and rest.stage == :on_trial { rest.stage = :probed }
 }
 

@@ -97,6 +97,13 @@ pub fn Scheduler.is_requested(self, id: Id) -> Bool { @requests.has(id) }
 
 pub spec fn Scheduler.is_tracking(self, id: Id) -> Bool { @is_wanted(id) or @is_requested(id) }
 
+// Whether an id is in the backlog, and doesn't follow another in a batch.
+pub spec fn Scheduler.is_placed(self, id: Id) -> Bool {
+  @wanted.get(id) is some(wanted)
+    and @backlog.has(wanted.serial, id)
+    and @backlog.is_placed(wanted.serial)
+}
+
 pub spec fn Scheduler.request(self, id: Id) -> Request<Id, Source>? { @requests.get(id) }
 
 // Whether an id has an open request, whose source has been heard from since it was sent.
@@ -308,6 +315,11 @@ pub spec fn Scheduler.chose_fairly(
     }
 }
 
+// Whether nothing has changed since then but the backlog.
+pub spec fn Scheduler.only_reordered(self, before: Scheduler<Id, Source>) -> Bool {
+  identical(self, Scheduler { ..before, backlog: @backlog })
+}
+
 // Whether the open requests are as they were before, except perhaps for these ids.
 pub spec fn Scheduler.keeps_requests(self, before: Scheduler<Id, Source>, but_for: [Id]) -> Bool {
   every id: Id { but_for.has(id) or @request(id) == before.request(id) }
@@ -514,13 +526,14 @@ pub fn Scheduler.has_choice(self, senders: fn(Id) -> List<Source>) -> Bool {
 // An id that a source can take, and that has to be counted before the backlog's order is known. The
 // ids for which `waiters` gives the same items can share a count, so it only returns one of them.
 pub fn Scheduler.next_to_count(edit self, waiters: fn(Id) -> List<Ticket>?) -> Id? {
+  claim if result is some(id) { @is_placed(id) }
+
   loop {
     (rank, id) = try @backlog.first_uncounted(@sources, source => @can_take(source))
     if @has_to_wait(id) {
       @pass_over(rank, id)
     } else if not @backlog.is_batched(rank.1) and waiters(id) is some(tickets) {
-      spent = @wanted[id].turns.spent().into_list()
-      @backlog.batch(rank.1, id, Traits { waiters: tickets, setback: @silences.setback(id), spent })
+      @batch(rank.1, id, tickets)
     } else {
       return id
     }
@@ -529,6 +542,8 @@ pub fn Scheduler.next_to_count(edit self, waiters: fn(Id) -> List<Ticket>?) -> I
 
 // Says how many items are blocked by the id that `next_to_count` gave.
 pub fn Scheduler.set_count(edit self, id: Id, count: Int) {
+  proved require @is_placed(id)
+
   @backlog.set_rank(@wanted[id].serial, id, (@silences.setback(id), -count))
 }
 
@@ -619,7 +634,7 @@ fn Scheduler.choose(self, id: Id, senders: [Source]) -> Source? {
 fn Scheduler.has_to_wait(self, id: Id) -> Bool { @is_pacing() and @choose(id, []) is none }
 
 fn Scheduler.pass_over(edit self, rank: Rank, id: Id) {
-  proved require @backlog.has(rank.1, id)
+  proved require @backlog.has(rank.1, id) and @backlog.is_placed(rank.1)
 
   @backlog.pass_over(rank, id, @wanted[id].turns.spent())
 }
@@ -628,6 +643,13 @@ fn Scheduler.unrank(edit self, ids: [Id]) {
   for id in ids {
     if @wanted.get(id) is some(wanted) { @backlog.unrank(wanted.serial) }
   }
+}
+
+fn Scheduler.batch(edit self, serial: Int, id: Id, take waiters: List<Ticket>) {
+  proved require @backlog.has(serial, id) and not @backlog.is_batched(serial)
+
+  spent = @wanted[id].turns.spent()
+  @backlog.batch(serial, id, Traits { waiters, setback: @silences.setback(id), spent })
 }
 
 // Has to be called when these ids' waiters or setbacks change.

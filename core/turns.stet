@@ -23,18 +23,23 @@ pub fn Turns.left(self, source: Source) -> Size { @tally(source).left }
 pub fn Turns.is_untouched(self) -> Bool { @tallies.is_empty() }
 
 // The sources that have no try left.
-pub fn Turns.spent(self) -> Set<Source> {
+pub fn Turns.spent(self) -> List<Source> {
   claim every source in result { @left(source) == 0 }
 
-  var spent = Set<Source>()
+  var spent = List<Source>()
   for source, tally in @tallies {
-    if tally.left == 0 { spent.add(source) }
+    if tally.left == 0 { spent.push(source) }
   }
 
   spent
 }
 
 pub fn Turns.note_request(edit self, source: Source) {
+  claim every other: Source {
+    @left(other) == (old self).left(other)
+      and @asked(other) == (old self).asked(other) + Int(other == source)
+  }
+
   @tallies[source] = Tally { asked: @asked(source) + 1, left: @left(source) }
 }
 

@@ -1,0 +1,197 @@
+// The backlog's ids in order of priority, apart from those that follow another in a batch. The
+// smaller serial number wins a tie.
+
+import sorted { SortedMap }
+import ./passed { Passed, Priority, Rank }
+
+// Stands for the priority of an id that hasn't been counted. It comes before any real one.
+pub const uncounted: Priority = (-1, 0)
+
+pub type Ranking<Id: Copy + Owned, Source: Key + Copy + Owned> {
+  unranked: SortedMap<Int, Id> = SortedMap.new(),
+  ranked: SortedMap<Rank, Id> = SortedMap.new(),
+  ranks: Map<Int, Rank> = Map(),
+
+  // These aren't looked at, or counted again, until a source can take them.
+  passed: Passed<Id, Source> = Passed.new(),
+}
+  claim @unranked.is_valid() and @ranked.is_valid()
+  claim every rank: Rank { @ranked.has(rank) == (@ranks.get(rank.1) == rank) }
+  claim every serial, rank in @ranks { rank.1 == serial }
+
+  // An id is in just one of the three places.
+  claim every serial: Int {
+    Int(@unranked.has(serial)) + Int(@ranks.has(serial)) + Int(@passed.get(serial) is not none) <= 1
+  }
+
+pub fn Ranking.new() -> Ranking<Id, Source> { Ranking {} }
+
+pub spec fn Ranking.get(self, serial: Int) -> Id? {
+  if @ranks.get(serial) is some(rank) { return try @ranked.get(rank) }
+  if @unranked.get(serial) is some(id) { id } else { @passed.get(serial) }
+}
+
+pub spec fn Ranking.has(self, serial: Int, id: Id) -> Bool { @get(serial) == id }
+
+// Whether this id has been passed over, and won't be offered to this source.
+pub spec fn Ranking.bars(self, serial: Int, id: Id, source: Source) -> Bool {
+  @passed.bars(serial, id, source)
+}
+
+// Whether it has the same entries as before.
+pub spec fn Ranking.keeps_ids(self, before: Ranking<Id, Source>) -> Bool {
+  every serial: Int { @get(serial) == before.get(serial) }
+}
+
+pub spec fn Ranking.bars_no_more(self, before: Ranking<Id, Source>) -> Bool {
+  every serial: Int {
+    every id: Id {
+      every source: Source {
+        if @bars(serial, id, source) { before.bars(serial, id, source) }
+      }
+    }
+  }
+}
+
+pub fn Ranking.is_empty(self) -> Bool {
+  @unranked.is_empty() and @ranked.is_empty() and @passed.is_empty()
+}
+
+pub fn Ranking.add(edit self, serial: Int, id: Id) {
+  proved require @get(serial) is none
+  claim @bars_no_more(old self) and every key: Int {
+    @get(key) == if key == serial { some(id) } else { (old self).get(key) }
+  }
+
+  _ = @unranked.put(serial, id)
+}
+
+// Adds an id in the same place as another, and with its priority.
+pub fn Ranking.add_like(edit self, model: Int, serial: Int, id: Id) {
+  proved require @get(model) is not none and @get(serial) is none
+  claim every key: Int {
+    @get(key) == if key == serial { some(id) } else { (old self).get(key) }
+  }
+
+  claim every key: Int {
+    every other: Id {
+      every source: Source {
+        if @bars(key, other, source) {
+          if key == serial {
+            (old self).get(model) is some(original) and (old self).bars(model, original, source)
+          } else {
+            (old self).bars(key, other, source)
+          }
+        }
+      }
+    }
+  }
+
+  if @ranks.get(model) is some((priority, _)) {
+    @ranks[serial] = (priority, serial)
+    _ = @ranked.put((priority, serial), id)
+  } else if @passed.place_of(model) is some((priority, spent)) {
+    @passed.put((priority, serial), id, spent)
+  } else {
+    @add(serial, id)
+  }
+}
+
+pub fn Ranking.remove(edit self, serial: Int) {
+  claim @bars_no_more(old self) and every key: Int {
+    @get(key) == if key == serial { none } else { (old self).get(key) }
+  }
+
+  if @ranks.swap_remove(serial) is some(rank) { _ = @ranked.remove(rank) }
+  _ = @unranked.remove(serial)
+  @passed.remove(serial)
+}
+
+// Has an id counted again before the next choice, if it's here.
+pub fn Ranking.unrank(edit self, serial: Int) {
+  claim @keeps_ids(old self) and @bars_no_more(old self)
+
+  if @ranks.swap_remove(serial) is some(rank) and @ranked.remove(rank) is some(id) {
+    @add(serial, id)
+  }
+
+  @passed.move_to((uncounted, serial))
+}
+
+// Sets an id aside, in its place, until a source that isn't one of these can take a request.
+pub fn Ranking.pass_over(edit self, rank: Rank, id: Id, take spent: Set<Source>) {
+  proved require @has(rank.1, id)
+  claim @keeps_ids(old self) and every serial: Int {
+    every other: Id {
+      every source: Source {
+        if @bars(serial, other, source) {
+          (old self).bars(serial, other, source) or (other == id and (old spent).has(source))
+        }
+      }
+    }
+  }
+
+  @remove(rank.1)
+  @passed.put(rank, id, spent)
+}
+
+// Whether there are more ids than this, or one that was passed over might now be taken.
+pub fn Ranking.may_exceed(
+  self,
+  limit: Int,
+  sources: Set<Source>,
+  can_take: pure fn(Source) -> Bool,
+) -> Bool {
+  @unranked.size + @ranked.size > limit or @passed.first(sources, can_take) is not none
+}
+
+// Whether this holds for the serial number and id of any that hasn't been passed over.
+pub fn Ranking.any(self, holds: fn(Int, Id) -> Bool) -> Bool {
+  @ranked.iter().any((rank, id) => holds(rank.1, id)) or @unranked.iter().any(holds)
+}
+
+// An id that has to be counted before the top one is known.
+pub fn Ranking.first_uncounted(
+  self,
+  sources: Set<Source>,
+  can_take: pure fn(Source) -> Bool,
+) -> (Rank, Id)? {
+  claim if result is some((rank, id)) { @has(rank.1, id) }
+
+  if @unranked.first() is some(oldest) { return ((uncounted, oldest.key), oldest.value) }
+  (rank, id) = try @passed.first(sources, can_take)
+  if rank.0 == uncounted { (rank, id) } else { none }
+}
+
+// The first id, of those that have been ranked, or else the oldest. It leaves out
+// those that were passed over, unless one of these sources might now take them.
+pub fn Ranking.top(self, sources: Set<Source>, can_take: pure fn(Source) -> Bool) -> (Rank, Id)? {
+  claim if result is some((rank, id)) { @has(rank.1, id) }
+  claim if result is none {
+    every serial: Int {
+      every id: Id {
+        every source in sources {
+          if @has(serial, id) and can_take(source) { @bars(serial, id, source) }
+        }
+      }
+    }
+  }
+
+  passed = @passed.first(sources, can_take)
+  if @ranked.first() is some(entry) and not (passed is some((rank, _)) and rank < entry.key) {
+    return (entry.key, entry.value)
+  }
+
+  if passed is not none { return passed }
+  oldest = try @unranked.first()
+  ((uncounted, oldest.key), oldest.value)
+}
+
+pub fn Ranking.set_rank(edit self, serial: Int, id: Id, priority: Priority) {
+  proved require @has(serial, id)
+  claim @keeps_ids(old self) and @bars_no_more(old self)
+
+  @remove(serial)
+  @ranks[serial] = (priority, serial)
+  _ = @ranked.put((priority, serial), id)
+}
