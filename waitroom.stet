@@ -440,8 +440,8 @@ fn Room.rank(edit self) {
   claim @parking.keeps_items(old @parking) and @scheduler.only_reordered(old @scheduler)
 
   limit = @scheduler.count_limit()
-  while @scheduler.next_to_count(id => @parking.wide_waiters(id, limit)) is some(id) {
-    @scheduler.set_count(id, @parking.count_blocked(id, limit))
+  while @scheduler.next_to_count(id => @parking.wide_waiters(id, limit)) is some((serial, id)) {
+    @scheduler.set_count(serial, id, @parking.count_blocked(id, limit))
   }
 }
 

@@ -98,10 +98,8 @@ pub fn Scheduler.is_requested(self, id: Id) -> Bool { @requests.has(id) }
 pub spec fn Scheduler.is_tracking(self, id: Id) -> Bool { @is_wanted(id) or @is_requested(id) }
 
 // Whether an id is in the backlog, and doesn't follow another in a batch.
-pub spec fn Scheduler.is_placed(self, id: Id) -> Bool {
-  @wanted.get(id) is some(wanted)
-    and @backlog.has(wanted.serial, id)
-    and @backlog.is_placed(wanted.serial)
+pub spec fn Scheduler.is_placed(self, serial: Int, id: Id) -> Bool {
+  @backlog.has(serial, id) and @backlog.is_placed(serial)
 }
 
 pub spec fn Scheduler.request(self, id: Id) -> Request<Id, Source>? { @requests.get(id) }
@@ -523,10 +521,11 @@ pub fn Scheduler.has_choice(self, senders: fn(Id) -> List<Source>) -> Bool {
   })
 }
 
-// An id that a source can take, and that has to be counted before the backlog's order is known. The
-// ids for which `waiters` gives the same items can share a count, so it only returns one of them.
-pub fn Scheduler.next_to_count(edit self, waiters: fn(Id) -> List<Ticket>?) -> Id? {
-  claim if result is some(id) { @is_placed(id) }
+// The serial number and id of one that a source can take, and that has to be counted before the
+// backlog's order is known. The ids for which `waiters` gives the same items can share a count, so
+// it only returns one of them.
+pub fn Scheduler.next_to_count(edit self, waiters: fn(Id) -> List<Ticket>?) -> (Int, Id)? {
+  claim if result is some((serial, id)) { @is_placed(serial, id) }
 
   loop {
     (rank, id) = try @backlog.first_uncounted(@sources, source => @can_take(source))
@@ -535,16 +534,16 @@ pub fn Scheduler.next_to_count(edit self, waiters: fn(Id) -> List<Ticket>?) -> I
     } else if not @backlog.is_batched(rank.1) and waiters(id) is some(tickets) {
       @batch(rank.1, id, tickets)
     } else {
-      return id
+      return (rank.1, id)
     }
   }
 }
 
 // Says how many items are blocked by the id that `next_to_count` gave.
-pub fn Scheduler.set_count(edit self, id: Id, count: Int) {
-  proved require @is_placed(id)
+pub fn Scheduler.set_count(edit self, serial: Int, id: Id, count: Int) {
+  proved require @is_placed(serial, id)
 
-  @backlog.set_rank(@wanted[id].serial, id, (@silences.setback(id), -count))
+  @backlog.set_rank(serial, id, (@silences.setback(id), -count))
 }
 
 // The id to request next, if there's room for one. It passes over those that no source can take.
@@ -634,7 +633,7 @@ fn Scheduler.choose(self, id: Id, senders: [Source]) -> Source? {
 fn Scheduler.has_to_wait(self, id: Id) -> Bool { @is_pacing() and @choose(id, []) is none }
 
 fn Scheduler.pass_over(edit self, rank: Rank, id: Id) {
-  proved require @backlog.has(rank.1, id) and @backlog.is_placed(rank.1)
+  proved require @is_placed(rank.1, id)
 
   @backlog.pass_over(rank, id, @wanted[id].turns.spent())
 }

@@ -15,6 +15,7 @@ pub fn Silences.has_any(self, source: Source) -> Bool { @by_source.has(source) }
 
 // An id's highest count if it's set back, or else 0.
 pub fn Silences.setback(self, id: Id) -> Int {
+  if @by_id.is_empty() { return 0 }
   highest = @by_id.get(id)?.values().max() else 0
   if highest >= sets_back { highest } else { 0 }
 }
@@ -25,6 +26,7 @@ pub fn Silences.add(edit self, id: Id, source: Source) {
 }
 
 pub fn Silences.clear_id(edit self, id: Id) {
+  if @by_id.is_empty() { return }
   counts = @by_id.swap_remove(id) else return
   for source, _ in counts {
     edit ids = @by_source[source]
