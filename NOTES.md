@@ -40,7 +40,7 @@
   conflicts come back before any release.
 - An id blocks each parked item that waits for it, directly or through other parked items. Each of
   those counts once.
-- `count_limit` has no default. Without it, the ids that block the most go first, however many they block.
+- `count_limit` has no default. Without it, rule 7 goes by exact counts, however many items an id blocks.
 - Between ids that block equally many items, the one missing longest is requested first. Ids that went
   missing together go in the order of the item's needs. The order within one poll's list means nothing.
 - Among sources that have been asked equally often, those that sent an item which needs the id (or a
@@ -54,8 +54,8 @@
 - A request stays open, and keeps its place in `max_open` and `max_open_per_source`, even if nothing
   needs its id any more. If it times out or fails silently, its source rests all the same. An id that
   goes missing again starts afresh, with any request that's still open as its first.
-- Ids choose their sources in the order of rule 7, even when `max_open` has room for all. An id that no
-  source can take is passed over. It keeps its place, takes no slot, and holds up no other id.
+- Ids choose their sources in the order of rules 7 and 13, even when `max_open` has room for all. An id
+  that no source can take is passed over. It keeps its place, takes no slot, and holds up no other id.
 - A source is heard from when it sends any item, even a duplicate or a conflict, when it declines any
   id, or by `heard_from`. That wakes it, and its next rest is `rest` again. So does being removed.
 - With `rest` set, a timeout is silent if the source hasn't been heard from since the poll that sent

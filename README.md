@@ -54,7 +54,7 @@ and its `cause()` is `refused`, `unobtainable` or `loop`.
 | Option, as in `Room<…>.new(Options { … })` | Default | Meaning |
 |-|-|-|
 | `timeout` | 10s | How long a source has to answer before another is asked, counted from the poll. |
-| `max_open` | 16 | How many requests may be open at once. If more ids are missing, those that block the most items are picked. |
+| `max_open` | 16 | How many requests may be open at once. If more ids are missing, those that block the most items are picked, unless they're set back. |
 | `tries_per_source` | 2 | How many of a source's requests for an id may time out or fail before it's no longer asked for that id. |
 | `count_limit` | none | Ids that block at least this many items count as equal. See below. |
 | `rest` | none | How long a source that has gone silent is left alone. If it's set, silence uses no tries. |
@@ -149,23 +149,38 @@ the others settle it.
 - Items that arrive in random order cost more, since each has to be checked for a loop, which
   `count_limit` doesn't help. A million took about 12 seconds, both in a chain and where item k needs
   k-1 and k-5. 100,000 took about 1.
-- **Set `count_limit` if thousands of ids may be missing at once, or a large graph's branches keep
-  merging.** When more ids are missing than can be requested, or than the source they'd pick has room
-  for, exact counts can take quadratic time. The lower the limit, the less that counting costs:
+- **Set `count_limit` for any large sync in which more ids may be missing than can be requested,** or than
+  the source they'd pick has room for. Exact counts can then take quadratic time, even in plain chains.
+  The lower the limit, the less that counting costs:
 
   | Shape, with a poll after each item | Items | No limit | 1,000 | 100 |
   |-|-|-|-|-|
   | A wide history with merges, fetched from its tips | 100,000 | 50 s | 7 s | 1 s |
   | A chain, oldest first, whose items each need a missing file | 100,000 | 3 s for just 10,000 | 10 s | 1 s |
   | Item k needs k-1 and k-5, in random order | 40,000 | 14 s for just 10,000 | 7 s | 1 s |
+  | 17 chains that grow while their history is fetched | 200,000 | 330 s | 2 s | 1 s |
 
-- **A limit doesn't bound what a rejection costs.** The next poll may count again every missing id that
-  the rejected item was waiting for, directly or not. With one item that needs 10,000 missing ids,
-  rejecting its 10,000 dependents with a poll after each took 6 seconds. Reject in batches if you can.
+- An item that needs very many ids, as a snapshot does, stays cheap while others come and go on top of it,
+  because ids that are needed by just the same such items are counted together. Rejecting 5,000 items on a
+  base of 100,000 files, with a poll after each, took under a second. So did a chain of 1,000 that grew on
+  one of two snapshots of 10,000 files.
+- **If each of those files is also needed by an item of its own, they're counted one by one,** after each
+  such change, for as long as they block fewer items than the limit. The same two syncs then took 50 s
+  and 5 s with a limit of 1,000, and 7 s and 1 s with 100. Files that different sets of sources have
+  declined are counted apart too.
+- **A limit doesn't bound what every rejection costs,** whether it's yours or the room's. It may walk all
+  the parked items that the rejected one was waiting for, and have their missing ids counted again.
+  Fetching 7 chains of 100,000 items in all, and rejecting a reply to one of their tips before each poll,
+  took 150 s with a limit of 1,000. Reject many between polls if you can.
 - Ids that wait for a source which is resting or full don't slow a poll. With 100,000 of them waiting,
   100,000 other requests took under a second.
+- Asking again for an id is cheap however many items need it, unless it has to be counted with no limit.
+  100,000 failures for an id that as many items need took under a second.
+- `forget` may look at every id that was released with yours, even when it fails. Trying each id of a pack
+  of 100,000, while one was in use, took 20 s. One call for each item is enough.
 - `remove_source` looks at every missing id. Choosing a source may look at every source, and so may
-  `poll` and `next_deadline` while a source isn't awake or there's a `max_open_per_source`.
+  `poll` and `next_deadline` while a source isn't awake or there's a `max_open_per_source`. The choice
+  also looks at removed sources, if they sent an item that needs the id.
 - The room remembers each present or rejected id until you `forget` it, and parks whatever it's given.
   It also believes what an item says it provides. With sources that you don't trust, check that before
   you submit, and watch `size()`.
@@ -232,11 +247,14 @@ deadline. That it records those correctly is only tested.
   is only tested, including that an unobtainable id gets another chance after a new source joins. So
   are the sources that a cause lists, and the text that a chain prints as.
 
-Also only tested are that every loop is found, which ids are requested first, `max_open`, the ties
-between ids and between sources, and what `status` and `source_status` say.
+Also only tested are that every loop is found, which ids are requested first, which are set back and that
+those go last, `max_open`, the ties between ids and between sources, and what `status` and
+`source_status` say.
 
 Besides the examples, random runs are checked step by step against a plain referee. It works out for
 itself what has to be released, which ids are requested and from whom, and which are rejected, why
 and until when. If an item can be rejected for several reasons, it accepts any one that holds. The
-search for loops, the search of the passed-over ids and the counts of blocked items are compared with
-plain ones, and the scripts in test/ fail if a large case is far too slow.
+search for loops, the search of the passed-over ids, the counts of blocked items and the order of an id's
+senders are compared with plain ones. Other random runs check that an id which one source supplies, and
+none is silent for, arrives whatever the sources do with other ids. The scripts in test/ fail if a large
+case is far too slow.
