@@ -162,8 +162,8 @@ the others settle it.
 
 - An item that needs very many ids, as a snapshot does, stays cheap while others come and go on top of it,
   because ids that are needed by just the same such items are counted together. Rejecting 5,000 items on a
-  base of 100,000 files, with a poll after each, took under a second. So did a chain of 1,000 that grew on
-  one of two snapshots of 10,000 files.
+  base of 100,000 files, with a poll after each, took about a second. A chain of 1,000 that grew on one of
+  two snapshots of 10,000 files took a tenth of that.
 - **If each of those files is also needed by an item of its own, they're counted one by one,** after each
   such change, for as long as they block fewer items than the limit. The same two syncs then took 50 s
   and 5 s with a limit of 1,000, and 7 s and 1 s with 100. Files that different sets of sources have
