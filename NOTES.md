@@ -1,15 +1,5 @@
 # Notes
 
-## Open questions about the spec
-- **Should an id that one source ignores get its turn at another?** The rule for setting ids back doesn't
-  always give it one. With the README's options, ann sends b, which needs x, and bo sends d, which needs
-  y. bo declines x and goes silent. ann ignores x, and has y. Their rests end together, and the counts of
-  x and y rise together, so x wins every tie and takes ann, and y is only ever asked of bo. The rule is
-  kept as it was given. Hearing from ann, or removing bo, ends the stall.
-- **Should a source that's gone for good keep an id set back?** A reconnection clears no count, and the
-  room can't tell one from a source that never returns. So a removed source's counts still stand, and
-  the id goes after the others for as long as it's missing. It's still requested when there's room.
-
 ## Rules that must always hold
 1. No item is released twice, even if several sources send it.
 2. No item is released before everything it needs, and none is held back once it has all of that.

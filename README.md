@@ -129,8 +129,14 @@ settles it. So do keep-alives from a source that never declines, since its timeo
 A request that fails before the next keep-alive is still silent, and each keep-alive wakes its source to
 be asked again. To have such a failure use a try, call `heard_from` just before `failed`.
 
-The id may wait like that even if another source has it, when each of that source's probes goes to a bad
-id that's set back no further. So remove a source that has been silent for long.
+**Two ids that are set back in step may keep their sources.** Suppose that ann ignores x and has y, while
+bo has declined x and ignores y. Whenever their rests end together, ann is asked for x and bo for y. Both
+requests go unanswered, so both ids are set back equally, x wins the next tie too, and ann is never asked
+for y. Hearing from ann or removing bo ends the stall, so remove a source that has been silent for long.
+
+**A removed source's silences still count.** The room can't tell a source that will reconnect from one
+that's gone for good. An id that such a source has set back goes after the others for as long as it's
+missing, though it's still requested when there's room.
 
 ## Sources that reconnect
 An id is unobtainable once each of the room's sources has declined it, or has used all of its tries on

@@ -56,7 +56,7 @@ test "with rest set, a healthy id arrives, whatever the sources do with the othe
     if not by_source.has(:supplies) {
       expect status != :present
     } else if by_source.has(:ignores) or by_source.has(:resets) {
-      // It may only ever be asked of the silent source. NOTES.md asks whether that's right.
+      // It may only ever be asked of the silent source, which README.md gives as a limit.
       expect status != :rejected
     } else {
       expect status == :present

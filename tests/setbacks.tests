@@ -123,7 +123,7 @@ test "timeouts that use a try set no id back" {
   }
 }
 
-// NOTES.md asks whether this is right.
+// README.md gives this as a limit.
 test "two ids that are set back in step keep their sources, until one is heard from or removed" {
   var room = TextRoom.new(readme_options)
   send(edit room, "b", "x")
