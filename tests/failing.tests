@@ -108,6 +108,15 @@ test "a late failure uses no second try, and leaves another source's request ope
   expect poll(edit room, 20s) == ["a from ann"]
 }
 
+test "a late failure ends a newer request to the same source" {
+  var room = room_that_asked_ann()
+  expect poll(edit room, 10s) == ["a from ann"]
+
+  room.failed("a", "ann")
+  expect room.next_deadline() is none
+  expect poll(edit room, 11s) == [] and drain(edit room) == [b_is_rejected]
+}
+
 test "a failure adds no source, and costs nothing once its source has been removed" {
   var room = room_that_asked_ann(Options { tries_per_source: 1 })
   room.remove_source("ann")

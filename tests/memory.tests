@@ -1,5 +1,5 @@
 import waitroom { InUse }
-import ./helpers { TextRoom, drain, send }
+import ./helpers { TextRoom, drain, poll, send }
 
 test "an id that the user has already unblocks what needs it" {
   var room = TextRoom.new()
@@ -53,4 +53,32 @@ test "forgetting a rejection clears those that followed from it" {
   send(edit room, "b", "a")
   send(edit room, "a")
   expect drain(edit room) == ["a", "b"]
+}
+
+test "a forgotten id's item is released again if a late copy comes" {
+  var room = TextRoom.new()
+  send(edit room, "b", "a")
+  room.add_source("bo")
+  expect poll(edit room) == ["a from ann"] and poll(edit room, 10s) == ["a from bo"]
+  send(edit room, "a", "", "bo")
+  expect drain(edit room) == ["a", "b"]
+
+  room.forget("a")
+  send(edit room, "a")
+  expect drain(edit room) == ["a"]
+
+  send(edit room, "b", "a")
+  expect drain(edit room) == ["b is a duplicate"]
+}
+
+test "marking a rejected id as present doesn't bring back the ids that were released with it" {
+  var room = TextRoom.new()
+  send(edit room, "a b")
+  expect drain(edit room) == ["a b"]
+
+  room.reject("a", "forged")
+  expect room.status("a") == :rejected and room.status("b") == :rejected
+
+  room.mark_present("a")
+  expect room.status("a") == :present and room.status("b") == :unknown
 }

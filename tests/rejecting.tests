@@ -70,3 +70,16 @@ test "a corrected item gets in, and its old dependents no longer count as reject
   send(edit room, "b")
   expect drain(edit room) == ["b"] and room.status("c") == :unknown
 }
+
+test "a rejection doesn't reach through an item that has been released" {
+  var room = TextRoom.new()
+  send(edit room, "a")
+  send(edit room, "b", "a")
+  expect drain(edit room) == ["a", "b"]
+
+  room.reject("a", "forged")
+  send(edit room, "c", "b")
+  send(edit room, "d", "a")
+  expect drain(edit room) == ["d: it needs a, and a was refused (forged)", "c"]
+  expect room.status("b") == :present
+}

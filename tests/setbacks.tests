@@ -123,7 +123,23 @@ test "timeouts that use a try set no id back" {
   }
 }
 
-// README.md gives this as a limit.
+// README.md gives this and the next as limits.
+test "a removed source's silences keep an id set back" {
+  var room = TextRoom.new(one_at_a_time)
+  for (id, need) in [("p", "x"), ("q", "x"), ("r", "y")] { send(edit room, id, need) }
+  expect poll(edit room) == ["x from ann"]
+  expect poll(edit room, 10s) == [] and room.source_status("ann") == :resting(at(40s))
+  expect poll(edit room, 40s) == ["x from ann"]
+  expect poll(edit room, 50s) == [] and room.source_status("ann") == :resting(at(110s))
+
+  room.remove_source("ann")
+  room.add_source("bo")
+  expect poll(edit room, 51s) == ["y from bo"]
+
+  send(edit room, "y", "", "bo")
+  expect poll(edit room, 52s) == ["x from bo"]
+}
+
 test "two ids that are set back in step keep their sources, until one is heard from or removed" {
   var room = TextRoom.new(readme_options)
   send(edit room, "b", "x")

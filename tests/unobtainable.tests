@@ -105,3 +105,31 @@ test "an id that turns up in a refused item is no longer called unobtainable" {
   expect drain(edit room)
     == ["x a: x was refused (forged)", "b: it needs a, and x was refused (forged)"]
 }
+
+test "an answer that's a conflict supplies nothing, and leaves its request open" {
+  var room = TextRoom.new()
+  room.mark_present("a")
+  send(edit room, "d", "c")
+  for elapsed in [0s, 10s] {
+    expect poll(edit room, elapsed) == ["c from ann"]
+    send(edit room, "a c")
+    expect drain(edit room) == ["a c conflicts on a"] and room.status("c") == :requested
+  }
+
+  expect poll(edit room, 20s) == []
+  expect drain(edit room) == ["d: it needs c, and no source supplied c"]
+}
+
+test "a cause leaves out a source that was asked, and has been removed" {
+  var room = TextRoom.new()
+  send(edit room, "b", "a")
+  room.add_source("bo")
+  expect poll(edit room) == ["a from ann"] and poll(edit room, 10s) == ["a from bo"]
+
+  room.remove_source("ann")
+  room.decline("a", "bo")
+  expect poll(edit room, 11s) == []
+  expect room.next() is some(:rejected(item, chain))
+    and item.value == "b"
+    and chain.cause() == :unobtainable("a", ["bo"])
+}
