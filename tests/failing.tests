@@ -1,15 +1,5 @@
 import waitroom { Options, Request }
-import ./helpers { TextRoom, at, drain, poll, send }
-
-const b_is_rejected = "b: it needs a, and no source supplied a"
-
-// A room in which ann has sent b, which needs a, and has been asked for a at 0s.
-fn room_that_asked_ann(options: Options = Options {}) -> TextRoom {
-  var room = TextRoom.new(options)
-  send(edit room, "b", "a")
-  expect poll(edit room) == ["a from ann"]
-  room
-}
+import ./helpers { TextRoom, at, b_is_rejected, drain, poll, room_that_asked_ann, send }
 
 // Expects a poll to ask just this source for a, and says that the request failed.
 fn ask_and_fail(edit room: TextRoom, elapsed: Duration, source: Str = "ann") {

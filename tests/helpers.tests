@@ -33,3 +33,14 @@ pub fn at(elapsed: Duration) -> MonotonicTime { MonotonicTime.distant_past() + e
 pub fn poll(edit room: TextRoom, elapsed: Duration = 0s) -> List<Text> {
   room.poll(at(elapsed)).map(request => "{request.id} from {request.source}")
 }
+
+// A room in which ann has sent b, which needs a, and has been asked for a at 0s.
+pub fn room_that_asked_ann(options: Options = Options {}) -> TextRoom {
+  var room = TextRoom.new(options)
+  send(edit room, "b", "a")
+  expect poll(edit room) == ["a from ann"] and room.source_status("ann") == :awake
+  room
+}
+
+// How b is described once its room has given up on a.
+pub const b_is_rejected = "b: it needs a, and no source supplied a"

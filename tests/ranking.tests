@@ -1,7 +1,7 @@
 import waitroom { Options }
 import ./helpers { TextRoom, drain, poll, send }
 
-fn one_at_a_time() -> TextRoom { TextRoom.new(Options { max_open: 1 }) }
+fn room_with_one_slot() -> TextRoom { TextRoom.new(Options { max_open: 1 }) }
 
 // Returns the one id that the room asks for, and supplies it.
 fn supply_next(edit room: TextRoom) -> Text {
@@ -11,7 +11,7 @@ fn supply_next(edit room: TextRoom) -> Text {
 }
 
 test "a long chain outranks a shorter one that has more direct dependents" {
-  var room = one_at_a_time()
+  var room = room_with_one_slot()
   for id in ["p", "q"] { send(edit room, id, "wide") }
   send(edit room, "a", "deep")
   send(edit room, "b", "a")
@@ -20,7 +20,7 @@ test "a long chain outranks a shorter one that has more direct dependents" {
 }
 
 test "an item that's blocked in two ways counts once, and the older id wins a tie" {
-  var room = one_at_a_time()
+  var room = room_with_one_slot()
   for id in ["p", "q", "r"] { send(edit room, id, "older") }
   send(edit room, "left", "diamond")
   send(edit room, "right", "diamond")
@@ -29,7 +29,7 @@ test "an item that's blocked in two ways counts once, and the older id wins a ti
 }
 
 test "the order follows items that come and go far from the missing id" {
-  var room = one_at_a_time()
+  var room = room_with_one_slot()
   for id in ["p", "q", "r", "s"] { send(edit room, id, "first") }
   for (id, need) in [("x1", "x"), ("x2", "x1"), ("x3", "x2"), ("y1", "y"), ("y2", "y1")] {
     send(edit room, id, need)
@@ -48,7 +48,7 @@ test "the order follows items that come and go far from the missing id" {
 }
 
 test "an arrival passes its dependents on to its own needs" {
-  var room = one_at_a_time()
+  var room = room_with_one_slot()
   for id in ["p", "q"] { send(edit room, id, "other") }
   for id in ["x", "y", "z"] { send(edit room, id, "b") }
   expect poll(edit room) == ["b from ann"]
@@ -67,7 +67,7 @@ test "ids that reach the count limit tie, and still outrank the rest" {
 
 test "with no count limit, 5,001 blocked items outrank 5,000" {
   is_chain = each(false, true)
-  var room = one_at_a_time()
+  var room = room_with_one_slot()
   for (id, count) in [("x", 5_000), ("y", 5_001)] {
     for i in 0..count {
       send(edit room, "{id}{i}", if is_chain and i > 0 { "{id}{i - 1}" } else { id })

@@ -1,15 +1,7 @@
 import waitroom { Options }
-import ./helpers { TextRoom, at, drain, poll, send }
+import ./helpers { TextRoom, at, b_is_rejected, drain, poll, room_that_asked_ann, send }
 
-const b_is_rejected = "b: it needs a, and no source supplied a"
-
-// A room in which ann has sent b, which needs a, and has been asked for a at 0s.
-fn room_that_asked_ann(options: Options = Options { rest: 30s }) -> TextRoom {
-  var room = TextRoom.new(options)
-  send(edit room, "b", "a")
-  expect poll(edit room) == ["a from ann"] and room.source_status("ann") == :awake
-  room
-}
+const with_rest = Options { rest: 30s }
 
 fn ann_rests_until(room: TextRoom, end: Duration) -> Bool {
   room.source_status("ann") == :resting(at(end))
@@ -30,7 +22,7 @@ test "a silent source rests twice as long each time, up to max_rest, and loses n
 }
 
 test "a source that sends keep-alives uses up its tries, and never rests" {
-  var room = room_that_asked_ann()
+  var room = room_that_asked_ann(with_rest)
   room.heard_from("ann")
   expect poll(edit room, 10s) == ["a from ann"] and room.source_status("ann") == :awake
   room.heard_from("ann")
@@ -39,7 +31,7 @@ test "a source that sends keep-alives uses up its tries, and never rests" {
 }
 
 test "only the requests sent since a source was last heard from are silent" {
-  var room = room_that_asked_ann()
+  var room = room_that_asked_ann(with_rest)
   send(edit room, "d", "e")
   expect poll(edit room, 5s) == ["e from ann"]
   expect poll(edit room, 10s) == ["a from ann"] and room.source_status("ann") == :awake
@@ -53,7 +45,7 @@ test "only the requests sent since a source was last heard from are silent" {
 }
 
 test "adding a resting source changes nothing, but one that's removed comes back awake" {
-  var room = room_that_asked_ann()
+  var room = room_that_asked_ann(with_rest)
   expect poll(edit room, 10s) == [] and ann_rests_until(room, 40s)
   room.add_source("ann")
   expect ann_rests_until(room, 40s)
@@ -69,7 +61,7 @@ test "adding a resting source changes nothing, but one that's removed comes back
 }
 
 test "ids wait for a resting source that has a try left, and it's probed with just one" {
-  var room = TextRoom.new(Options { rest: 30s })
+  var room = TextRoom.new(with_rest)
   send(edit room, "b", "x y z")
   room.add_source("bo")
   expect poll(edit room) == ["x from ann", "y from ann", "z from ann"]
@@ -97,7 +89,7 @@ test "an id that waits for a resting source takes no slot" {
 }
 
 test "any item or decline wakes a source, and its next rest is the shortest again" {
-  var room = room_that_asked_ann()
+  var room = room_that_asked_ann(with_rest)
   for elapsed in [10s, 40s, 50s] { _ = poll(edit room, elapsed) }
   expect ann_rests_until(room, 110s)
 
@@ -113,7 +105,7 @@ test "any item or decline wakes a source, and its next rest is the shortest agai
 }
 
 test "a probe whose id turns up elsewhere leaves its source on trial" {
-  var room = room_that_asked_ann()
+  var room = room_that_asked_ann(with_rest)
   send(edit room, "d", "c e", "bo")
   room.remove_source("bo")
   expect poll(edit room, 10s) == [] and poll(edit room, 40s) == ["a from ann"]
@@ -152,7 +144,7 @@ test "the first rest is no longer than max_rest either" {
 }
 
 test "removing a source that stays silent lets the others settle the id" {
-  var room = room_that_asked_ann()
+  var room = room_that_asked_ann(with_rest)
   room.add_source("bo")
   room.decline("a", "bo")
   for hour in 1..=100 { _ = poll(edit room, 1h * hour) }

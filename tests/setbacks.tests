@@ -1,7 +1,7 @@
 import waitroom { Options }
 import ./helpers { TextRoom, at, drain, poll, readme_options, send }
 
-const one_at_a_time = Options { rest: 30s, max_open: 1 }
+const with_rest_and_one_slot = Options { rest: 30s, max_open: 1 }
 
 test "an id that a source keeps ignoring doesn't get every probe" {
   var room = TextRoom.new(readme_options)
@@ -44,7 +44,7 @@ fn next_probe(edit room: TextRoom) -> Text {
 
 // A room in which x blocks the most and is set back, y has just been requested, and z is missing.
 fn room_that_set_x_back() -> TextRoom {
-  var room = TextRoom.new(one_at_a_time)
+  var room = TextRoom.new(with_rest_and_one_slot)
   for (id, need) in [("p", "x"), ("q", "x"), ("r", "y"), ("s", "z")] { send(edit room, id, need) }
   expect poll(edit room) == ["x from ann"]
   expect next_probe(edit room) == "x from ann at 40"
@@ -106,7 +106,7 @@ test "an id that's set back starts afresh if it goes missing again" {
 }
 
 test "one silence from each of several sources sets no id back" {
-  var room = TextRoom.new(one_at_a_time)
+  var room = TextRoom.new(with_rest_and_one_slot)
   for (id, need) in [("p", "x"), ("q", "x"), ("r", "y")] { send(edit room, id, need) }
   for source in ["bo", "cy"] { room.add_source(source) }
   expect poll(edit room) == ["x from ann"]
@@ -115,7 +115,7 @@ test "one silence from each of several sources sets no id back" {
 }
 
 test "timeouts that use a try set no id back" {
-  var room = TextRoom.new(Options { ..one_at_a_time, tries_per_source: 3 })
+  var room = TextRoom.new(Options { ..with_rest_and_one_slot, tries_per_source: 3 })
   send(edit room, "b", "x y")
   for elapsed in [0s, 10s, 20s] {
     expect poll(edit room, elapsed) == ["x from ann"]
@@ -125,7 +125,7 @@ test "timeouts that use a try set no id back" {
 
 // README.md gives this and the next as limits.
 test "a removed source's silences keep an id set back" {
-  var room = TextRoom.new(one_at_a_time)
+  var room = TextRoom.new(with_rest_and_one_slot)
   for (id, need) in [("p", "x"), ("q", "x"), ("r", "y")] { send(edit room, id, need) }
   expect poll(edit room) == ["x from ann"]
   expect poll(edit room, 10s) == [] and room.source_status("ann") == :resting(at(40s))

@@ -1,5 +1,5 @@
 import waitroom { Options }
-import ./helpers { TextRoom, drain, poll, send }
+import ./helpers { TextRoom, b_is_rejected, drain, poll, send }
 
 // A room that has given up on a, and so has rejected b.
 fn room_that_gave_up() -> TextRoom {
@@ -57,7 +57,7 @@ test "an id is given up when the last source that could be asked is removed" {
 
   room.remove_source("bo")
   expect poll(edit room) == []
-  expect drain(edit room) == ["b: it needs a, and no source supplied a"]
+  expect drain(edit room) == [b_is_rejected]
 }
 
 test "nothing is given up while there are no sources" {
