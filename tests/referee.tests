@@ -300,6 +300,21 @@ fn Referee.forget(edit self, id: Id) {
 fn Referee.poll(edit self, elapsed: Duration) {
   @now += elapsed
   requests = @room.poll(@now)
+  @pass_time()
+  @give_up_on_spent_ids()
+  @take_rejections()
+
+  expected = @open_due_requests()
+  expect requests.sorted_by(request => request.id) == expected.sorted_by(request => request.id)
+  @check_limits()
+  for id in @waiting() {
+    @check_not_overtaken(id, requests)
+    @check_no_slot_was_due(id, requests)
+  }
+}
+
+// Times requests out, and starts and ends rests.
+fn Referee.pass_time(edit self) {
   for request in replace(edit @silent_failures, []) { @rest_after(request) }
   for request in @open.filter(request => request.deadline <= @now) { @time_out(request) }
   for source in Source.all {
@@ -307,51 +322,69 @@ fn Referee.poll(edit self, elapsed: Duration) {
   }
 
   @open.retain(request => request.deadline > @now)
+}
+
+// The room has to have given up on just the same ids.
+fn Referee.give_up_on_spent_ids(edit self) {
   for id in 0..40 {
     if not @is_missing(id) { continue }
     is_spent = not @sources.is_empty() and @sources.all(source => @is_spent(id, source))
     expect (@room.status(id) == :rejected) == is_spent
     if is_spent { @verdicts.add(id, [], :unobtainable(id, @sources), none) }
   }
+}
 
-  @take_rejections()
+// Opens the requests that the room should have made, and returns them.
+fn Referee.open_due_requests(edit self) -> List<Request<Id, Source>> {
+  var opened = List<Request<Id, Source>>()
 
   // The sort is stable, so the id that has been missing longest wins a tie.
-  var expected = List<Request<Id, Source>>()
   for id in @waiting().sorted_by(id => (@setback(id), -@urgency(id))) {
     if @open.size == @options.max_open { break }
     source = @whose_turn(id) else continue
-    times = @times_asked(id, source)
-    expect @sources.has(source) and @could_ask(id, source)
-    expect @sources.all(other => not @could_ask(id, other) or @times_asked(id, other) >= times)
-
-    request = Request { id, source, deadline: @now + @options.timeout }
-    @asks.increment((id, source))
-    @open.push(request)
-    @heard.swap_remove(id)
-    if @source_status(source) == :on_trial { @probes.add(id) } else { @probes.swap_remove(id) }
-    expected.push(request)
+    @check_turn(id, source)
+    opened.push(@open_request(id, source))
   }
 
-  expect requests.sorted_by(request => request.id) == expected.sorted_by(request => request.id)
+  opened
+}
+
+fn Referee.open_request(edit self, id: Id, source: Source) -> Request<Id, Source> {
+  request = Request { id, source, deadline: @now + @options.timeout }
+  @asks.increment((id, source))
+  @open.push(request)
+  @heard.swap_remove(id)
+  if @source_status(source) == :on_trial { @probes.add(id) } else { @probes.swap_remove(id) }
+  request
+}
+
+// The source could be asked, and no other that could has been asked less often.
+fn Referee.check_turn(self, id: Id, source: Source) {
+  times = @times_asked(id, source)
+  expect @sources.has(source) and @could_ask(id, source)
+  expect @sources.all(other => not @could_ask(id, other) or @times_asked(id, other) >= times)
+}
+
+fn Referee.check_limits(self) {
   expect @open.size <= @options.max_open
   if @options.max_open_per_source is some(limit) {
     expect @sources.all(source => @load(source) <= limit)
   }
+}
 
-  for id in @waiting() {
-    // An id that's set back has taken no source that this one could have had, unless it is too.
-    if @setback(id) == 0 {
-      expect requests.all(request => @setback(request.id) == 0 or @is_spent(id, request.source))
-    }
+// An id that's set back has taken no source that this waiting one could have had, unless it is too.
+fn Referee.check_not_overtaken(self, id: Id, requests: [Request<Id, Source>]) {
+  if @setback(id) > 0 { return }
+  expect requests.all(request => @setback(request.id) == 0 or @is_spent(id, request.source))
+}
 
-    // If a source is still free for it, then every slot went to an id that's at least as deserving.
-    if not @sources.any(source => @could_ask(id, source)) { continue }
-    expect @open.size == @options.max_open
-    for request in requests {
-      expect @setback(request.id) <= @setback(id)
-      expect @setback(request.id) < @setback(id) or @urgency(request.id) >= @urgency(id)
-    }
+// If a source is still free for this waiting id, every slot went to one at least as deserving.
+fn Referee.check_no_slot_was_due(self, id: Id, requests: [Request<Id, Source>]) {
+  if not @sources.any(source => @could_ask(id, source)) { return }
+  expect @open.size == @options.max_open
+  for request in requests {
+    expect @setback(request.id) <= @setback(id)
+    expect @setback(request.id) < @setback(id) or @urgency(request.id) >= @urgency(id)
   }
 }
 
