@@ -8,6 +8,7 @@ part rules
 import ./core/chain as chains
 import ./core/history { Arrival, History, passes_on, stays_true }
 import ./core/item as items
+import ./core/options as settings
 import ./core/parking { Change, Parking, Ticket, still_leads }
 import ./core/rejections { Rejections }
 import ./core/requests
@@ -19,9 +20,9 @@ pub type Chain<Id: Owned, Source: Owned> = chains.Chain<Id, Source>
 pub type Cause<Id: Owned, Source: Owned> = chains.Cause<Id, Source>
 pub type Request<Id: Owned, Source: Owned> = requests.Request<Id, Source>
 pub type SourceStatus = rests.SourceStatus
-pub type Options = scheduler.Options
-pub type Positive = scheduler.Positive
-pub type Timeout = scheduler.Timeout
+pub type Options = settings.Options
+pub type Positive = settings.Positive
+pub type Timeout = settings.Timeout
 
 // Each item that's submitted comes back in one of these, and in no other.
 pub type Outcome<Id: Owned, Source: Owned, Value: Owned> =
