@@ -31,23 +31,13 @@ pub fn Scheduler.decline(edit self, id: Id, source: Source) {
   }
 }
 
-// Closes a request that got nowhere, if it's still open. Like a timeout, that costs its source a
-// try, unless it's silent and sources may rest.
+// Ends a request that got nowhere, if it's still open.
 pub fn Scheduler.failed(edit self, id: Id, source: Source) {
-  if @requests.source(id) != source { return }
-
-  is_silent = not @requests.is_heard(id)
-  @close_unanswered(id)
-  if is_silent and @options.rest is not none {
-    @rests.note_failure(source)
-    @count_silence(id, source)
-  } else if edit @wanted.get(id) is some(wanted) {
-    wanted.turns.use_try(source)
-  }
+  if @requests.source(id) == source { @write_off(id, source) }
 }
 
-// Ends the rests that are over, starts those that failures call for, and closes the requests that
-// have timed out. Each costs its source a try, unless it's silent and sources may rest.
+// Ends the rests that are over and the requests that have timed out, and then starts the rests that
+// silence calls for.
 pub fn Scheduler.expire(edit self, now: MonotonicTime) {
   claim @keeps_live(old self, now) and @only_timed_out(old self, now)
   claim @cuts_no_rest_short(old self, now)
@@ -56,7 +46,6 @@ pub fn Scheduler.expire(edit self, now: MonotonicTime) {
   }
 
   @rests.start_trials(now)
-  if @options.rest is some(rest) { @rests.rest_failing(now, rest, @options.max_rest) }
   while @requests.first_overdue(now) is some(id) {
     invariant @keeps_live(old self, now) and @only_timed_out(old self, now)
     invariant @hears_only([], old self)
@@ -66,8 +55,11 @@ pub fn Scheduler.expire(edit self, now: MonotonicTime) {
 
     invariant @cuts_no_rest_short(old self, now)
 
-    @time_out(id, now)
+    source = @requests.source(id) else panic("an overdue request is open")
+    @write_off(id, source)
   }
+
+  if @options.rest is some(rest) { @rests.start_rests(now, rest, @options.max_rest) }
 }
 
 // Stops wanting the ids that no source is left to ask for, and returns them.
@@ -88,25 +80,24 @@ pub fn Scheduler.give_up(edit self) -> List<Id> {
   lost
 }
 
-fn Scheduler.time_out(edit self, id: Id, now: MonotonicTime) {
-  proved require @request(id) is some(request) and request.deadline <= now
-  claim @keeps_requests(old self, [id]) and not @is_requested(id) and @only_timed_out(old self, now)
-  claim @cuts_no_rest_short(old self, now)
-
-  source = @requests.source(id) else panic("an overdue request is open")
-  is_silent = not @requests.is_heard(id)
-  @close_unanswered(id)
-  if is_silent and @options.rest is some(rest) {
-    @rests.note_silence(source, now, rest, @options.max_rest)
-    @count_silence(id, source)
-  } else if edit @wanted.get(id) is some(wanted) {
-    wanted.turns.use_try(source)
+// Ends a request that has timed out or failed. That costs its source a try, unless it's silent and
+// sources may rest.
+fn Scheduler.write_off(edit self, id: Id, source: Source) {
+  proved require @requests.source(id) == source
+  claim @keeps_requests(old self, [id]) and not @is_requested(id)
+  claim every now: MonotonicTime {
+    if (old self).request(id) is some(request) and request.deadline <= now {
+      @only_timed_out(old self, now)
+    }
   }
-}
 
-// The id's request has only just closed, so it has no rank yet that this could put out of date.
-fn Scheduler.count_silence(edit self, id: Id, source: Source) {
-  if @wanted.has(id) { @silences.add(id, source) }
+  is_silent = @options.rest is not none and not @requests.is_heard(id)
+  @close_unanswered(id)
+  if is_silent { @rests.note_silence(source) }
+
+  // The id has just gone back in line uncounted, so a setback puts no priority out of date.
+  edit wanted = @wanted.get(id) else return
+  if is_silent { @silences.add(id, source) } else { wanted.turns.use_try(source) }
 }
 
 fn Scheduler.close_unanswered(edit self, id: Id) {

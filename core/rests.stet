@@ -19,9 +19,9 @@ pub type Rests<Source: Key + Copy + Owned> {
   // A source that isn't listed is awake.
   by_source: Map<Source, Rest> = Map(),
 
-  // The sources that have failed silently since the last poll. Their rests start at the next one,
-  // since only a poll is given the time.
-  failing: Set<Source> = Set(),
+  // The sources that have had a request end silently, until a poll starts their rests. A failure
+  // has to wait for that, since only a poll is given the time.
+  silent: Set<Source> = Set(),
 }
 
 pub fn Rests.new() -> Rests<Source> { Rests {} }
@@ -45,7 +45,7 @@ pub fn Rests.first_end(self) -> MonotonicTime? {
 
 pub fn Rests.wake(edit self, source: Source) {
   @by_source.swap_remove(source)
-  if not @failing.is_empty() { @failing.swap_remove(source) }
+  if not @silent.is_empty() { @silent.swap_remove(source) }
 }
 
 // Puts each source whose rest has ended on trial.
@@ -67,21 +67,21 @@ pub fn Rests.note_request(edit self, source: Source) {
   if edit @by_source.get(source) is some(rest) and rest.stage == :on_trial { rest.stage = :probed }
 }
 
-pub fn Rests.note_failure(edit self, source: Source) { @failing.add(source) }
+pub fn Rests.note_silence(edit self, source: Source) { @silent.add(source) }
 
-// Treats each silent failure since the last poll as a silent timeout at this one.
-pub fn Rests.rest_failing(edit self, now: MonotonicTime, first: Duration, longest: Duration) {
+// Starts the rests that the silences since the last call have earned.
+pub fn Rests.start_rests(edit self, now: MonotonicTime, first: Duration, longest: Duration) {
   claim every source: Source {
     before = (old self).status(source)
     @status(source) == before or (before is not :resting(_) and @status(source) is :resting(_))
   }
 
-  if @failing.is_empty() { return }
-  for source in replace(edit @failing, Set()) { @note_silence(source, now, first, longest) }
+  if @silent.is_empty() { return }
+  for source in replace(edit @silent, Set()) { @start_rest(source, now, first, longest) }
 }
 
-// Notes a silent timeout, which starts a rest if the source was awake or the request was a probe.
-pub fn Rests.note_silence(
+// A silent source only rests if it was awake, or the request was a probe.
+fn Rests.start_rest(
   edit self,
   source: Source,
   now: MonotonicTime,

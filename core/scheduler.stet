@@ -55,7 +55,7 @@ pub type Scheduler<Id: Key + Copy + Owned, Source: Key + Copy + Owned> {
     == (@options.rest is not none or @options.max_open_per_source is not none)
   claim @options.rest is not none or @rests.is_all_awake()
   claim every method except [decline, heard_from] { @hears_only([], old self) }
-  claim every method except [decline, heard_from, remove_source, expire, time_out] {
+  claim every method except [decline, heard_from, remove_source, expire] {
     @keeps_rests(old self, [])
   }
 
