@@ -8,7 +8,7 @@ pub fn Scheduler.has_choice(self, senders: fn(Id) -> List<Source>) -> Bool {
   slots = @free_slots()
   if slots <= 0 { return false }
   if @backlog.may_exceed(slots, @sources, source => @can_take(source)) { return true }
-  if not @is_pacing() { return false }
+  if not @is_any_source_limited() { return false }
 
   var picks = Map<Source, Int>()
   @backlog.any(id => {
@@ -73,8 +73,10 @@ fn Scheduler.choose(self, id: Id, senders: [Source]) -> Source? {
   @wanted[id].turns.next(@sources, senders, source => @can_take(source))
 }
 
-// Whether no source can take an id now. Without pacing, `give_up` has left none like that.
-fn Scheduler.has_to_wait(self, id: Id) -> Bool { @is_pacing() and @choose(id, []) is none }
+// Whether no source can take an id now. While none is limited, `give_up` has left no such id.
+fn Scheduler.has_to_wait(self, id: Id) -> Bool {
+  @is_any_source_limited() and @choose(id, []) is none
+}
 
 fn Scheduler.pass_over(edit self, rank: Rank, id: Id) {
   proved require @is_placed(rank.1, id)
@@ -89,12 +91,12 @@ fn Scheduler.free_slots(self) -> Int {
 fn Scheduler.can_take(self, source: Source) -> Bool {
   claim if @sources.has(source) { result == @is_free(source) }
 
-  not @is_pacing() or @room_at(source) > 0
+  not @is_any_source_limited() or @room_at(source) > 0
 }
 
 // How many more requests a source can take now, leaving `max_open` aside.
 fn Scheduler.room_at(self, source: Source) -> Int {
-  proved require @is_pacing()
+  proved require @is_any_source_limited()
 
   limit: Int = match @rests.status(source) {
     :awake => @options.max_open_per_source else return Int.max_value()
@@ -105,7 +107,7 @@ fn Scheduler.room_at(self, source: Source) -> Int {
   limit - @requests.load(source)
 }
 
-// Whether any source's room is limited.
-fn Scheduler.is_pacing(self) -> Bool {
+// Whether a source may have to turn a request down just now, even if `max_open` has room for it.
+fn Scheduler.is_any_source_limited(self) -> Bool {
   @options.max_open_per_source is not none or not @rests.is_all_awake()
 }

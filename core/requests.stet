@@ -18,9 +18,10 @@ pub type Requests<Id: Key + Copy + Owned, Source: Key + Copy + Owned> {
   timers: SortedMap<Timer, Id> = SortedMap.new(),
   opened: Int = 0,
 
-  // Only for the sources that have a request open, and only if they're paced, since this takes
-  // time.
+  // Keeping loads takes time, and only `rest` and `max_open_per_source` need them.
   pub readonly keeps_loads: Bool,
+
+  // Only the sources that have a request open are listed.
   loads: Map<Source, Load> = Map(),
 }
   // Each timer belongs to an open request, and each open request has its timer.

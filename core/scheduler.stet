@@ -60,8 +60,8 @@ pub type Scheduler<Id: Key + Copy + Owned, Source: Key + Copy + Owned> {
   }
 
 pub fn Scheduler.new(options: Options) -> Scheduler<Id, Source> {
-  is_paced = options.rest is not none or options.max_open_per_source is not none
-  Scheduler { options, requests: Requests.new(is_paced) }
+  keeps_loads = options.rest is not none or options.max_open_per_source is not none
+  Scheduler { options, requests: Requests.new(keeps_loads) }
 }
 
 pub fn Scheduler.count_limit(self) -> Int { @options.count_limit else Int.max_value() }
