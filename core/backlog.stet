@@ -119,17 +119,17 @@ pub fn Backlog.unbatch(edit self, serial: Int, id: Id) {
 }
 
 // Has an id counted again before the next choice, if it has a place in the ranking.
-pub fn Backlog.unrank(edit self, serial: Int) {
+pub fn Backlog.drop_count(edit self, serial: Int) {
   claim @keeps_ids(old self) and @bars_no_more(old self)
 
-  @ranking.unrank(serial)
+  @ranking.drop_count(serial)
 }
 
 // The same, for each batch that this item needs.
-pub fn Backlog.unrank_batches_of(edit self, waiter: Ticket) {
+pub fn Backlog.drop_batch_counts(edit self, waiter: Ticket) {
   claim @keeps_ids(old self) and @bars_no_more(old self)
 
-  for leader in @batches.leaders_for(waiter) { @unrank(leader) }
+  for leader in @batches.leaders_for(waiter) { @drop_count(leader) }
 }
 
 // Sets an id aside, in its place, until a source that isn't one of these can take a request.
@@ -194,9 +194,9 @@ pub fn Backlog.top(self, sources: Set<Source>, can_take: pure fn(Source) -> Bool
   @ranking.top(sources, can_take)
 }
 
-pub fn Backlog.set_rank(edit self, serial: Int, id: Id, priority: Priority) {
+pub fn Backlog.set_priority(edit self, serial: Int, id: Id, priority: Priority) {
   proved require @has(serial, id) and @is_placed(serial)
   claim @keeps_ids(old self) and @bars_no_more(old self)
 
-  @ranking.set_rank(serial, id, priority)
+  @ranking.set_priority(serial, id, priority)
 }

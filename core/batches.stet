@@ -1,7 +1,7 @@
 // Groups the ids in the backlog that differ only in how long they've been missing.
 //
 // The files of a snapshot all block the same items, so the oldest always goes before the rest. It
-// leads their batch, and is the only one that's counted or ranked. A change to what they block then
+// leads their batch, and is the only one that's counted. A change to what they block then
 // costs the same however many they are.
 
 import sorted { SortedMap }

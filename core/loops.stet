@@ -14,7 +14,7 @@ type Front {
   direction: Direction,
   seen: Set<Ticket> = Set(),
 
-  // The items whose links haven't been followed yet, each with its rank in the line.
+  // The items whose links haven't been followed yet, each with its position in the line.
   ahead: Heap<(u64, Ticket)> = Heap(),
   passed: List<Ticket> = [],
   links_followed: Int = 0,
@@ -69,7 +69,7 @@ fn Parking.find_move(self, ticket: Ticket) -> Move? {
   places.push(parked.place)
   for dependent in dependents.passed {
     place = @items[dependent].place
-    if anchor is some(last) and @line.rank(place) < @line.rank(last) { places.push(place) }
+    if anchor is some(last) and @line.position(place) < @line.position(last) { places.push(place) }
   }
 
   Move { anchor, places }
@@ -98,15 +98,15 @@ fn Parking.follow(self, ticket: Ticket, edit front: Front, other: Front) -> Bool
   for neighbor in @neighbors(ticket, direction) {
     if other.seen.has(neighbor) { return true }
     if front.seen.add(neighbor) {
-      rank = @line.rank(@items[neighbor].place)
-      front.ahead.push((rank, neighbor), (a, b) => is_nearer(direction, a.0, b.0))
+      position = @line.position(@items[neighbor].place)
+      front.ahead.push((position, neighbor), (a, b) => is_nearer(direction, a.0, b.0))
     }
   }
 
   false
 }
 
-// Whether a front that goes this way along the line comes to rank a before rank b.
+// Whether a front that goes this way along the line comes to position a before position b.
 fn is_nearer(direction: Direction, a: u64, b: u64) -> Bool {
   match direction {
     :toward_needs => a > b

@@ -18,8 +18,8 @@ pub type Order {
 
 pub fn Order.new() -> Order { Order {} }
 
-// An earlier place has a smaller rank. Any change to the line may change every rank.
-pub fn Order.rank(self, place: Place) -> u64 { @links[Int(place)].label -% @links[0].label }
+// An earlier place has a smaller position. Any change to the line may change every position.
+pub fn Order.position(self, place: Place) -> u64 { @links[Int(place)].label -% @links[0].label }
 
 pub fn Order.add_last(edit self) -> Place {
   at = @unused.pop() else @links.size

@@ -1,10 +1,10 @@
 import random
 
 fn is_in_order(order: Order, places: [Place]) -> Bool {
-  every i in 1..places.size { order.rank(places[i - 1]) < order.rank(places[i]) }
+  every i in 1..places.size { order.position(places[i - 1]) < order.position(places[i]) }
 }
 
-test "the ranks agree with a plain list" (seed: u64) {
+test "the positions agree with a plain list" (seed: u64) {
   var rng = random.new(seed), order = Order.new(), line = List<Place>()
 
   // A line that has been in use for long has crept around the circle, and is short of room at one
@@ -38,7 +38,7 @@ test "thousands of places fit in one spot" {
   anchor: Place? = each(none, some(places[0]))
   for place in places[1..] {
     order.move_after(anchor, [place])
-    expect order.rank(place) > (anchor.map(before => order.rank(before)) else 0)
+    expect order.position(place) > (anchor.map(before => order.position(before)) else 0)
   }
 
   moved = places[1..].reversed()

@@ -16,7 +16,7 @@ fn loop_length(needs: Map<Int, List<Int>>, start: Int) -> Int? {
 fn is_in_line(parking: IntParking) -> Bool {
   parking.items.all((_, parked) => parked.item.needs.all(id => {
     provider = parking.provider(id) else return true
-    parking.line.rank(parking.items[provider].place) < parking.line.rank(parked.place)
+    parking.line.position(parking.items[provider].place) < parking.line.position(parked.place)
   }))
 }
 

@@ -10,15 +10,15 @@ pub fn Scheduler.note_supplied(edit self, ids: [Id], source: Source) {
   if @silences.has_any(source) and ids.any(id => @requests.source(id) == source) {
     cleared = @silences.clear_source(source)
     @unbatch(cleared)
-    @unrank(cleared)
+    @drop_counts(cleared)
   }
 }
 
 // Notes that an item with these needs has come or gone, and that these counts were dropped for it.
 pub fn Scheduler.recount(edit self, needs: [Id], stale: Stale<Id>) {
   @unbatch(needs)
-  for ticket in stale.wide_items { @backlog.unrank_batches_of(ticket) }
-  @unrank(stale.ids)
+  for ticket in stale.wide_items { @backlog.drop_batch_counts(ticket) }
+  @drop_counts(stale.ids)
 }
 
 // The serial number and id of one that a source can take, and that has to be counted before the
@@ -43,7 +43,7 @@ pub fn Scheduler.next_to_count(edit self, waiters: fn(Id) -> List<Ticket>?) -> (
 pub fn Scheduler.set_count(edit self, serial: Int, id: Id, count: Int) {
   proved require @is_placed(serial, id)
 
-  @backlog.set_rank(serial, id, (@silences.setback(id), -count))
+  @backlog.set_priority(serial, id, (@silences.setback(id), -count))
 }
 
 fn Scheduler.batch(edit self, serial: Int, id: Id, take waiters: List<Ticket>) {
@@ -61,8 +61,8 @@ fn Scheduler.unbatch(edit self, ids: [Id]) {
   }
 }
 
-fn Scheduler.unrank(edit self, ids: [Id]) {
+fn Scheduler.drop_counts(edit self, ids: [Id]) {
   for id in ids {
-    if @wanted.get(id) is some(wanted) { @backlog.unrank(wanted.serial) }
+    if @wanted.get(id) is some(wanted) { @backlog.drop_count(wanted.serial) }
   }
 }

@@ -8,27 +8,28 @@ import ./passed { Passed, Priority, Rank }
 pub const uncounted: Priority = (-1, 0)
 
 pub type Ranking<Id: Copy + Owned, Source: Key + Copy + Owned> {
-  unranked: SortedMap<Int, Id> = SortedMap.new(),
-  ranked: SortedMap<Rank, Id> = SortedMap.new(),
+  uncounted: SortedMap<Int, Id> = SortedMap.new(),
+  counted: SortedMap<Rank, Id> = SortedMap.new(),
   ranks: Map<Int, Rank> = Map(),
 
   // These aren't looked at, or counted again, until a source can take them.
   passed: Passed<Id, Source> = Passed.new(),
 }
-  claim @unranked.is_valid() and @ranked.is_valid()
-  claim every rank: Rank { @ranked.has(rank) == (@ranks.get(rank.1) == rank) }
+  claim @uncounted.is_valid() and @counted.is_valid()
+  claim every rank: Rank { @counted.has(rank) == (@ranks.get(rank.1) == rank) }
   claim every serial, rank in @ranks { rank.1 == serial }
 
   // An id is in just one of the three places.
   claim every serial: Int {
-    Int(@unranked.has(serial)) + Int(@ranks.has(serial)) + Int(@passed.get(serial) is not none) <= 1
+    Int(@uncounted.has(serial)) + Int(@ranks.has(serial)) + Int(@passed.get(serial) is not none)
+      <= 1
   }
 
 pub fn Ranking.new() -> Ranking<Id, Source> { Ranking {} }
 
 pub spec fn Ranking.get(self, serial: Int) -> Id? {
-  if @ranks.get(serial) is some(rank) { return try @ranked.get(rank) }
-  if @unranked.get(serial) is some(id) { id } else { @passed.get(serial) }
+  if @ranks.get(serial) is some(rank) { return try @counted.get(rank) }
+  if @uncounted.get(serial) is some(id) { id } else { @passed.get(serial) }
 }
 
 pub spec fn Ranking.has(self, serial: Int, id: Id) -> Bool { @get(serial) == id }
@@ -54,7 +55,7 @@ pub spec fn Ranking.bars_no_more(self, before: Ranking<Id, Source>) -> Bool {
 }
 
 pub fn Ranking.is_empty(self) -> Bool {
-  @unranked.is_empty() and @ranked.is_empty() and @passed.is_empty()
+  @uncounted.is_empty() and @counted.is_empty() and @passed.is_empty()
 }
 
 pub fn Ranking.add(edit self, serial: Int, id: Id) {
@@ -63,7 +64,7 @@ pub fn Ranking.add(edit self, serial: Int, id: Id) {
     @get(key) == if key == serial { some(id) } else { (old self).get(key) }
   }
 
-  _ = @unranked.put(serial, id)
+  _ = @uncounted.put(serial, id)
 }
 
 // Adds an id in the same place as another, and with its priority.
@@ -89,7 +90,7 @@ pub fn Ranking.add_like(edit self, model: Int, serial: Int, id: Id) {
 
   if @ranks.get(model) is some((priority, _)) {
     @ranks[serial] = (priority, serial)
-    _ = @ranked.put((priority, serial), id)
+    _ = @counted.put((priority, serial), id)
   } else if @passed.place_of(model) is some((priority, spent)) {
     @passed.put((priority, serial), id, spent)
   } else {
@@ -102,16 +103,16 @@ pub fn Ranking.remove(edit self, serial: Int) {
     @get(key) == if key == serial { none } else { (old self).get(key) }
   }
 
-  if @ranks.swap_remove(serial) is some(rank) { _ = @ranked.remove(rank) }
-  _ = @unranked.remove(serial)
+  if @ranks.swap_remove(serial) is some(rank) { _ = @counted.remove(rank) }
+  _ = @uncounted.remove(serial)
   @passed.remove(serial)
 }
 
 // Has an id counted again before the next choice, if it's here.
-pub fn Ranking.unrank(edit self, serial: Int) {
+pub fn Ranking.drop_count(edit self, serial: Int) {
   claim @keeps_ids(old self) and @bars_no_more(old self)
 
-  if @ranks.swap_remove(serial) is some(rank) and @ranked.remove(rank) is some(id) {
+  if @ranks.swap_remove(serial) is some(rank) and @counted.remove(rank) is some(id) {
     @add(serial, id)
   }
 
@@ -142,12 +143,12 @@ pub fn Ranking.may_exceed(
   sources: Set<Source>,
   can_take: pure fn(Source) -> Bool,
 ) -> Bool {
-  @unranked.size + @ranked.size > limit or @passed.first(sources, can_take) is not none
+  @uncounted.size + @counted.size > limit or @passed.first(sources, can_take) is not none
 }
 
 // Whether this holds for the serial number and id of any that hasn't been passed over.
 pub fn Ranking.any(self, holds: fn(Int, Id) -> Bool) -> Bool {
-  @ranked.iter().any((rank, id) => holds(rank.1, id)) or @unranked.iter().any(holds)
+  @counted.iter().any((rank, id) => holds(rank.1, id)) or @uncounted.iter().any(holds)
 }
 
 // An id that has to be counted before the top one is known.
@@ -158,12 +159,12 @@ pub fn Ranking.first_uncounted(
 ) -> (Rank, Id)? {
   claim if result is some((rank, id)) { @has(rank.1, id) }
 
-  if @unranked.first() is some(oldest) { return ((uncounted, oldest.key), oldest.value) }
+  if @uncounted.first() is some(oldest) { return ((uncounted, oldest.key), oldest.value) }
   (rank, id) = try @passed.first(sources, can_take)
   if rank.0 == uncounted { (rank, id) } else { none }
 }
 
-// The first id, of those that have been ranked, or else the oldest. It leaves out
+// The first id, of those that have been counted, or else the oldest. It leaves out
 // those that were passed over, unless one of these sources might now take them.
 pub fn Ranking.top(self, sources: Set<Source>, can_take: pure fn(Source) -> Bool) -> (Rank, Id)? {
   claim if result is some((rank, id)) { @has(rank.1, id) }
@@ -178,20 +179,20 @@ pub fn Ranking.top(self, sources: Set<Source>, can_take: pure fn(Source) -> Bool
   }
 
   passed = @passed.first(sources, can_take)
-  if @ranked.first() is some(entry) and not (passed is some((rank, _)) and rank < entry.key) {
+  if @counted.first() is some(entry) and not (passed is some((rank, _)) and rank < entry.key) {
     return (entry.key, entry.value)
   }
 
   if passed is not none { return passed }
-  oldest = try @unranked.first()
+  oldest = try @uncounted.first()
   ((uncounted, oldest.key), oldest.value)
 }
 
-pub fn Ranking.set_rank(edit self, serial: Int, id: Id, priority: Priority) {
+pub fn Ranking.set_priority(edit self, serial: Int, id: Id, priority: Priority) {
   proved require @has(serial, id)
   claim @keeps_ids(old self) and @bars_no_more(old self)
 
   @remove(serial)
   @ranks[serial] = (priority, serial)
-  _ = @ranked.put((priority, serial), id)
+  _ = @counted.put((priority, serial), id)
 }
