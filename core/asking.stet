@@ -79,7 +79,7 @@ fn Scheduler.has_to_wait(self, id: Id) -> Bool {
 }
 
 fn Scheduler.pass_over(edit self, rank: Rank, id: Id) {
-  proved require @is_placed(rank.1, id)
+  proved require @is_placed(rank.serial, id)
 
   @backlog.pass_over(rank, id, @wanted[id].turns.spent())
 }

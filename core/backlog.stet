@@ -3,8 +3,8 @@
 
 import ./batches { Batches, Traits }
 import ./parking { Ticket }
-import ./passed { Priority, Rank }
-import ./ranking { Ranking, uncounted }
+import ./rank { Priority, Rank }
+import ./ranking { Ranking }
 
 pub type Backlog<Id: Copy + Owned, Source: Key + Copy + Owned> {
   ranking: Ranking<Id, Source> = Ranking.new(),
@@ -134,13 +134,13 @@ pub fn Backlog.drop_batch_counts(edit self, waiter: Ticket) {
 
 // Sets an id aside, in its place, until a source that isn't one of these can take a request.
 pub fn Backlog.pass_over(edit self, rank: Rank, id: Id, spent: [Source]) {
-  proved require @has(rank.1, id) and @is_placed(rank.1)
+  proved require @has(rank.serial, id) and @is_placed(rank.serial)
   claim @keeps_ids(old self) and @only_bars(id, spent, old self)
 
   // An id that has been declined since it joined its batch mustn't take its followers with it.
-  if @batches.is_misplaced(rank.1, spent) {
-    @unbatch(rank.1, id)
-    @ranking.pass_over((uncounted, rank.1), id, Set.of(spent))
+  if @batches.is_misplaced(rank.serial, spent) {
+    @unbatch(rank.serial, id)
+    @ranking.pass_over(Rank.uncounted(rank.serial), id, Set.of(spent))
   } else {
     @ranking.pass_over(rank, id, Set.of(spent))
   }
@@ -173,14 +173,14 @@ pub fn Backlog.first_uncounted(
   sources: Set<Source>,
   can_take: pure fn(Source) -> Bool,
 ) -> (Rank, Id)? {
-  claim if result is some((rank, id)) { @has(rank.1, id) and @is_placed(rank.1) }
+  claim if result is some((rank, id)) { @has(rank.serial, id) and @is_placed(rank.serial) }
 
   @ranking.first_uncounted(sources, can_take)
 }
 
 // The first id, leaving out those that were passed over and that none of these sources can take.
 pub fn Backlog.top(self, sources: Set<Source>, can_take: pure fn(Source) -> Bool) -> (Rank, Id)? {
-  claim if result is some((rank, id)) { @has(rank.1, id) and @is_placed(rank.1) }
+  claim if result is some((rank, id)) { @has(rank.serial, id) and @is_placed(rank.serial) }
   claim if result is none {
     every serial: Int {
       every id: Id {

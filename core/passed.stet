@@ -5,11 +5,7 @@
 // source. An edit takes logarithmic time, and memory depends on the sources that are out of tries,
 // however many others there are.
 
-// How far an id is set back, and its count of blocked items, negated so that the largest is first.
-pub type Priority = (Int, Int)
-
-// An id's priority, and its serial number.
-pub type Rank = (Priority, Int)
+import ./rank { Priority, Rank }
 
 // The spent sources are those that had no try left when the id was passed over.
 type Entry<Id: Owned, Source: Key + Owned> { id: Id, rank: Rank, spent: Set<Source> }
@@ -24,7 +20,8 @@ pub type Passed<Id: Copy + Owned, Source: Key + Copy + Owned> {
   // For each position, the front of its entry and all those below it.
   fronts: List<Front<Source>> = [],
 }
-  claim @fronts.size == @entries.size and every serial, entry in @entries { entry.rank.1 == serial }
+  claim @fronts.size == @entries.size
+    and every serial, entry in @entries { entry.rank.serial == serial }
   claim every at in 0..@fronts.size { covers_entry(@fronts, @entries, at) }
   claim every at in 1..@fronts.size { covers_child(@fronts, at) }
 
@@ -42,7 +39,7 @@ pub fn Passed.is_empty(self) -> Bool { @entries.is_empty() }
 // An id's priority and spent sources, if it's here.
 pub fn Passed.place_of(self, serial: Int) -> (Priority, Set<Source>)? {
   entry = try @entries.get(serial)
-  (entry.rank.0, entry.spent)
+  (entry.rank.priority, entry.spent)
 }
 
 spec fn Passed.bars_no_more(self, before: Passed<Id, Source>) -> Bool {
@@ -58,14 +55,14 @@ spec fn Passed.bars_no_more(self, before: Passed<Id, Source>) -> Bool {
 // Adds an id, or replaces the one with this serial number.
 pub fn Passed.put(edit self, rank: Rank, id: Id, take spent: Set<Source>) {
   claim every serial: Int {
-    @get(serial) == if serial == rank.1 { some(id) } else { (old self).get(serial) }
+    @get(serial) == if serial == rank.serial { some(id) } else { (old self).get(serial) }
   }
 
   claim every serial: Int {
     every other: Id {
       every source: Source {
         if @bars(serial, other, source) {
-          if serial == rank.1 {
+          if serial == rank.serial {
             (old spent).has(source)
           } else {
             (old self).bars(serial, other, source)
@@ -76,9 +73,9 @@ pub fn Passed.put(edit self, rank: Rank, id: Id, take spent: Set<Source>) {
   }
 
   entry = Entry { id, rank, spent }
-  if not @entries.has(rank.1) { @fronts.push(entry.front()) }
-  @entries[rank.1] = entry
-  refresh(edit @fronts, @entries, @entries.position(rank.1) else panic("it was just added"))
+  if not @entries.has(rank.serial) { @fronts.push(entry.front()) }
+  @entries[rank.serial] = entry
+  refresh(edit @fronts, @entries, @entries.position(rank.serial) else panic("it was just added"))
 }
 
 pub fn Passed.remove(edit self, serial: Int) {
@@ -99,13 +96,13 @@ pub fn Passed.remove(edit self, serial: Int) {
 pub fn Passed.move_to(edit self, rank: Rank) {
   claim @bars_no_more(old self) and every serial: Int { @get(serial) == (old self).get(serial) }
 
-  at = @entries.position(rank.1) else return
+  at = @entries.position(rank.serial) else return
   if replace(edit @entries.value_at(at).rank, rank) != rank { refresh(edit @fronts, @entries, at) }
 }
 
 // The first id that one of these sources can take, and isn't spent for.
 pub fn Passed.first(self, sources: Set<Source>, can_take: pure fn(Source) -> Bool) -> (Rank, Id)? {
-  claim if result is some((rank, id)) { @get(rank.1) == id }
+  claim if result is some((rank, id)) { @get(rank.serial) == id }
 
   // No id is overlooked.
   claim if result is none {
@@ -132,7 +129,7 @@ pub fn Passed.first(self, sources: Set<Source>, can_take: pure fn(Source) -> Boo
   }
 
   rank = try best
-  (rank, @entries[rank.1].id)
+  (rank, @entries[rank.serial].id)
 }
 
 // Works out the fronts again, from this position up to the root.

@@ -16,7 +16,7 @@ test "the first id that a source can take is found, as ids come, move and go" (s
   serial_count = 1 + rng.below(60)
   for _ in 0..150 {
     serial = rng.below(serial_count)
-    rank = ((rng.below(2), -rng.below(8)), serial)
+    rank = Rank { priority: Priority.counted(rng.below(2), rng.below(8)), serial }
     match rng.below(4) {
       0 => {
         passed.remove(serial)
@@ -34,7 +34,7 @@ test "the first id that a source can take is found, as ids come, move and go" (s
     }
 
     ready = sources.filter(_ => rng.below(3) == 0)
-    expected = plain_first(plain, ready).map(first => (first, 100 + first.1))
+    expected = plain_first(plain, ready).map(first => (first, 100 + first.serial))
     expect passed.first(Set.of(sources), source => ready.has(source)) == expected
     expect passed.is_empty() == plain.is_empty()
   }

@@ -31,10 +31,10 @@ pub fn Scheduler.next_to_count(edit self, waiters: fn(Id) -> List<Ticket>?) -> (
     (rank, id) = try @backlog.first_uncounted(@sources, source => @can_take(source))
     if @has_to_wait(id) {
       @pass_over(rank, id)
-    } else if not @backlog.is_batched(rank.1) and waiters(id) is some(tickets) {
-      @batch(rank.1, id, tickets)
+    } else if not @backlog.is_batched(rank.serial) and waiters(id) is some(tickets) {
+      @batch(rank.serial, id, tickets)
     } else {
-      return (rank.1, id)
+      return (rank.serial, id)
     }
   }
 }
@@ -43,7 +43,7 @@ pub fn Scheduler.next_to_count(edit self, waiters: fn(Id) -> List<Ticket>?) -> (
 pub fn Scheduler.set_count(edit self, serial: Int, id: Id, count: Int) {
   proved require @is_placed(serial, id)
 
-  @backlog.set_priority(serial, id, (@silences.setback(id), -count))
+  @backlog.set_priority(serial, id, Priority.counted(@silences.setback(id), count))
 }
 
 fn Scheduler.batch(edit self, serial: Int, id: Id, take waiters: List<Ticket>) {

@@ -1,14 +1,14 @@
-// The backlog's ids in order of priority, apart from those that follow another in a batch. The
-// smaller serial number wins a tie.
+// The backlog's ids in order of rank, apart from those that follow another in a batch.
 
 import sorted { SortedMap }
-import ./passed { Passed, Priority, Rank }
-
-// Stands for the priority of an id that hasn't been counted. It comes before any real one.
-pub const uncounted: Priority = (-1, 0)
+import ./passed { Passed }
+import ./rank { Priority, Rank }
 
 pub type Ranking<Id: Copy + Owned, Source: Key + Copy + Owned> {
+  // The ids that have no count, by serial number.
   uncounted: SortedMap<Int, Id> = SortedMap.new(),
+
+  // The ids that have one, and their ranks by serial number.
   counted: SortedMap<Rank, Id> = SortedMap.new(),
   ranks: Map<Int, Rank> = Map(),
 
@@ -16,8 +16,8 @@ pub type Ranking<Id: Copy + Owned, Source: Key + Copy + Owned> {
   passed: Passed<Id, Source> = Passed.new(),
 }
   claim @uncounted.is_valid() and @counted.is_valid()
-  claim every rank: Rank { @counted.has(rank) == (@ranks.get(rank.1) == rank) }
-  claim every serial, rank in @ranks { rank.1 == serial }
+  claim every rank: Rank { @counted.has(rank) == (@ranks.get(rank.serial) == rank) }
+  claim every serial, rank in @ranks { rank.serial == serial }
 
   // An id is in just one of the three places.
   claim every serial: Int {
@@ -88,11 +88,12 @@ pub fn Ranking.add_like(edit self, model: Int, serial: Int, id: Id) {
     }
   }
 
-  if @ranks.get(model) is some((priority, _)) {
-    @ranks[serial] = (priority, serial)
-    _ = @counted.put((priority, serial), id)
+  if @ranks.get(model) is some(original) {
+    rank = Rank { ..original, serial }
+    @ranks[serial] = rank
+    _ = @counted.put(rank, id)
   } else if @passed.place_of(model) is some((priority, spent)) {
-    @passed.put((priority, serial), id, spent)
+    @passed.put(Rank { priority, serial }, id, spent)
   } else {
     @add(serial, id)
   }
@@ -116,12 +117,12 @@ pub fn Ranking.drop_count(edit self, serial: Int) {
     @add(serial, id)
   }
 
-  @passed.move_to((uncounted, serial))
+  @passed.move_to(Rank.uncounted(serial))
 }
 
 // Sets an id aside, in its place, until a source that isn't one of these can take a request.
 pub fn Ranking.pass_over(edit self, rank: Rank, id: Id, take spent: Set<Source>) {
-  proved require @has(rank.1, id)
+  proved require @has(rank.serial, id)
   claim @keeps_ids(old self) and every serial: Int {
     every other: Id {
       every source: Source {
@@ -132,7 +133,7 @@ pub fn Ranking.pass_over(edit self, rank: Rank, id: Id, take spent: Set<Source>)
     }
   }
 
-  @remove(rank.1)
+  @remove(rank.serial)
   @passed.put(rank, id, spent)
 }
 
@@ -148,7 +149,7 @@ pub fn Ranking.may_exceed(
 
 // Whether this holds for the serial number and id of any that hasn't been passed over.
 pub fn Ranking.any(self, holds: fn(Int, Id) -> Bool) -> Bool {
-  @counted.iter().any((rank, id) => holds(rank.1, id)) or @uncounted.iter().any(holds)
+  @counted.iter().any((rank, id) => holds(rank.serial, id)) or @uncounted.iter().any(holds)
 }
 
 // An id that has to be counted before the top one is known.
@@ -157,17 +158,17 @@ pub fn Ranking.first_uncounted(
   sources: Set<Source>,
   can_take: pure fn(Source) -> Bool,
 ) -> (Rank, Id)? {
-  claim if result is some((rank, id)) { @has(rank.1, id) }
+  claim if result is some((rank, id)) { @has(rank.serial, id) }
 
-  if @uncounted.first() is some(oldest) { return ((uncounted, oldest.key), oldest.value) }
+  if @uncounted.first() is some(oldest) { return (Rank.uncounted(oldest.key), oldest.value) }
   (rank, id) = try @passed.first(sources, can_take)
-  if rank.0 == uncounted { (rank, id) } else { none }
+  if rank.is_uncounted() { (rank, id) } else { none }
 }
 
 // The first id, of those that have been counted, or else the oldest. It leaves out
 // those that were passed over, unless one of these sources might now take them.
 pub fn Ranking.top(self, sources: Set<Source>, can_take: pure fn(Source) -> Bool) -> (Rank, Id)? {
-  claim if result is some((rank, id)) { @has(rank.1, id) }
+  claim if result is some((rank, id)) { @has(rank.serial, id) }
   claim if result is none {
     every serial: Int {
       every id: Id {
@@ -185,7 +186,7 @@ pub fn Ranking.top(self, sources: Set<Source>, can_take: pure fn(Source) -> Bool
 
   if passed is not none { return passed }
   oldest = try @uncounted.first()
-  ((uncounted, oldest.key), oldest.value)
+  (Rank.uncounted(oldest.key), oldest.value)
 }
 
 pub fn Ranking.set_priority(edit self, serial: Int, id: Id, priority: Priority) {
@@ -193,6 +194,7 @@ pub fn Ranking.set_priority(edit self, serial: Int, id: Id, priority: Priority) 
   claim @keeps_ids(old self) and @bars_no_more(old self)
 
   @remove(serial)
-  @ranks[serial] = (priority, serial)
-  _ = @counted.put((priority, serial), id)
+  rank = Rank { priority, serial }
+  @ranks[serial] = rank
+  _ = @counted.put(rank, id)
 }

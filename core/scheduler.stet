@@ -7,7 +7,7 @@ import ./backlog { Backlog }
 import ./batches { Traits }
 import ./options { Options }
 import ./parking { Stale, Ticket }
-import ./passed { Rank }
+import ./rank { Priority, Rank }
 import ./requests { Request, Requests }
 import ./rests { Rests, SourceStatus }
 import ./silences { Silences }
