@@ -14,7 +14,7 @@ pub type Backlog<Id: Copy + Owned, Source: Key + Copy + Owned> {
     @ranking.get(serial) is none or @batches.follower(serial) is none
   }
   claim every serial: Int {
-    if @batches.leader(serial) is some((leader, id)) { @ranking.has(leader, id) }
+    if @batches.leader(serial) is some(leader) { @ranking.has(leader.serial, leader.id) }
   }
 
   // A leader is only kept from a source that's spent for its whole batch.
@@ -92,7 +92,7 @@ pub fn Backlog.remove(edit self, serial: Int) {
     @get(key) == if key == serial { none } else { (old self).get(key) }
   }
 
-  if @batches.remove(serial) is some((heir, id)) { @ranking.add_like(serial, heir, id) }
+  if @batches.remove(serial) is some(heir) { @ranking.add_like(serial, heir.serial, heir.id) }
   @ranking.remove(serial)
 }
 
@@ -102,10 +102,14 @@ pub fn Backlog.batch(edit self, serial: Int, id: Id, take traits: Traits<Source>
   claim @keeps_ids(old self) and @only_bars(id, (old traits).spent, old self)
 
   @ranking.remove(serial)
-  follower = @batches.add(serial, id, traits)
-  if follower == serial { return }
-  if follower is some(old_leader) { @ranking.remove(old_leader) }
-  @ranking.add(serial, id)
+  match @batches.add(serial, id, traits) {
+    :starts_batch => @ranking.add(serial, id)
+    :follows => {}
+    :displaces(leader) => {
+      @ranking.remove(leader)
+      @ranking.add(serial, id)
+    }
+  }
 }
 
 // Takes an id out of its batch, if it's in one, to be counted again.

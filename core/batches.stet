@@ -17,8 +17,14 @@ pub data Traits<Source: Owned> {
   spent: List<Source>,
 }
 
-// An id, after its serial number.
-pub type Member<Id: Owned> = (Int, Id)
+pub data Member<Id: Owned> { serial: Int, id: Id }
+
+// What an id does when it's put in a batch.
+pub type Joining =
+  | starts_batch
+  | follows
+  // It's older than the leader with this serial number, which now follows it.
+  | displaces(Int)
 
 type Batch<Id: Copy + Owned, Source: Owned> {
   traits: Traits<Source>,
@@ -39,15 +45,15 @@ pub type Batches<Id: Copy + Owned, Source: Key + Copy + Owned> {
   claim every number, batch in @by_number {
     number < @numbers_issued
       and batch.followers.is_valid()
-      and not batch.followers.has(batch.leader.0)
-      and @by_serial.get(batch.leader.0) == number
+      and not batch.followers.has(batch.leader.serial)
+      and @by_serial.get(batch.leader.serial) == number
       and every serial: Int {
         if batch.followers.has(serial) { @by_serial.get(serial) == number }
       }
   }
   claim every serial, number in @by_serial {
     @by_number.get(number) is some(batch)
-      and (batch.leader.0 == serial or batch.followers.has(serial))
+      and (batch.leader.serial == serial or batch.followers.has(serial))
   }
   claim every traits, number in @by_traits { @by_number.get(number)?.traits == traits }
 
@@ -88,28 +94,30 @@ pub fn Batches.any_follower(self, leader: Int, holds: fn(Id) -> Bool) -> Bool {
 // The serial numbers of the leaders whose batches this item needs.
 pub fn Batches.leaders_for(self, waiter: Ticket) -> List<Int> {
   numbers = @by_waiter.get(waiter) else return []
-  numbers.map(number => @by_number[number].leader.0)
+  numbers.map(number => @by_number[number].leader.serial)
 }
 
-// Puts an id in the batch with these traits. Unless that's a new one, either this id or the old
-// leader has become a follower, and this returns its serial number.
-pub fn Batches.add(edit self, serial: Int, id: Id, take traits: Traits<Source>) -> Int? {
+// Puts an id in the batch with these traits.
+pub fn Batches.add(edit self, serial: Int, id: Id, take traits: Traits<Source>) -> Joining {
   proved require not @has(serial)
-  claim if result is some(key) and key != serial { (old self).leader(key)?.0 == key }
+  claim if result is :displaces(key) { (old self).leader(key)?.serial == key }
   claim every key: Int {
     @follower(key)
-      == if result != key {
-        (old self).follower(key)
-      } else if key == serial {
+      == if result == :follows and key == serial {
         some(id)
+      } else if result == :displaces(key) {
+        (old self).leader(key)?.id
       } else {
-        (old self).leader(key)?.1
+        (old self).follower(key)
       }
   }
 
+  // Whichever id has become a follower leads no batch, and only this one can be a new leader.
   claim every key: Int {
     if @leader(key) is some(leader) {
-      result != leader.0 and (leader == (serial, id) or (old self).leader(leader.0) == leader)
+      not (result == :follows and leader.serial == serial)
+        and result != :displaces(leader.serial)
+        and (leader == Member { serial, id } or (old self).leader(leader.serial) == leader)
     }
   }
 
@@ -130,26 +138,30 @@ pub fn Batches.add(edit self, serial: Int, id: Id, take traits: Traits<Source>) 
     for waiter in traits.waiters { @by_waiter.get_or_insert(waiter, Set()).add(fresh) }
     @by_serial[serial] = fresh
     @by_traits[traits] = fresh
-    @by_number[fresh] = Batch { traits, leader: (serial, id) }
-    return none
+    @by_number[fresh] = Batch { traits, leader: Member { serial, id } }
+    return :starts_batch
   }
 
   @by_serial[serial] = number
   edit batch = @by_number[number]
-  var younger = (serial, id)
-  if serial < batch.leader.0 { swap(edit younger, edit batch.leader) }
-  _ = batch.followers.put(younger.0, younger.1)
-  younger.0
+  if batch.leader.serial < serial {
+    _ = batch.followers.put(serial, id)
+    return :follows
+  }
+
+  displaced = replace(edit batch.leader, Member { serial, id })
+  _ = batch.followers.put(displaced.serial, displaced.id)
+  :displaces(displaced.serial)
 }
 
 // Takes an id out of its batch, if it's in one. If it led others, this returns their new leader.
 pub fn Batches.remove(edit self, serial: Int) -> Member<Id>? {
   number = try @by_serial.swap_remove(serial)
   edit batch = @by_number[number]
-  if batch.leader.0 != serial {
+  if batch.leader.serial != serial {
     _ = batch.followers.remove(serial)
   } else if batch.followers.pop_first() is some(oldest) {
-    batch.leader = (oldest.key, oldest.value)
+    batch.leader = Member { serial: oldest.key, id: oldest.value }
     return batch.leader
   } else {
     drop_number(edit @by_waiter, batch.traits.waiters, number)
