@@ -1,26 +1,43 @@
 // Counts the items that a missing id blocks, directly or through others.
 //
-// A count is worked out when it's asked for, and is kept until an item that it covers comes or
-// goes. It marks each item that it passes through, so dropping stale counts can stop at the first
-// item that has no mark. An arrival can't change a count that has reached the limit, so only a
-// removal drops one of those.
+// A count is worked out when it's asked for. The caller keeps it until `drop_counts` says that it's
+// stale, which it finds by walking down the needs of an item that has come or gone. A count
+// "passes through" each item whose dependents it looks at, which is all that it covers unless it
+// stops at the limit. Every kept count is right as long as these four things are true:
+//
+// 1. Marks. Each item that a kept count passed through is marked, and is marked `below_limit` if
+//    that count is. So a walk can stop at an item whose mark shows no count that could change.
+// 2. Weights. An item's weight, if it has one, is the number of items that it blocks, plus itself,
+//    or else both have reached the limit. It's a kept count that passed through that item, so it
+//    goes whenever the item's mark is lowered.
+// 3. Trails. If a wide item has a trail, then for each kept count that passed through the item, the
+//    trail has an id that leads back the way that count came. So a walk can skip its other needs.
+//    An id that only shares another's count leaves no trail, so the walk reports wide items too.
+// 4. The last search. It holds what a new search from the same items would find, and its marks and
+//    trails are still in place. So it's forgotten before each walk.
+//
+// A mark that's too high, or a trail that's too long, only costs time. A release needs no walk,
+// since no missing id blocks an item that's ready.
 
 part of parking
 
 pub type Change = arrival | removal
+
+// Which kept counts may have passed through an item: none, only those that have reached the limit,
+// or any.
+type Mark = unmarked | at_limit | below_limit
 
 // An item is wide if it has more needs than this, and a search is long if it finds more items. Only
 // speed depends on these.
 const few_needs = 8
 const short_search = 8
 
-// For a wide item, the needs that a count may have reached it through. Dropping counts doesn't look
-// at its other needs, of which there may be thousands. Keeping a trail takes time, so an item only
-// gets one once its counts have been dropped, or have taken a long search.
+// A wide item may have thousands of needs that no count came through. But keeping a trail takes
+// time, so an item only gets one once its counts have been dropped, or have taken a long search.
 type Trails<Id: Key + Copy + Owned> = Map<Ticket, Set<Id>>
 
-// What a search from some items with trails found. The last one is kept until an item comes or
-// goes, so ids that share those items, but not all of their waiters, only search from the rest.
+// What a search from some items with trails found. Ids that share those items, but not all of their
+// waiters, then only have to search from the rest.
 type Search { start: Set<Ticket> = Set(), found: Set<Ticket> = Set() }
 
 // The counts that have been dropped. Both lists may have more than they need to.
@@ -31,6 +48,9 @@ pub data Stale<Id: Owned> {
   // Any other id that shared one of those counts is needed by one of these wide items.
   wide_items: List<Ticket> = [],
 }
+
+// A walk down from an item that has come or gone, with the items that it has yet to visit.
+type Walk<Id: Key + Copy + Owned> { pending: List<Step<Id>> = [], stale: Stale<Id> = Stale {} }
 
 // The items that need this id, if it's worth sharing one count with the other ids that just those
 // need. That's so if there may be many such ids, and their counts have been costly before.
@@ -68,8 +88,7 @@ pub fn Parking.count_blocked(edit self, id: Id, limit: Int) -> Int {
   for ticket in reverse line {
     count += 1
     edit parked = @items[ticket]
-    parked.is_counted = true
-    if count < limit { parked.is_counted_exactly = true }
+    parked.mark.raise(count, limit)
     parked.weight = count
   }
 
@@ -79,39 +98,78 @@ pub fn Parking.count_blocked(edit self, id: Id, limit: Int) -> Int {
 // Drops the counts that change when an item with these needs comes or goes.
 pub fn Parking.drop_counts(edit self, needs: [Id], change: Change, limit: Int) -> Stale<Id> {
   @last_search = Search {}
-  var pending = copy needs, stale = Stale<Id> {}
-  while pending.pop() is some(id) {
-    ticket = @provider(id) else {
-      stale.ids.push(id)
-      continue
-    }
-
-    edit parked = @items[ticket]
-    is_stale = match change {
-      :arrival => parked.is_counted_exactly
-      :removal => parked.is_counted
-    }
-
-    if not is_stale { continue }
-    if parked.is_wide() {
-      // While this many items need it, each count that passes through it stays at the limit.
-      if change == :removal and @waiters.count(id) >= limit { continue }
-      stale.wide_items.push(ticket)
-      trail = @trails.get(ticket)?.keys() else copy parked.item.needs
-      pending.extend(trail)
-
-      // Counts from further down outlast an arrival if they're at the limit, and keep their trail.
-      @trails[ticket] = Set.of(trail.filter(need => change == :arrival and @providers.has(need)))
-    } else {
-      pending.extend(parked.item.needs)
-    }
-
-    parked.is_counted = change == :arrival
-    parked.is_counted_exactly = false
-    parked.weight = none
+  var walk = Walk<Id> {}
+  walk.reach(needs, @providers)
+  match change {
+    :arrival => @unmark_for_arrival(edit walk)
+    :removal => @unmark_for_removal(edit walk, limit)
   }
 
-  stale
+  walk.stale
+}
+
+// An arrival can't change a count that has reached the limit, so those stay marked.
+fn Parking.unmark_for_arrival(edit self, edit walk: Walk<Id>) {
+  while walk.pending.pop() is some(Step { ticket, .. }) {
+    edit parked = @items[ticket]
+    if parked.mark != :below_limit { continue }
+
+    parked.lower_mark(:at_limit)
+    if parked.is_wide() {
+      // The counts that outlast this walk come through other parked items, and keep their trail.
+      trail = @follow_trail(ticket, edit walk)
+      @trails[ticket] = Set.of(trail.filter(need => @providers.has(need)))
+    } else {
+      walk.reach(parked.item.needs, @providers)
+    }
+  }
+}
+
+fn Parking.unmark_for_removal(edit self, edit walk: Walk<Id>, limit: Int) {
+  while walk.pending.pop() is some(Step { id, ticket }) {
+    edit parked = @items[ticket]
+    if parked.mark == :unmarked { continue }
+
+    // While this many items need it, each count that passes through it stays at the limit.
+    if parked.is_wide() and @waiters.count(id) >= limit { continue }
+
+    parked.lower_mark(:unmarked)
+    if parked.is_wide() {
+      _ = @follow_trail(ticket, edit walk)
+      @trails[ticket] = Set()
+    } else {
+      walk.reach(parked.item.needs, @providers)
+    }
+  }
+}
+
+// Takes a walk down a wide item's trail, or else all of its needs, and returns those ids.
+fn Parking.follow_trail(self, ticket: Ticket, edit walk: Walk<Id>) -> List<Id> {
+  trail = @trails.get(ticket)?.keys() else copy @items[ticket].item.needs
+  walk.stale.wide_items.push(ticket)
+  walk.reach(trail, @providers)
+  trail
+}
+
+// Each of these ids either leads on to a parked item, or may have had a count of its own.
+fn Walk.reach(edit self, ids: [Id], providers: Map<Id, Ticket>) {
+  for id in ids {
+    if providers.get(id) is some(ticket) {
+      @pending.push(Step { id, ticket })
+    } else {
+      @stale.ids.push(id)
+    }
+  }
+}
+
+// Notes that a count of this size has passed through.
+fn Mark.raise(edit self, count: Int, limit: Int) {
+  if count < limit { self = :below_limit } else if self == :unmarked { self = :at_limit }
+}
+
+fn Parked.lower_mark(edit self, mark: Mark) {
+  @mark = mark
+  @weight = none
 }
 
 fn Parked.is_wide(self) -> Bool { @item.needs.size > few_needs }
@@ -184,8 +242,7 @@ fn Parking.search(
   for at in 0..visited {
     ticket = found.key_at(at)
     edit parked = @items[ticket]
-    parked.is_counted = true
-    if found.size < limit { parked.is_counted_exactly = true }
+    parked.mark.raise(found.size, limit)
     if at < start_count and found.size - start_count > short_search and parked.is_wide() {
       _ = @trails.get_or_insert_by(ticket, () => Set.of(parked.item.needs))
     }

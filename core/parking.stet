@@ -19,14 +19,8 @@ type Parked<Id: Owned, Source: Key + Owned, Value: Owned> {
   // The other sources that have sent a copy of the item.
   also_from: Set<Source> = Set(),
 
-  // Whether a count that's being kept may have passed through this item.
-  is_counted: Bool = false,
-
-  // The same, for a count that's below the limit.
-  is_counted_exactly: Bool = false,
-
-  // The number of items that this one blocks, plus itself, if that's being kept. Past the count
-  // limit, it may be out of date.
+  // These belong to the kept counts, and counting.stet says what has to be true of them.
+  mark: Mark = :unmarked,
   weight: Int? = none,
 }
 
