@@ -212,41 +212,62 @@ fn Parking.add_dependents(
 
 fn Parking.count_with_dependents(edit self, take tickets: Set<Ticket>, limit: Int) -> Int {
   costly = tickets.filter(ticket => @trails.has(ticket) and @dependents(ticket) is not none)
-  if costly.is_empty() { return @search(tickets, Set(), limit).size }
+  if costly.is_empty() { return @cover(tickets, Set(), limit).size }
 
   var shared = replace(edit @last_search, Search {})
   if shared.start != costly {
-    shared = Search { found: @search(costly, Set(), limit), start: costly }
+    shared = Search { found: @cover(costly, Set(), limit), start: costly }
   }
 
-  others = @search(tickets.difference(shared.found), shared.found, limit - shared.found.size)
+  others = @cover(tickets.difference(shared.found), shared.found, limit - shared.found.size)
   count = shared.found.size + others.size
   @last_search = shared
   count
 }
 
-// Finds these items and their dependents, apart from those that are known, and marks its way.
-fn Parking.search(
+// Returns these items and their dependents, apart from those that are known. It leaves the marks
+// that a kept count needs, and starts trails if the search was long.
+fn Parking.cover(
   edit self,
   take start: Set<Ticket>,
   known: Set<Ticket>,
   limit: Int,
 ) -> Set<Ticket> {
   start_count = start.size
-  var found = start, visited = 0
-  while visited < found.size < limit {
-    @add_dependents(found.key_at(visited), known, limit, edit found)
-    visited += 1
-  }
-
-  for at in 0..visited {
-    ticket = found.key_at(at)
-    edit parked = @items[ticket]
-    parked.mark.raise(found.size, limit)
-    if at < start_count and found.size - start_count > short_search and parked.is_wide() {
-      _ = @trails.get_or_insert_by(ticket, () => Set.of(parked.item.needs))
-    }
+  var found = start
+  passed_count = @search(known, limit, edit found)
+  @mark_first(passed_count, found, limit)
+  if found.size - start_count > short_search {
+    @start_trails(min(start_count, passed_count), found)
   }
 
   found
+}
+
+// Adds the dependents of the items found, and theirs, up to the limit. It passes through the items
+// in order, and returns how many it got to.
+fn Parking.search(edit self, known: Set<Ticket>, limit: Int, edit found: Set<Ticket>) -> Int {
+  var passed_count = 0
+  while passed_count < found.size < limit {
+    @add_dependents(found.key_at(passed_count), known, limit, edit found)
+    passed_count += 1
+  }
+
+  passed_count
+}
+
+// Marks this many of the items that a search found, from the first.
+fn Parking.mark_first(edit self, how_many: Int, found: Set<Ticket>, limit: Int) {
+  for at in 0..how_many { @items[found.key_at(at)].mark.raise(found.size, limit) }
+}
+
+// Gives a trail to each wide item among this many of them, unless it has one.
+fn Parking.start_trails(edit self, how_many: Int, found: Set<Ticket>) {
+  for at in 0..how_many {
+    ticket = found.key_at(at)
+    parked = @items[ticket]
+    if parked.is_wide() {
+      _ = @trails.get_or_insert_by(ticket, () => Set.of(parked.item.needs))
+    }
+  }
 }
