@@ -534,7 +534,7 @@ fn Room.recount(edit self, needs: [Id], change: Change) {
   claim @keeps_items(old self) and @scheduler.keeps_requests(old @scheduler, [])
   claim @parking.is_within(old @parking) and @scheduler.wants_no_more(old @scheduler)
 
-  @scheduler.recount(needs, @parking.drop_counts(needs, change, @scheduler.count_limit()))
+  @scheduler.recount(@parking.drop_counts(needs, change, @scheduler.count_limit()))
 }
 
 // Rejects an id for the user, with the item that provides it. Returns all of that item's ids.

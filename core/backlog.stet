@@ -73,8 +73,6 @@ pub spec fn Backlog.only_bars(self, id: Id, spent: [Source], before: Backlog<Id,
 
 pub fn Backlog.is_empty(self) -> Bool { @ranking.is_empty() }
 
-pub fn Backlog.has_batches(self) -> Bool { not @batches.is_empty() }
-
 pub fn Backlog.is_batched(self, serial: Int) -> Bool { @batches.has(serial) }
 
 pub fn Backlog.add(edit self, serial: Int, id: Id) {
@@ -112,12 +110,12 @@ pub fn Backlog.batch(edit self, serial: Int, id: Id, take traits: Traits<Source>
   }
 }
 
-// Takes an id out of its batch, if it's in one, to be counted again.
-pub fn Backlog.unbatch(edit self, serial: Int, id: Id) {
+// Puts an id back in line with no batch and no count, if it's here.
+pub fn Backlog.requeue(edit self, serial: Int, id: Id) {
   proved require @get(serial) is none or @has(serial, id)
   claim @keeps_ids(old self) and @bars_no_more(old self) and not @is_batched(serial)
 
-  if not @is_batched(serial) { return }
+  if not @is_batched(serial) { return @drop_count(serial) }
   @remove(serial)
   @add(serial, id)
 }
@@ -143,7 +141,7 @@ pub fn Backlog.pass_over(edit self, rank: Rank, id: Id, spent: [Source]) {
 
   // An id that has been declined since it joined its batch mustn't take its followers with it.
   if @batches.is_misplaced(rank.serial, spent) {
-    @unbatch(rank.serial, id)
+    @requeue(rank.serial, id)
     @ranking.pass_over(Rank.uncounted(rank.serial), id, Set.of(spent))
   } else {
     @ranking.pass_over(rank, id, Set.of(spent))
@@ -160,7 +158,7 @@ pub fn Backlog.may_exceed(
   if @ranking.may_exceed(limit, sources, can_take) { return true }
 
   var size = 0
-  @has_batches() and @ranking.any((serial, _) => {
+  not @batches.is_empty() and @ranking.any((serial, _) => {
     size += 1 + @batches.follower_count(serial)
     size > limit
   })

@@ -40,10 +40,13 @@ type Trails<Id: Key + Copy + Owned> = Map<Ticket, Set<Id>>
 // waiters, then only have to search from the rest.
 type Search { start: Set<Ticket> = Set(), found: Set<Ticket> = Set() }
 
-// The counts that have been dropped. Both lists may have more than they need to.
+// The counts that have been dropped. Each list may have more than it needs to.
 pub data Stale<Id: Owned> {
-  // The ids that were counted.
-  ids: List<Id> = [],
+  // The ids that the item which came or went needs itself.
+  direct: List<Id> = [],
+
+  // The ids that were counted, and that it needs through other items.
+  indirect: List<Id> = [],
 
   // Any other id that shared one of those counts is needed by one of these wide items.
   wide_items: List<Ticket> = [],
@@ -99,7 +102,7 @@ pub fn Parking.count_blocked(edit self, id: Id, limit: Int) -> Int {
 pub fn Parking.drop_counts(edit self, needs: [Id], change: Change, limit: Int) -> Stale<Id> {
   @last_search = Search {}
   var walk = Walk<Id> {}
-  walk.reach(needs, @providers)
+  sort_out(needs, @providers, edit walk.pending, edit walk.stale.direct)
   match change {
     :arrival => @unmark_for_arrival(edit walk)
     :removal => @unmark_for_removal(edit walk, limit)
@@ -151,14 +154,19 @@ fn Parking.follow_trail(self, ticket: Ticket, edit walk: Walk<Id>) -> List<Id> {
   trail
 }
 
-// Each of these ids either leads on to a parked item, or may have had a count of its own.
 fn Walk.reach(edit self, ids: [Id], providers: Map<Id, Ticket>) {
+  sort_out(ids, providers, edit @pending, edit @stale.indirect)
+}
+
+// Each of these ids either leads on to a parked item, or may have had a count of its own.
+fn sort_out<Id: Key + Copy + Owned>(
+  ids: [Id],
+  providers: Map<Id, Ticket>,
+  edit steps: List<Step<Id>>,
+  edit stale: List<Id>,
+) {
   for id in ids {
-    if providers.get(id) is some(ticket) {
-      @pending.push(Step { id, ticket })
-    } else {
-      @stale.ids.push(id)
-    }
+    if providers.get(id) is some(ticket) { steps.push(Step { id, ticket }) } else { stale.push(id) }
   }
 }
 

@@ -72,14 +72,13 @@ test "a count is right until it's dropped, as items come and go" (seed: u64) {
   var borrowers = List<(Int, Ticket)>()
   for _ in 0..100 {
     id = rng.below(24)
-    var stale = List<Stale<Int>>(), direct = List<Int>()
+    var stale = List<Stale<Int>>(), arrived = List<Int>()
     if parking.provider(id) is some(ticket) {
       // As in the room, an item's dependents are removed with it.
       var doomed = Set.of([ticket]), done = 0
       while done < doomed.size {
         item = parking.remove(doomed.key_at(done))
         stale.push(parking.drop_counts(item.needs, :removal, limit))
-        direct.extend(item.needs)
         doomed.extend(item.provides.flat_map(own => parking.waiters_of(own)))
         done += 1
       }
@@ -92,10 +91,10 @@ test "a count is right until it's dropped, as items come and go" (seed: u64) {
       if rng.below(3) < seed % 4 { needs.grow_by(few_needs, copy needs[0]) }
       _ = parking.park(Item { value: id, provides, needs, source: 0 })
       stale.push(parking.drop_counts(needs, :arrival, limit))
-      direct = needs + provides
+      arrived = provides
     }
 
-    var dropped = direct + stale.flat_map(one => one.ids)
+    var dropped = arrived + stale.flat_map(one => one.direct + one.indirect)
     for (missing, waiter) in borrowers {
       if stale.any(one => one.wide_items.has(waiter)) { dropped.push(missing) }
     }

@@ -8,17 +8,19 @@ pub fn Scheduler.note_supplied(edit self, ids: [Id], source: Source) {
   claim identical(self, Scheduler { ..old self, silences: @silences, backlog: @backlog })
 
   if @silences.has_any(source) and ids.any(id => @requests.source(id) == source) {
-    cleared = @silences.clear_source(source)
-    @unbatch(cleared)
-    @drop_counts(cleared)
+    @requeue(@silences.clear_source(source))
   }
 }
 
-// Notes that an item with these needs has come or gone, and that these counts were dropped for it.
-pub fn Scheduler.recount(edit self, needs: [Id], stale: Stale<Id>) {
-  @unbatch(needs)
+// Notes that an item has come or gone, and that these counts were dropped for it.
+pub fn Scheduler.recount(edit self, stale: Stale<Id>) {
+  @requeue(stale.direct)
+
+  // The same items still need the others, so they stay in their batches.
   for ticket in stale.wide_items { @backlog.drop_batch_counts(ticket) }
-  @drop_counts(stale.ids)
+  for id in stale.indirect {
+    if @wanted.get(id) is some(wanted) { @backlog.drop_count(wanted.serial) }
+  }
 }
 
 // The serial number and id of one that a source can take, and that has to be counted before the
@@ -53,16 +55,9 @@ fn Scheduler.batch(edit self, serial: Int, id: Id, take waiters: List<Ticket>) {
   @backlog.batch(serial, id, Traits { waiters, setback: @silences.setback(id), spent })
 }
 
-// Has to be called when these ids' waiters or setbacks change.
-fn Scheduler.unbatch(edit self, ids: [Id]) {
-  if not @backlog.has_batches() { return }
+// Has these ids batched and counted afresh, because their waiters or setbacks have changed.
+fn Scheduler.requeue(edit self, ids: [Id]) {
   for id in ids {
-    if @wanted.get(id) is some(wanted) { @backlog.unbatch(wanted.serial, id) }
-  }
-}
-
-fn Scheduler.drop_counts(edit self, ids: [Id]) {
-  for id in ids {
-    if @wanted.get(id) is some(wanted) { @backlog.drop_count(wanted.serial) }
+    if @wanted.get(id) is some(wanted) { @backlog.requeue(wanted.serial, id) }
   }
 }
