@@ -418,7 +418,7 @@ fn Room.request_due(edit self, now: MonotonicTime) -> List<Request<Id, Source>> 
   claim @parking.keeps_items(old @parking) and @scheduler.only_opened(result, old @scheduler)
   claim @scheduler.chose_fairly(result, old @scheduler) and @scheduler.is_saturated()
 
-  if @scheduler.has_choice(id => @parking.senders(id)) { @rank() }
+  @rank()
 
   var opened = List<Request<Id, Source>>()
   while @scheduler.next_due() is some(id) {
@@ -436,14 +436,11 @@ fn Room.request_due(edit self, now: MonotonicTime) -> List<Request<Id, Source>> 
   opened
 }
 
-// Brings the order of the missing ids up to date, for those that a source can take.
+// Brings the order of the missing ids up to date, if it could change who's asked for what.
 fn Room.rank(edit self) {
   claim @parking.keeps_items(old @parking) and @scheduler.only_reordered(old @scheduler)
 
-  limit = @scheduler.count_limit()
-  while @scheduler.next_to_count(id => @parking.wide_waiters(id, limit)) is some((serial, id)) {
-    @scheduler.set_count(serial, id, @parking.count_blocked(id, limit))
-  }
+  if @scheduler.has_choice(id => @parking.senders(id)) { @scheduler.rank_backlog(edit @parking) }
 }
 
 // Parks or rejects an item whose ids aren't taken.

@@ -23,29 +23,27 @@ pub fn Scheduler.recount(edit self, stale: Stale<Id>) {
   }
 }
 
-// The serial number and id of one that a source can take, and that has to be counted before the
-// backlog's order is known. The ids for which `waiters` gives the same items can share a count, so
-// it only returns one of them.
-pub fn Scheduler.next_to_count(edit self, waiters: fn(Id) -> List<Ticket>?) -> (Int, Id)? {
-  claim if result is some((serial, id)) { @is_placed(serial, id) }
+// Brings the backlog's order up to date. Each uncounted id is passed over if no source can take it,
+// and is otherwise counted, or shares the count of a batch.
+pub fn Scheduler.rank_backlog<Id: Key + Copy + Owned, Source: Key + Copy + Owned, Value: Owned>(
+  edit self,
+  edit parking: Parking<Id, Source, Value>,
+) {
+  claim parking.keeps_items(old parking) and @only_reordered(old self)
 
-  loop {
-    (rank, id) = try @backlog.first_uncounted(@sources, source => @can_take(source))
+  limit = @count_limit()
+  while @backlog.first_uncounted(@sources, source => @can_take(source)) is some((rank, id)) {
     if @has_to_wait(id) {
       @pass_over(rank, id)
-    } else if not @backlog.is_batched(rank.serial) and waiters(id) is some(tickets) {
-      @batch(rank.serial, id, tickets)
+    } else if not @backlog.is_batched(rank.serial)
+        and parking.wide_waiters(id, limit) is some(waiters) {
+      // If it now leads its batch, it comes up again, and is counted for them all.
+      @batch(rank.serial, id, waiters)
     } else {
-      return (rank.serial, id)
+      priority = Priority.counted(@silences.setback(id), parking.count_blocked(id, limit))
+      @backlog.set_priority(rank.serial, id, priority)
     }
   }
-}
-
-// Says how many items are blocked by the id that `next_to_count` gave.
-pub fn Scheduler.set_count(edit self, serial: Int, id: Id, count: Int) {
-  proved require @is_placed(serial, id)
-
-  @backlog.set_priority(serial, id, Priority.counted(@silences.setback(id), count))
 }
 
 fn Scheduler.batch(edit self, serial: Int, id: Id, take waiters: List<Ticket>) {

@@ -6,7 +6,7 @@ part asking, endings, priorities, scheduler_rules
 import ./backlog { Backlog }
 import ./batches { Traits }
 import ./options { Options }
-import ./parking { Stale, Ticket }
+import ./parking { Parking, Stale, Ticket }
 import ./rank { Priority, Rank }
 import ./requests { Request, Requests }
 import ./rests { Rests, SourceStatus }
