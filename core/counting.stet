@@ -159,7 +159,7 @@ fn Walk.reach(edit self, ids: [Id], providers: Map<Id, Ticket>) {
 }
 
 // Each of these ids either leads on to a parked item, or may have had a count of its own.
-fn sort_out<Id: Key + Copy + Owned>(
+inline fn sort_out<Id: Key + Copy + Owned>(
   ids: [Id],
   providers: Map<Id, Ticket>,
   edit steps: List<Step<Id>>,
