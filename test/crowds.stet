@@ -1,6 +1,7 @@
 // Checks that a sync stays fast when one item needs very many ids, or very many items need one id.
 
-import waitroom { Item, Options, Request, Room }
+import waitroom { Options, Request }
+import ./harness { Cases, Deadline, IntRoom, TooSlow, check, send }
 
 const ann = 0
 const bo = 1
@@ -11,18 +12,16 @@ const limited = Options { count_limit: 1_000 }
 // The slowest case takes a tenth of this, and one that takes quadratic time goes over.
 const time_limit = 10s
 
-type TooSlow {}
-
 type Sync {
-  room: Room<Int, Int, Int>,
-  give_up_at: MonotonicTime,
+  room: IntRoom,
+  deadline: Deadline,
   asked: Deque<Request<Int, Int>> = Deque(),
   released: Int = 0,
   rejected: Int = 0,
 }
 
 fn Sync.send(edit self, id: Int, take needs: List<Int>, source: Int = ann) {
-  @room.submit(Item { value: id, provides: [id], needs, source })
+  send(edit @room, id, needs, source)
 }
 
 // Polls the room, and takes all that it hands back.
@@ -33,7 +32,7 @@ fn Sync.poll(edit self, elapsed: Duration = 0s) {
     if outcome is :rejected(_, _) { @rejected += 1 }
   }
 
-  if Clock.monotonic() > @give_up_at { fail TooSlow {} }
+  @deadline.enforce()
 }
 
 fn Sync.oldest_request(edit self) -> Request<Int, Int> {
@@ -42,10 +41,6 @@ fn Sync.oldest_request(edit self) -> Request<Int, Int> {
 
 // Files have negative ids.
 fn files(count: Int) -> List<Int> { List.filled_by(count, i => -1 - i) }
-
-fn check(holds: Bool, rule: Str) {
-  if not holds { panic("expected that {rule}") }
-}
 
 // Each of bo's items needs ann's base, and a file that nobody has.
 fn lost_files_over_a_base(edit sync: Sync) {
@@ -204,30 +199,28 @@ fn crowd_awaits_its_turn(edit sync: Sync) {
   }
 }
 
-fn is_fast(name: Str, options: Options, run: fn(edit Sync) fails TooSlow) -> Bool {
-  start = Clock.monotonic()
-  var sync = Sync { room: Room.new(options), give_up_at: start + time_limit }
-  run(edit sync) catch _ {
-    Console.print("{name}: too slow")
-    return false
-  }
-
-  Console.print("{name}: {(Clock.monotonic() - start).ms()} ms")
-  true
+fn time_sync(edit cases: Cases, name: Str, options: Options, run: fn(edit Sync) fails TooSlow) {
+  cases.time(name, time_limit, deadline => {
+    var sync = Sync { room: IntRoom.new(options), deadline }
+    run(edit sync)
+  })
 }
 
 fn main() -> u8 {
-  var verdicts = List<Bool>()
-  verdicts.push(is_fast("lost files over a base", readme_options, lost_files_over_a_base))
-  verdicts.push(is_fast("a chain over two snapshots", limited, chain_over_two_snapshots))
-  verdicts.push(is_fast("a chain over tagged files", limited, chain_over_tagged_files))
-  verdicts.push(is_fast("failures under a crowd", readme_options, failures_under_a_crowd))
+  var cases = Cases.new()
+  time_sync(edit cases, "lost files over a base", readme_options, lost_files_over_a_base)
+  time_sync(edit cases, "a chain over two snapshots", limited, chain_over_two_snapshots)
+  time_sync(edit cases, "a chain over tagged files", limited, chain_over_tagged_files)
+  time_sync(edit cases, "failures under a crowd", readme_options, failures_under_a_crowd)
   for (label, options) in [("defaults", Options {}), ("README's options", readme_options)] {
     for base in Base.all {
       for churn in Churn.all {
         name = "{churn.name} over {base.name}, with the {label}"
-        verdicts.push(
-          is_fast(name, options, (edit sync) => churn_over_a_base(edit sync, base, churn))
+        time_sync(
+          edit cases,
+          name,
+          options,
+          (edit sync) => churn_over_a_base(edit sync, base, churn),
         )
       }
     }
@@ -239,14 +232,14 @@ fn main() -> u8 {
     for ending in Ending.all {
       for crowd in Crowd.all {
         name = "{ending.name} for {id_count} under a crowd that {crowd.name}"
-        verdicts.push(is_fast(name, tireless, (edit sync) => {
+        time_sync(edit cases, name, tireless, (edit sync) => {
           retries_under_a_crowd(edit sync, files(id_count), ending, crowd)
-        }))
+        })
       }
     }
   }
 
   paced = Options { max_open_per_source: 6 }
-  verdicts.push(is_fast("a crowd awaits its turn", paced, crowd_awaits_its_turn))
-  if verdicts.has(false) { 1 } else { 0 }
+  time_sync(edit cases, "a crowd awaits its turn", paced, crowd_awaits_its_turn)
+  cases.exit_code()
 }

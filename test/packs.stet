@@ -1,7 +1,8 @@
 // Checks that an item with very many ids doesn't take quadratic time when it's sent again, whatever
 // it was rejected for.
 
-import waitroom { Item, Room }
+import waitroom { Item }
+import ./harness { Cases, IntRoom, check }
 
 type Fault =
   | own_id_refused
@@ -16,8 +17,8 @@ const width = 400_000
 const time_limit = 5s
 
 // The id that's at fault comes last in its list, where it takes longest to find.
-fn is_fast(fault: Fault) -> Bool {
-  var room = Room<Int, Int, Int>.new()
+fn time_resending(edit cases: Cases, fault: Fault) {
+  var room = IntRoom.new()
   provides = List.filled_by(width, i => i + 1)
   var needs = provides.map(id => -id)
   if fault == :refused_after_release { needs.clear() }
@@ -40,14 +41,12 @@ fn is_fast(fault: Fault) -> Bool {
   }
 
   _ = room.next()
-  start = Clock.monotonic()
-  room.submit(pack)
-  elapsed = Clock.monotonic() - start
-  some(:rejected(_, _)) = room.next() else panic("the pack is rejected again")
-  Console.print("{fault.name}: {elapsed.ms()} ms")
-  elapsed <= time_limit
+  cases.time(fault.name, time_limit, _ => room.submit(pack))
+  check(room.next() is some(:rejected(_, _)), "the pack is rejected again")
 }
 
 fn main() -> u8 {
-  if Fault.all.count(fault => not is_fast(fault)) == 0 { 0 } else { 1 }
+  var cases = Cases.new()
+  for fault in Fault.all { time_resending(edit cases, fault) }
+  cases.exit_code()
 }

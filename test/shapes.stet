@@ -2,7 +2,8 @@
 // each kind of layer on each other kind, over a layer of files, and sends the items in each order.
 
 import random
-import waitroom { Item, Options, Room }
+import waitroom { Item, Options }
+import ./harness { Cases, Deadline, IntRoom }
 
 type IntItem = Item<Int, Int, Int>
 type Layer = apart | chain | ladder | one_hub | two_hubs | two_packs
@@ -41,9 +42,9 @@ fn row(below: [Int], first: Int, distances: [Int]) -> List<IntItem> {
 }
 
 // Sends the items, with a poll after each. Meanwhile the requests are answered at half that pace,
-// so that there's always a choice of what to request. Returns false if the time runs out.
-fn sync(items: [IntItem], files: [IntItem], deadline: MonotonicTime) -> Bool {
-  var room = Room<Int, Int, Int>.new(Options { count_limit: 10 }), asked = Deque<Int>()
+// so that there's always a choice of what to request.
+fn sync(items: [IntItem], files: [IntItem], deadline: Deadline) {
+  var room = IntRoom.new(Options { count_limit: 10 }), asked = Deque<Int>()
   all = items + files
   var providers = Map<Int, Int>()
   for at, one in all {
@@ -65,14 +66,12 @@ fn sync(items: [IntItem], files: [IntItem], deadline: MonotonicTime) -> Bool {
       released += 1
     }
 
-    if Clock.monotonic() > deadline { return false }
+    deadline.enforce()
     step += 1
   }
-
-  true
 }
 
-fn is_fast(lower: Layer, upper: Layer, arrival: Arrival) -> Bool {
+fn time_shape(edit cases: Cases, lower: Layer, upper: Layer, arrival: Arrival) {
   file_ids = List.filled_by(width, i => i)
   var items = build(lower, file_ids, width), rng = random.new(1)
   items.append(build(upper, items.flat_map(one => one.provides), width + 2 * pack_size))
@@ -82,20 +81,21 @@ fn is_fast(lower: Layer, upper: Layer, arrival: Arrival) -> Bool {
     :shuffled => rng.shuffle(edit items)
   }
 
-  start = Clock.monotonic()
-  is_in_time = sync(items, file_ids.map(id => item([id], [])), start + time_limit)
-  verdict = if is_in_time { "{(Clock.monotonic() - start).ms()} ms" } else { "too slow" }
-  Console.print("{upper.name} on {lower.name}, {arrival.name}: {verdict}")
-  is_in_time
+  name = "{upper.name} on {lower.name}, {arrival.name}"
+  cases.time(
+    name,
+    time_limit,
+    deadline => sync(items, file_ids.map(id => item([id], [])), deadline),
+  )
 }
 
 fn main() -> u8 {
-  var slow = 0
+  var cases = Cases.new()
   for lower in Layer.all {
     for upper in Layer.all {
-      slow += Arrival.all.count(arrival => not is_fast(lower, upper, arrival))
+      for arrival in Arrival.all { time_shape(edit cases, lower, upper, arrival) }
     }
   }
 
-  if slow == 0 { 0 } else { 1 }
+  cases.exit_code()
 }

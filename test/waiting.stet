@@ -2,9 +2,8 @@
 // number of ids can be given as an argument.
 
 import random
-import waitroom { Item, Options, Room }
-
-type IntRoom = Room<Int, Int, Int>
+import waitroom { Options }
+import ./harness { Cases, IntRoom, check, send, size_argument }
 
 const ann = 0
 const bo = 1
@@ -12,16 +11,8 @@ const bo = 1
 // The id of the item that needs all the waiting ids, which count up from 1.
 const hub = 0
 
-fn send(edit room: IntRoom, id: Int, take needs: List<Int>, source: Int) {
-  room.submit(Item { value: id, provides: [id], needs, source })
-}
-
 fn poll(edit room: IntRoom, elapsed: Duration) -> List<(Int, Int)> {
   room.poll(MonotonicTime.distant_past() + elapsed).map(request => (request.id, request.source))
-}
-
-fn check(holds: Bool, rule: Str) {
-  if not holds { panic("expected that {rule}") }
 }
 
 // A room in which ann has sent the hub and has been asked for this many ids, and bo has declined
@@ -44,8 +35,8 @@ fn serve_one(edit room: IntRoom, round: Int, also_needs: [Int], source: Int, ela
   send(edit room, id, [], source)
 }
 
-// This is the ticket's case. If the new items need the hub too, each changes every waiting id's
-// count.
+// The ids wait for ann's rest to end, while bo serves new items. If those need the hub too, each
+// changes every waiting id's count.
 fn while_ann_rests(n: Int, also_needs: [Int]) {
   var room = room_that_waits(n, Options { rest: 30s }, 16, 10s)
   for round in 1..=n { serve_one(edit room, round, also_needs, bo, 11s) }
@@ -142,26 +133,21 @@ fn with_no_choice_to_make(n: Int) {
   check(room.status(1) == :parked and room.source_status(ann) == :on_trial, "bo sends them all")
 }
 
-fn measure(name: Str, n: Int, run: fn()) {
-  start = Clock.monotonic()
-  run()
-  elapsed = Clock.monotonic() - start
-  Console.print("{name}: {elapsed.ms()} ms")
+fn main() -> u8 {
+  n = size_argument() else 100_000
 
   // The slowest case takes under a tenth of this. A look at every waiting id in each poll goes
   // over.
-  if elapsed > 1s + 100us * n { panic("{name} was too slow") }
-}
-
-fn main() {
-  n = if Env.args() is [count] { count.to_int() else panic("not a number") } else { 100_000 }
-  measure("ann rests", n, () => while_ann_rests(n, []))
-  measure("ann rests, and the counts keep changing", n, () => while_ann_rests(n, [hub]))
-  measure("ann takes one at a time", n, () => while_ann_takes_one_at_a_time(n))
-  measure("ann is probed", n, () => while_ann_is_probed(n))
-  measure("ann's probes fail", n, () => while_requests_fail(n))
-  measure("each id's first request fails", n, () => while_each_fails_once(n))
-  measure("sources join", n, () => while_sources_join(n))
-  measure("ids wait for different sources", n, () => while_ids_wait_for_different_sources(n))
-  measure("a source is on trial, with no choice to make", n, () => with_no_choice_to_make(n))
+  limit = 1s + 100us * n
+  var cases = Cases.new()
+  cases.time("ann rests", limit, _ => while_ann_rests(n, []))
+  cases.time("ann rests, and the counts keep changing", limit, _ => while_ann_rests(n, [hub]))
+  cases.time("ann takes one at a time", limit, _ => while_ann_takes_one_at_a_time(n))
+  cases.time("ann is probed", limit, _ => while_ann_is_probed(n))
+  cases.time("ann's probes fail", limit, _ => while_requests_fail(n))
+  cases.time("each id's first request fails", limit, _ => while_each_fails_once(n))
+  cases.time("sources join", limit, _ => while_sources_join(n))
+  cases.time("ids wait for different sources", limit, _ => while_ids_wait_for_different_sources(n))
+  cases.time("a source is on trial, with no choice to make", limit, _ => with_no_choice_to_make(n))
+  cases.exit_code()
 }
