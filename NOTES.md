@@ -9,9 +9,9 @@
 6. An id is only called unobtainable when each of the room's sources has declined it, or has used all of
    its tries on requests that timed out or failed. With `rest` set, a silent timeout or failure never
    uses a try, even if that means asking for an id without end.
-7. Of the ids that a source with a try left can take now, those that block the most get the slots and the
-   sources first, except that one that's set back never goes ahead of one that isn't. Setting an id back
-   changes nothing but that order, and without `rest` none is set back.
+7. Of the ids that a source with a try left can take now, those that aren't set back get the slots and the
+   sources first, starting with the ones that block the most. Setting an id back changes nothing but that
+   order, and without `rest` none is set back.
 8. No source is asked for an id while another that has a try left, and can take a request now, has been
    asked for it less often.
 9. No request goes to a source that's resting, is at its limit, or is on trial with a request open.

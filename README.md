@@ -51,7 +51,7 @@ none. [demo/main.stet](demo/main.stet) is a whole sync loop, with a timeout and 
 | `submit(item)` | Takes in an item, which will come back once, from `next`. |
 | `next()` | Hands back one item: `released`, `rejected` with its chain, a `duplicate` (all of its ids were parked or present already) or a `conflict` (only some were). |
 | `poll(now)` | Handles timeouts, gives up on ids that have no source left, and returns the requests to send. |
-| `next_deadline()` | Says when the next request will time out or, while an id is `missing`, when a source's [rest](#surviving-an-outage) ends if that's sooner. |
+| `next_deadline()` | Says when the next request will time out or, while any id's status is `missing`, when a source's [rest](#surviving-an-outage) ends if that's sooner. |
 | `decline(id, source)` | Says that a source doesn't have an id, so there's no need to wait for it. |
 | `failed(id, source)` | Says that your request to a source for an id got nowhere, so there's no need to wait for its deadline. |
 | `reject(id, reason)` | Rejects an item and all that needs it. If you call it on a released item before you call `next` again, none of its dependents gets out. |
@@ -73,11 +73,12 @@ second time. The room only recognizes a duplicate while it remembers the id.
 An id is *missing* when a parked item needs it and nothing provides it. It *blocks* each parked item that
 waits for it, directly or through other parked items, and each of those counts once. In a poll, the missing
 ids choose their sources in turn, starting with the one that blocks the most, even if there's room for all.
-An id that no source can take just now is passed over. It keeps its place, and holds up no other id.
+An id that no source can take just now is passed over. It keeps its place, doesn't count toward `max_open`,
+and holds up no other id.
 
-Each source has a few *tries* for each missing id. A request that times out or fails uses one, and a
-decline uses them all. Of the sources that have a try left and can take a request, the room asks the one
-that it has asked least often while the id has been missing. Every request counts for that, however it
+Each source has a few *tries* for each missing id. By default, a request that times out or fails uses one,
+and a decline uses them all. Of the sources that have a try left and can take a request, the room asks the
+one that it has asked least often while the id has been missing. Every request counts for that, however it
 ended. Once none of the room's sources has a try left, the id is *unobtainable*, and what needs it is
 rejected.
 
