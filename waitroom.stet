@@ -430,7 +430,9 @@ fn Room.request_due(edit self, now: MonotonicTime) -> List<Request<Id, Source>> 
       opened.count(request => request.id == id and request.source == source) == 0
     }
 
-    opened.push(@scheduler.ask(id, @parking.senders(id), now))
+    latest = @scheduler.ask(id, @parking.senders(id), now)
+    prove every request in opened { @scheduler.request(request.id) == request }
+    opened.push(latest)
   }
 
   opened
