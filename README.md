@@ -169,10 +169,12 @@ failures, for each source. Without `rest`, it counts none.
   request. A duplicate, a conflict, a decline, a keep-alive, a reconnection or an answer to a request that
   has ended clears none.
 
-**Two ids that are set back in step may keep their sources.** Suppose that ann ignores x and has y, while
-bo has declined x and ignores y. Whenever their rests end together, ann is asked for x and bo for y. Both
-requests go unanswered, so both ids are set back equally, x wins the next tie too, and ann is never asked
-for y. Hearing from ann or removing bo ends the stall, so remove a source that has been silent for long.
+**Two ids that are set back in step may keep their sources,** so an id may wait without end even though
+another source has it. Suppose that ann ignores x and has y, while bo has declined x and ignores y. Their
+rests end together, and each can then take one request. x goes first and takes ann's, which leaves bo's for
+y. Neither is answered, so both ids are set back equally, and x goes first the next time too. ann is never
+asked for y. Hearing from her or removing bo ends the stall, so remove a source that has been silent for
+long.
 
 **A removed source's silences still count.** The room can't tell a source that will reconnect from one
 that's gone for good. An id that such a source has set back goes after the others for as long as it's
